@@ -1,0 +1,28 @@
+// What the runner and a calculator say to each other. Each line begins with its case's number, so
+// that a line that's skipped or added can't shift later answers onto the wrong cases.
+import ./figure { Figure }
+
+// `figure` is none if the text isn't a number, as with "NaN" or "error: no such table".
+pub type Answer {
+  pub readonly case_number: Int,
+  pub readonly text: Text,
+  pub readonly figure: Figure?,
+}
+
+pub fn Answer.new(case_number: Int, text: Str) -> Answer {
+  Answer { case_number, text, figure: Figure.parse(text) }
+}
+
+// Reads a line such as "17 1250.75". Returns none if it isn't a case's number and then some text.
+pub fn Answer.parse(line: [u8]) -> Answer? {
+  (number, rest) = line.trim().cut(' ')
+  Answer.new(try number.parse_digits(10), (try rest).trim().utf8_lossy())
+}
+
+test "an answer is a case's number and then some text" {
+  expect Answer.parse("17 1250.75") == Answer.new(17, "1250.75")
+  expect Answer.parse("   17   1250.75 \r") == Answer.new(17, "1250.75")
+  expect Answer.parse("17 no such table") is some(Answer { case_number: 17, figure: none, .. })
+  expect Answer.parse(each("", "17", "17 ", "1250.75", "Reserves 2.1", "-1 5")) is none
+  expect Answer.parse("99999999999999999999 5") is none
+}
