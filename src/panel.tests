@@ -1,0 +1,82 @@
+import ./vote { Agreement }
+
+fn panel_with_cases(count: Size) -> Panel {
+  var panel = Panel.new(Tolerance.read("1") else panic("that's a number"))
+  panel.pose(count)
+  panel
+}
+
+// Has a calculator give its next answers, which are separated by spaces.
+fn Panel.say(edit self, who: Calculator, answers: Str) {
+  for text in answers.words() {
+    expect @hear(who, Answer.new(@seat(who).answered + 1, text)) is not :out_of_turn
+  }
+}
+
+// Decides all that it can, and describes each ruling by its ballots, with a ! after a dissenter's.
+fn Panel.rulings(edit self) -> List<Text> {
+  var described = List<Text>()
+  while @next_ruling() is some(ruling) {
+    ballots = Calculator.all.map(who => {
+      mark = if ruling.verdict.dissenter() == who { "!" } else { "" }
+      "{ruling.ballots.of(who)?.text else "-"}{mark}"
+    })
+
+    described.push("{ruling.case_number}: {ballots.join(" ")}")
+  }
+
+  described
+}
+
+test "a case waits for the third answer, even if two agree" {
+  var panel = panel_with_cases(2)
+  panel.say(:a, "10 20")
+  panel.say(:b, "11 20")
+  expect panel.rulings() == []
+  panel.say(:c, "12")
+  expect panel.next_ruling()?.verdict == :borderline
+  panel.say(:c, "20")
+  expect panel.rulings() == ["2: 20 20 20"]
+}
+
+test "the others carry on without a dissenter, which votes again once it has caught up" {
+  var panel = panel_with_cases(4)
+  panel.say(:c, "10 99 99 99")
+  panel.say(:a, "10 20 30 40")
+  panel.say(:b, "10 20 30")
+  expect panel.rulings() == ["1: 10 10 10", "2: 20 20 99!", "3: 30 30 -"]
+
+  panel.say(:c, "77 77 77")
+  panel.say(:b, "40")
+  expect panel.rulings() == []
+  panel.say(:c, "41")
+  expect panel.rulings() == ["4: 40 40 41"]
+}
+
+test "votes from before a crash stand, and replay doesn't replace them" {
+  var panel = panel_with_cases(3)
+  panel.say(:c, "11 21")
+  panel.restart(:c)
+  panel.say(:c, "77 77 31")
+  for who in [Calculator.a, :b] { panel.say(who, "10 20 30") }
+  expect panel.rulings() == ["1: 10 10 11", "2: 20 20 21", "3: 30 30 31"]
+}
+
+test "two that disagree wait for the one that's replaying to break the tie" {
+  var panel = panel_with_cases(2)
+  panel.say(:a, "10 20")
+  panel.say(:b, "10 25")
+  panel.say(:c, "99")
+  expect panel.rulings() == ["1: 10 10 99!"]
+  panel.say(:c, "10 25")
+  expect panel.next_ruling()?.verdict
+    == :accepted(Agreement { source: :b, seconder: :c, third: :dissented(:a) })
+}
+
+test "an answer that's repeated, skips a case or is for no case is out of turn" {
+  var panel = panel_with_cases(3)
+  panel.say(:a, "10")
+  expect panel.hear(:a, Answer.new(each(0, 1, 3), "10")) == :out_of_turn
+  panel.say(:a, "20 30")
+  expect panel.hear(:a, Answer.new(4, "40")) == :out_of_turn
+}
