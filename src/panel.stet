@@ -9,20 +9,26 @@ type Seat {
   answered: Size = 0,
   // Its answers to the next undecided cases. It may be well ahead of the others.
   votes: Deque<Answer> = Deque(),
+  offenses: Size = 0,
   // Everything that it has ever said.
   said: ProofOnly<List<Answer>> = proof_only([]),
 }
   claim every at in 0..@votes.size { @said.has(@votes[at]) }
 
 fn Seat.spend_vote(edit self) {
-  claim @answered == old @answered and @votes.size == max(old @votes.size - 1, 0)
+  claim @answered == old @answered and @offenses == old @offenses
+  claim @votes.size == max(old @votes.size - 1, 0)
   claim every at in 0..@votes.size { @votes[at] == (old @votes)[at + 1] }
 
   @votes.pop_front()
 }
 
+pub type OffenseLimit = Int where it >= 1
+
 pub type Panel {
   pub readonly tolerance: Tolerance,
+  // A calculator is retired when it has offended this many times.
+  pub readonly max_offenses: OffenseLimit,
   pub readonly posed: Size = 0,
   pub readonly decided: Size = 0,
   seats: [Seat; 3] = [Seat {}, Seat {}, Seat {}],
@@ -34,14 +40,41 @@ pub type Panel {
     every at in 0..seat.votes.size { seat.votes[at].case_number == @decided + 1 + at }
   }
 
+  // No case is reopened, and no offense is forgiven, so a retirement is for good.
+  claim every method {
+    @decided >= old @decided
+      and @max_offenses == old @max_offenses
+      and every at in 0..3 { @seats[at].offenses >= (old @seats)[at].offenses }
+  }
+
 pub data Ruling { case_number: Size, ballots: Ballots, verdict: Verdict }
 
 // What became of an answer. It's `out_of_turn` if it isn't for the calculator's next case.
 pub type Heard = voted | replayed | out_of_turn
 
-pub fn Panel.new(tolerance: Tolerance) -> Panel { Panel { tolerance } }
+pub fn Panel.new(tolerance: Tolerance, max_offenses: OffenseLimit) -> Panel {
+  Panel { tolerance, max_offenses }
+}
 
-fn Panel.seat(self, who: Calculator) -> edit Seat { @seats[Int(who)] }
+fn Panel.seat(self, who: Calculator) -> read Seat { @seats[Int(who)] }
+
+pub fn Panel.offenses(self, who: Calculator) -> Size { @seat(who).offenses }
+pub fn Panel.is_retired(self, who: Calculator) -> Bool { @offenses(who) >= @max_offenses }
+
+// The case that the calculator has to answer next, even if that's only a replay.
+pub fn Panel.next_case(self, who: Calculator) -> Int { @seat(who).answered + 1 }
+
+// Whether it's still to vote on the next case, perhaps once it has caught up.
+fn Panel.may_yet_vote(self, who: Calculator) -> Bool {
+  @seat(who).votes.is_empty() and not @is_retired(who)
+}
+
+fn Panel.is_behind(self, who: Calculator) -> Bool { @seat(who).answered < @decided }
+
+// Whether the next case has, or can still get, two votes. If not, no later one can either.
+pub fn Panel.has_quorum(self) -> Bool {
+  Calculator.all.count(who => not @seat(who).votes.is_empty() or not @is_retired(who)) >= 2
+}
 
 // Notes that this many more cases can be sent to the calculators.
 pub fn Panel.pose(edit self, count: Size) { @posed += count }
@@ -63,11 +96,14 @@ pub fn Panel.hear(edit self, who: Calculator, take answer: Answer) -> Heard {
   // Once it has caught up, its answer counts.
   claim (result is :voted)
     == (old answer.case_number == before.answered + 1 == @decided + before.votes.size + 1
-      and old answer.case_number <= @posed)
+      and old answer.case_number <= @posed
+      and not @is_retired(who))
+  claim if result is not :voted { @seat(who).votes == before.votes }
   claim if result is :voted { @seat(who).votes.last() == old answer }
 
-  edit seat = @seat(who)
+  edit seat = @seats[Int(who)]
   seat.said = proof_only(seat.said + [answer])
+  if seat.offenses >= @max_offenses { return :out_of_turn }
   if answer.case_number != seat.answered + 1 or answer.case_number > @posed { return :out_of_turn }
 
   seat.answered += 1
@@ -76,11 +112,21 @@ pub fn Panel.hear(edit self, who: Calculator, take answer: Answer) -> Heard {
   :voted
 }
 
-// Notes that the calculator has been killed, and will start again from the first case. The votes
-// that it has cast still stand.
-pub fn Panel.restart(edit self, who: Calculator) { @seat(who).answered = 0 }
+// Counts an offense. The calculator starts again from the first case, unless this retires it. The
+// votes that it has cast still stand.
+pub fn Panel.punish(edit self, who: Calculator) {
+  claim @next_case(who) == 1 and @decided == old @decided
+  claim every each in Calculator.all {
+    @offenses(each) == old @offenses(each) + if each == who { 1 } else { 0 }
+      and @seat(each).votes == old @seat(each).votes
+  }
 
-// Decides the next case, unless that has to wait for an answer. A dissenter is restarted.
+  edit seat = @seats[Int(who)]
+  seat.answered = 0
+  seat.offenses += 1
+}
+
+// Decides the next case, unless that has to wait for an answer. A dissenter is punished.
 pub fn Panel.next_ruling(edit self) -> Ruling? {
   claim if result is some(ruling) {
     ruling.case_number == @decided == old @decided + 1
@@ -106,35 +152,63 @@ pub fn Panel.next_ruling(edit self) -> Ruling? {
       == Calculator.all.any(who => is_between(ruling.ballots, who, @tolerance))
   }
 
-  // One that has caught up is waited for, even if the other two agree.
-  if @seats.any(seat => seat.votes.is_empty() and seat.answered == @decided) { return none }
+  // Only a calculator that the other two outvoted is blamed, so nobody is in a flagged case.
+  claim every who in Calculator.all {
+    @offenses(who) == old @offenses(who) + if result?.verdict.dissenter() == who { 1 } else { 0 }
+  }
 
-  ballots = Ballots { a: @next_vote(:a), b: @next_vote(:b), c: @next_vote(:c) }
+  claim if result is some(ruling) and ruling.verdict.dissenter() is some(blamed) {
+    ruling.verdict is :accepted(_)
+      and every other in Calculator.all { not agree(ruling.ballots, blamed, other, @tolerance) }
+  }
+
+  // A calculator is only left out if it's replaying or retired, and then it holds up no two that
+  // agree.
+  claim every who in Calculator.all {
+    if result is some(ruling) and ruling.ballots.of(who) is none {
+      old (@is_behind(who) or @is_retired(who))
+    }
+  }
+
+  claim every x in Calculator.all {
+    every y in Calculator.all {
+      if old (agree(@ballots(), x, y, @tolerance) and not @awaits_answer()) { result is not none }
+    }
+  }
+
+  if @awaits_answer() or not @has_quorum() { return none }
+  ballots = @ballots()
   verdict = decide(ballots, @tolerance)
 
   // One that's replaying is only waited for if the case can't be accepted without it.
-  if verdict is :split and @seats.any(seat => seat.votes.is_empty()) { return none }
+  if verdict is :split and Calculator.all.any(who => @may_yet_vote(who)) { return none }
 
   @close_case()
-  if verdict.dissenter() is some(who) { @disqualify(who) }
+  if verdict.dissenter() is some(who) {
+    @punish(who)
+
+    // Its later answers came from the same bad state, so they're dropped uncounted.
+    @seats[Int(who)].votes.clear()
+  }
+
   Ruling { case_number: @decided, ballots, verdict }
+}
+
+// One that has caught up is waited for even if the other two agree, since its answer may show that
+// the case is borderline, or that it needs a restart.
+fn Panel.awaits_answer(self) -> Bool {
+  Calculator.all.any(who => @may_yet_vote(who) and not @is_behind(who))
+}
+
+fn Panel.ballots(self) -> Ballots {
+  Ballots { a: @seat(:a).votes.first(), b: @seat(:b).votes.first(), c: @seat(:c).votes.first() }
 }
 
 fn Panel.close_case(edit self) {
   proved require @decided < @posed
   claim @decided == old @decided + 1 and @tolerance == old @tolerance
+  claim every who in Calculator.all { @offenses(who) == old @offenses(who) }
 
   for edit seat in @seats { seat.spend_vote() }
   @decided += 1
 }
-
-// A dissenter's later answers came from the same bad state, so they're dropped uncounted.
-fn Panel.disqualify(edit self, who: Calculator) {
-  claim @decided == old @decided and @tolerance == old @tolerance
-
-  edit seat = @seat(who)
-  seat.answered = 0
-  seat.votes.clear()
-}
-
-fn Panel.next_vote(self, who: Calculator) -> Answer? { @seat(who).votes.first() }

@@ -1,7 +1,7 @@
 import ./vote { Agreement }
 
 fn panel_with_cases(count: Size) -> Panel {
-  var panel = Panel.new(Tolerance.read("1") else panic("that's a number"))
+  var panel = Panel.new(Tolerance.read("1") else panic("that's a number"), max_offenses: 2)
   panel.pose(count)
   panel
 }
@@ -9,7 +9,7 @@ fn panel_with_cases(count: Size) -> Panel {
 // Has a calculator give its next answers, which are separated by spaces.
 fn Panel.say(edit self, who: Calculator, answers: Str) {
   for text in answers.words() {
-    expect @hear(who, Answer.new(@seat(who).answered + 1, text)) is not :out_of_turn
+    expect @hear(who, Answer.new(@next_case(who), text)) is not :out_of_turn
   }
 }
 
@@ -56,7 +56,7 @@ test "the others carry on without a dissenter, which votes again once it has cau
 test "votes from before a crash stand, and replay doesn't replace them" {
   var panel = panel_with_cases(3)
   panel.say(:c, "11 21")
-  panel.restart(:c)
+  panel.punish(:c)
   panel.say(:c, "77 77 31")
   for who in [Calculator.a, :b] { panel.say(who, "10 20 30") }
   expect panel.rulings() == ["1: 10 10 11", "2: 20 20 21", "3: 30 30 31"]
@@ -79,4 +79,50 @@ test "an answer that's repeated, skips a case or is for no case is out of turn" 
   expect panel.hear(:a, Answer.new(each(0, 1, 3), "10")) == :out_of_turn
   panel.say(:a, "20 30")
   expect panel.hear(:a, Answer.new(4, "40")) == :out_of_turn
+}
+
+test "a repeat offender is retired, and then breaks no ties" {
+  var panel = panel_with_cases(4)
+  panel.say(:a, "10 20 30 40")
+  panel.say(:b, "10 20 35 40")
+  panel.say(:c, "99")
+  expect panel.rulings() == ["1: 10 10 99!", "2: 20 20 -"] and not panel.is_retired(:c)
+
+  panel.punish(:c)
+  expect panel.is_retired(:c) and panel.hear(:c, Answer.new(1, "10")) == :out_of_turn
+  expect panel.rulings() == ["3: 30 35 -", "4: 40 40 -"]
+  expect panel.offenses(:a) == 0 and panel.offenses(:b) == 0
+}
+
+test "one calculator can't decide anything alone" {
+  var panel = panel_with_cases(2)
+  panel.say(:a, "10 20")
+  panel.say(:b, "10")
+  for who in [Calculator.b, :b, :c, :c] { panel.punish(who) }
+  expect panel.has_quorum() and panel.rulings() == ["1: 10 10 -"]
+  expect not panel.has_quorum()
+}
+
+type SmallFigure = Int where 0 <= it <= 3
+type Step = answer(Calculator, SmallFigure) | crash(Calculator) | rule
+
+test "whatever has happened, every case is decided once the calculators behave" (
+  steps: List<Step>,
+) {
+  var panel = panel_with_cases(4), numbers = List<Int>()
+  for step in steps {
+    match step {
+      :answer(who, figure) => _ = panel.hear(who, Answer.new(panel.next_case(who), "{figure}"))
+      :crash(who) => panel.punish(who)
+      :rule => if panel.next_ruling() is some(ruling) { numbers.push(ruling.case_number) }
+    }
+  }
+
+  for _ in 0..30 {
+    for who in Calculator.all { _ = panel.hear(who, Answer.new(panel.next_case(who), "0")) }
+    if panel.next_ruling() is some(ruling) { numbers.push(ruling.case_number) }
+  }
+
+  expect [1, 2, 3, 4].starts_with(numbers)
+  expect numbers.size == 4 or Calculator.all.count(who => panel.is_retired(who)) >= 2
 }
