@@ -2,6 +2,10 @@
 // that a line that's skipped or added can't shift later answers onto the wrong cases.
 import ./figure { Figure }
 
+pub fn case_line(case_number: Int, text: [u8]) -> List<u8> {
+  concat(["{case_number} ", text, "\n"])
+}
+
 // `figure` is none if the text isn't a number, as with "NaN" or "error: no such table".
 pub type Answer {
   pub readonly case_number: Int,

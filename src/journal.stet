@@ -1,0 +1,32 @@
+// The cases on disk. The file holds exactly the bytes that a calculator is sent, and calculators
+// are fed from nowhere else, so a replay can't differ from the first time through.
+import io
+import ./protocol
+
+pub unique type Journal {
+  file: io.File,
+  // These count only what has been synced.
+  pub readonly case_count: Size = 0,
+  pub readonly size: Size = 0,
+}
+
+// Fails if the file exists.
+pub fn Journal.create(path: Path) -> Journal {
+  file = io.create_new(path, replacing: none)
+  io.sync_parent(path)
+  Journal { file }
+}
+
+// Numbers the cases, and returns once they're safely on disk.
+pub fn Journal.append(edit self, cases: [List<u8>]) {
+  if cases.is_empty() { return }
+  var lines = List<u8>()
+  for index, text in cases {
+    lines.append(protocol.case_line(@case_count + index + 1, text))
+  }
+
+  @file.write_at(@size, lines)
+  @file.sync()
+  @case_count += cases.size
+  @size += lines.size
+}

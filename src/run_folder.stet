@@ -1,0 +1,13 @@
+// The folder in which one run keeps its files.
+import io
+
+pub type RunFolder { top: Path }
+
+// Creates the folder if it's missing, and fails unless it's empty.
+pub fn RunFolder.prepare(top: Path) -> RunFolder {
+  io.make_folders(top)
+  if not io.list_names(top).is_empty() { fail io.error(top, :not_empty) }
+  RunFolder { top }
+}
+
+pub fn RunFolder.journal(self) -> Path { "{@top}/journal" }
