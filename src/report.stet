@@ -1,0 +1,92 @@
+// What the actuary reads: the rows of results.csv, and the lines of report.txt.
+import printf
+import ./panel { Panel, Ruling }
+import ./vote { Agreement, Ballots, Calculator }
+
+pub const result_columns: List<Text> = [
+  "case", "status", "figure", "agreed", "dissented", "A", "B", "C", "input",
+]
+
+pub fn result_row(ruling: Ruling, input: Str) -> List<Text> {
+  var row: List<Text> = ["{ruling.case_number}"]
+  match ruling.verdict {
+    :accepted(deal) => {
+      dissenter = ruling.verdict.dissenter()?.label else ""
+      row.append(["accepted", figure(ruling.ballots, deal), supporters(deal), dissenter])
+    }
+    :borderline | :split => row.append(["flagged", "", "", ""])
+  }
+
+  for who in Calculator.all { row.push(ruling.ballots.of(who)?.text else "") }
+  row.push(input)
+  row
+}
+
+// The figure is passed on exactly as it was written, and is never rounded or averaged.
+fn figure(ballots: Ballots, deal: Agreement) -> Text {
+  ballots.of(deal.source)?.text else panic("an accepted figure comes from a vote")
+}
+
+fn supporters(deal: Agreement) -> Text {
+  pair = "{deal.source.label} {deal.seconder.label}"
+  if deal.third is :agreed(who) { "{pair} {who.label}" } else { pair }
+}
+
+// Returns none if there was no disagreement. `panel` is as it was just after the ruling.
+pub fn disagreement(ruling: Ruling, panel: Panel) -> Text? {
+  finding = match ruling.verdict {
+    :accepted(_) => {
+      who = try ruling.verdict.dissenter()
+      "{who.label} dissented ({answers(ruling.ballots)}). {penalty(who, panel)}"
+    }
+    :borderline =>
+      "flagged, as the middle answer agrees with two that disagree ({answers(ruling.ballots)})."
+    :split => "flagged, as no two answers agree ({answers(ruling.ballots)})."
+  }
+
+  "case {ruling.case_number}: {finding}"
+}
+
+fn answers(ballots: Ballots) -> Text {
+  listed = Calculator.all.map(who => "{who.label}: {ballots.of(who)?.text else "no vote"}")
+  printf.replace_control_chars(listed.join(", "))
+}
+
+fn penalty(who: Calculator, panel: Panel) -> Text {
+  count = panel.offenses(who)
+  if count > panel.max_offenses { return "It was already retired." }
+  action = if panel.is_retired(who) { "retired" } else { "restarted" }
+  "Offense {count} of {panel.max_offenses}, so it's {action}."
+}
+
+pub type Tally {
+  accepted: Size = 0,
+  accepted_on_two_votes: Size = 0,
+  pub readonly flagged: Size = 0,
+}
+
+pub fn Tally.new() -> Tally { Tally {} }
+
+pub fn Tally.add(edit self, ruling: Ruling) {
+  match ruling.verdict {
+    :accepted(deal) => {
+      @accepted += 1
+      if deal.third is :absent { @accepted_on_two_votes += 1 }
+    }
+    :borderline | :split => @flagged += 1
+  }
+}
+
+pub fn Tally.summary(self, panel: Panel) -> Text {
+  var lines: List<Text> = [
+    "Tolerance: {panel.tolerance}",
+    "Accepted: {@accepted} ({@accepted_on_two_votes} without a third vote)",
+    "Flagged: {@flagged}",
+  ]
+  for who in Calculator.all {
+    standing = if panel.is_retired(who) { ", retired" } else { "" }
+    lines.push("{who.label}: {panel.offenses(who).with_noun("offense", "offenses")}{standing}")
+  }
+
+  lines.join("\n")
+}

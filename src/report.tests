@@ -1,0 +1,62 @@
+import ./figure { Tolerance }
+import ./protocol { Answer }
+
+// Holds a vote on one case. An empty answer stands for a calculator that's retired.
+fn vote_on(answers: [Str]) -> (Ruling, Panel) {
+  var panel = Panel.new(Tolerance.read("1") else panic("that's a number"), max_offenses: 1)
+  panel.pose(1)
+  for index, who in Calculator.all {
+    if answers[index] == "" {
+      panel.punish(who)
+    } else {
+      expect panel.hear(who, Answer.new(1, answers[index])) == :voted
+    }
+  }
+
+  ruling = panel.next_ruling() else panic("everyone has voted")
+  (ruling, panel)
+}
+
+fn row(answers: [Str]) -> Text { result_row(vote_on(answers).0, "age 40").join(",") }
+
+fn line(answers: [Str]) -> Text? {
+  (ruling, panel) = vote_on(answers)
+  disagreement(ruling, panel)
+}
+
+test "an accepted figure is written as its calculator wrote it" {
+  expect row(["1.0e1", "10", "11"]) == "1,accepted,1.0e1,A B C,,1.0e1,10,11,age 40"
+  expect row(["99", "10.50", "11"]) == "1,accepted,10.50,B C,A,99,10.50,11,age 40"
+  expect row(["10", "", "11"]) == "1,accepted,10,A C,,10,,11,age 40"
+}
+
+test "a flagged case has no figure and no dissenter" {
+  expect row(["10", "11", "12"]) == "1,flagged,,,,10,11,12,age 40"
+  expect row(["10", "20", "30"]) == "1,flagged,,,,10,20,30,age 40"
+}
+
+test "each disagreement gets a line with all the answers" {
+  expect line(["10", "10", each("10", "")]) is none
+  expect line(["10", "NaN", "10"])
+    == "case 1: B dissented (A: 10, B: NaN, C: 10). Offense 1 of 1, so it's retired."
+  expect line(["10", "11", "12"])
+    == "case 1: flagged, as the middle answer agrees with two that disagree (A: 10, B: 11, C: 12)."
+  expect line(["10", "", "12"])
+    == "case 1: flagged, as no two answers agree (A: 10, B: no vote, C: 12)."
+}
+
+test "the summary says how many figures had only two votes" {
+  var tally = Tally.new()
+  (ruling, panel) = vote_on(["10", "", "10"])
+  tally.add(ruling)
+  tally.add(vote_on(["10", "99", "10"]).0)
+  tally.add(vote_on(["10", "11", "12"]).0)
+  expect tally.summary(panel).lines() == [
+    "Tolerance: 1",
+    "Accepted: 2 (1 without a third vote)",
+    "Flagged: 1",
+    "A: 0 offenses",
+    "B: 1 offense, retired",
+    "C: 0 offenses",
+  ]
+}
