@@ -3,6 +3,8 @@
 import io
 import ./protocol
 
+const chunk_bytes = 64 << 10
+
 pub unique type Journal {
   file: io.File,
   // These count only what has been synced.
@@ -29,4 +31,11 @@ pub fn Journal.append(edit self, cases: [List<u8>]) {
   @file.sync()
   @case_count += cases.size
   @size += lines.size
+}
+
+// Returns the bytes from `offset` on, or as many of them as make one chunk.
+pub fn Journal.chunk_at(self, offset: Size) -> List<u8> {
+  require offset < @size
+
+  @file.read_exact(offset, min(@size - offset, chunk_bytes)) else fail @file.error(:changed)
 }

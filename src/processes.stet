@@ -1,0 +1,136 @@
+// The calculators' processes: starting them, feeding them the journal, reading them and killing
+// them.
+import children
+import exec
+import shlex
+import streams
+import ./journal { Journal }
+import ./vote { Calculator }
+
+// No figure comes near this. It keeps a calculator that never ends its line from filling memory.
+pub const max_answer_bytes = 64 << 10
+const max_queued_bytes = 128 << 10
+
+// A program and its arguments, quoted as in a shell, though no shell runs it.
+pub type CommandLine { words: List<Text> } where words.size > 0
+
+pub CommandLine is Shown {
+  fn text(self) -> Text { shlex.join(@words) }
+}
+
+pub CommandLine is FromText {
+  misfit = "must be a program and its arguments, with every quote closed"
+
+  fn read(text: Str) -> CommandLine? {
+    words = try shlex.split(text)
+    if words.is_empty() { none } else { CommandLine { words } }
+  }
+}
+
+fn CommandLine.command(self) -> Command { exec.any_program(@words[0], @words[1..]) }
+
+// Fails if the program is missing or can't be run.
+pub fn CommandLine.check_exists(self) { exec.check_exists(@command()) }
+
+pub type Event = line(List<u8>) | line_too_long | ended(exec.ExitStatus)
+
+type State = stopped | running | dying
+
+// One life of a calculator. A restart replaces all of this, so nothing carries over.
+unique type Process {
+  state: State,
+  fed_bytes: Size = 0,
+  can_be_fed: Bool = true,
+  unread: List<u8> = [],
+  lines: streams.LineReader = streams.LineReader.new_fail_fast(max_answer_bytes),
+}
+
+// Dropping this kills every calculator.
+pub unique type Processes { children: children.Children<Calculator>, current: List<Process> }
+
+pub fn Processes.new() -> Processes {
+  Processes {
+    children: children.Children<Calculator>.new(max_queued_bytes),
+    current: Calculator.all.map(_ => Process { state: :stopped }),
+  }
+}
+
+pub fn Processes.is_running(self, who: Calculator) -> Bool { @current[Int(who)].state is :running }
+
+// A process that has been killed isn't stopped until it's really gone, along with its locks.
+pub fn Processes.is_stopped(self, who: Calculator) -> Bool { @current[Int(who)].state is :stopped }
+
+// If the program doesn't start, that's reported by an `ended` event.
+pub fn Processes.start(edit self, who: Calculator, command_line: CommandLine, log: Path) {
+  options = exec.Start {
+    input: :pipe,
+    output: :pipe,
+    error: :file(log, :append),
+    // A calculator may be a script, so whatever it has started is killed with it.
+    group: :tree(0s),
+  }
+
+  started = exec.start(command_line.command(), options)
+  if not @children.add(who, started, stop: exec.StopOptions { signal: :kill }) {
+    panic("a calculator is only started when it's stopped")
+  }
+
+  @current[Int(who)] = Process { state: :running }
+}
+
+// There are no more events from this process, even for lines that it has already written.
+pub fn Processes.kill(edit self, who: Calculator) {
+  if not @is_running(who) { return }
+  @children.stop(who)
+  @current[Int(who)] = Process { state: :dying }
+}
+
+// Sends each calculator as much more of the journal as it has room for. If the journal is complete,
+// one that has been sent all of it has its input closed.
+pub fn Processes.feed(edit self, journal: Journal, is_complete: Bool) {
+  for who in Calculator.all {
+    edit process = @current[Int(who)]
+    if process.state is not :running { continue }
+    while process.can_be_fed and process.fed_bytes < journal.size {
+      chunk = journal.chunk_at(process.fed_bytes)
+      match @children.send(who, chunk) {
+        :queued => process.fed_bytes += chunk.size
+        :full | :closed => process.can_be_fed = false
+      }
+    }
+
+    if is_complete and process.fed_bytes == journal.size { @children.close(who) }
+  }
+}
+
+// Waits until there may be an event, or room for more input. A cancel loses nothing.
+pub fn Processes.wait(edit self) { @children.wait() }
+
+// Returns the next thing that `wait` found. A last line with no line ending is never returned, as
+// it may be a figure that a crash cut short.
+pub fn Processes.next(edit self) -> (Calculator, Event)? {
+  loop {
+    for who in Calculator.all {
+      if @current[Int(who)].next_line() is some(event) { return (who, event) }
+    }
+
+    match try @children.next() {
+      :output(who, bytes) => if @is_running(who) { @current[Int(who)].unread.extend(bytes) }
+      :writable(who) => @current[Int(who)].can_be_fed = true
+      :error(_, _) => panic("a calculator's errors go straight to its log")
+      :exited(who, result) => {
+        was_killed = not @is_running(who)
+        @current[Int(who)] = Process { state: :stopped }
+        if not was_killed { return (who, :ended(result.status)) }
+      }
+    }
+  }
+}
+
+fn Process.next_line(edit self) -> Event? {
+  has_line = @lines.next_from_buffer(edit @unread, false) catch _ { return :line_too_long }
+  if has_line { :line(@lines.line()) } else { none }
+}
+
+// Kills them all, and waits until they're gone.
+pub fn Processes.kill_all(take self) { @children.stop_all() }

@@ -1,0 +1,60 @@
+import clock { FakeRandom }
+import exec { FakeExec, FakeStreams, Script, Scripts }
+import net
+import system { Disks, FakeDisk }
+
+with Fs, Disk, Disks, FileInfo, FileControl = FakeDisk.new(),
+  Exec, Scripts = FakeExec.new(),
+  Net = FakeStreams.new(),
+  Random = FakeRandom.new()
+
+fn Processes.start_script(edit self, script: Script) {
+  Exec.register_once("reserves", script)
+  @start(:a, CommandLine.read("reserves --basis 'best estimate'") else panic("it's valid"), "a.log")
+}
+
+// Feeds calculator A the journal until it's gone, and returns the lines that it wrote.
+fn Processes.run_to_end(edit self, journal: Journal) -> List<Text> {
+  var lines = List<Text>()
+  while not @is_stopped(:a) {
+    @feed(journal, is_complete: true)
+    @wait()
+    while @next() is some((_, event)) {
+      if event is :line(line) { lines.push(line.utf8_lossy()) }
+    }
+  }
+
+  lines
+}
+
+test "each life of a calculator is fed the whole journal" {
+  var journal = Journal.create("journal"), processes = Processes.new()
+  journal.append([copy "x".repeat(300_000).bytes, copy "y".bytes])
+  for life in 0..2 {
+    processes.start_script(Script { steps: [:read_to_end] })
+    _ = processes.run_to_end(journal)
+    expect Exec.stdin_of(life) == "1 {"x".repeat(300_000)}\n2 y\n"
+  }
+
+  expect Exec.calls[0] == ["reserves", "--basis", "best estimate"]
+}
+
+test "a line may come in pieces, but one that's never ended is dropped" {
+  var processes = Processes.new()
+  processes.start_script(Script { steps: [:stdout("1 12"), :sleep(1s), :stdout("50\n2 12")] })
+  expect processes.run_to_end(Journal.create("journal")) == ["1 1250"]
+}
+
+test "nothing more is heard from a process once it's killed" {
+  var processes = Processes.new()
+  processes.start_script(Script { steps: [:stdout("1 10\n2 20\n"), :sleep(1h)] })
+  processes.wait()
+  expect processes.next() is some((:a, :line(_)))
+  processes.kill(:a)
+  expect processes.run_to_end(Journal.create("journal")) == []
+  expect Exec.signals.has(:kill)
+}
+
+test "a command line needs a program, and closed quotes" {
+  expect CommandLine.read(each("", "  ", "reserves 'best")) is none
+}
