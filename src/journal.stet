@@ -1,6 +1,8 @@
 // The cases on disk. The file holds exactly the bytes that a calculator is sent, and calculators
 // are fed from nowhere else, so a replay can't differ from the first time through.
 import io
+import streams
+import system
 import ./protocol
 
 const chunk_bytes = 64 << 10
@@ -10,6 +12,7 @@ pub unique type Journal {
   // These count only what has been synced.
   pub readonly case_count: Size = 0,
   pub readonly size: Size = 0,
+  read_back: streams.LineReader = streams.LineReader.new(system.no_limit),
 }
 
 // Fails if the file exists.
@@ -38,4 +41,12 @@ pub fn Journal.chunk_at(self, offset: Size) -> List<u8> {
   require offset < @size
 
   @file.read_exact(offset, min(@size - offset, chunk_bytes)) else fail @file.error(:changed)
+}
+
+// Returns the first case's text, then the second's, and so on.
+pub fn Journal.next_case_text(edit self) -> Text {
+  require @read_back.number < @case_count
+
+  if not @file.next_line(edit @read_back) { fail @file.error(:changed) }
+  protocol.case_text(@read_back.line()).utf8_lossy()
 }

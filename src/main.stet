@@ -1,29 +1,71 @@
-// three-vote --out FOLDER [--cases FILE]
+// three-vote --tolerance AMOUNT --out FOLDER [--cases FILE] A B C
 import cli
 import io
+import ./figure { Tolerance }
 import ./intake { Intake }
-import ./journal { Journal }
+import ./panel { OffenseLimit }
+import ./processes { CommandLine }
 import ./run_folder { RunFolder }
+import ./runner { Plan, Runner }
 
-// Feeds the same cases to three calculators, and accepts the answers that agree.
+const some_flagged: u8 = 1
+const not_started: u8 = 2
+const unfinished: u8 = 3
+
+// Feeds the same cases to three calculators, and accepts the answers that agree. A, B and C are the
+// calculators' command lines. Each reads lines of "NUMBER CASE", and writes lines of "NUMBER
+// FIGURE".
 data Options {
-  cases: cli.File?,  // the cases, one to a line, if they aren't on standard input
-  out: cli.File,     // a new or empty folder for the run's files
+  a: CommandLine,
+  b: CommandLine,
+  c: CommandLine,
+  tolerance: Tolerance,        // the largest difference at which two figures agree
+  out: cli.File,               // a new or empty folder for the run's files
+  cases: cli.File?,            // the cases, one to a line, if they aren't on standard input
+  offenses: OffenseLimit = 3,  // retire a calculator when it has offended this many times
 }
 
-Options is cli.Cli { cases as "--cases FILE", out as "--out FOLDER" }
+Options is cli.Cli {
+  a as "A"
+  b as "B"
+  c as "C"
+  tolerance as "--tolerance AMOUNT"
+  out as "--out FOLDER"
+  cases as "--cases FILE"
+}
 
-fn run(cases: Path?, out: Path) {
-  var intake = Intake.open(cases)
-  var journal = Journal.create(RunFolder.prepare(out).journal())
-  while not intake.has_ended {
-    intake.wait()
-    journal.append(intake.take_cases())
+fn prepare(plan: Plan, cases: Path?, out: Path) -> Runner {
+  intake = Intake.open(cases)
+  Runner.new(plan, intake, RunFolder.prepare(out))
+}
+
+fn run(plan: Plan, cases: Path?, out: Path) -> u8 {
+  // A mistyped name would otherwise leave the whole night's run to the other two.
+  for command in plan.commands {
+    command.check_exists() catch e {
+      return io.report(not_started, "three-vote: can't run {command}: {e}")
+    }
+  }
+
+  runner = prepare(plan, cases, out) catch e { return io.report(not_started, "three-vote: {e}") }
+  outcome = runner.run() catch e { return io.report(unfinished, "three-vote: UNFINISHED: {e}") }
+  Console.print(outcome.summary)
+  if outcome.ending is not :finished {
+    unfinished
+  } else if outcome.flagged > 0 {
+    some_flagged
+  } else {
+    0
   }
 }
 
 fn main() -> u8 {
   options = cli.read<Options>("three-vote") catch e { return cli.report(e) }
-  run(options.cases?.path(), options.out.path()) catch e { return io.report(2, "three-vote: {e}") }
-  0
+  plan = Plan {
+    commands: [options.a, options.b, options.c],
+    tolerance: options.tolerance,
+    max_offenses: options.offenses,
+  }
+
+  run(plan, options.cases?.path(), options.out.path())
 }

@@ -1,28 +1,136 @@
-// These tests run the real main on a simulated machine.
+// These tests run the real main on a simulated machine, with simulated calculators.
+import exec
+import io
+import tasks
 import server/scenarios { CommandResult, read_file, run_command, write_file }
 
-fn with_machine(scene: fn()) { scenarios.run(main, autostart: false, scene) }
+// A calculator with state. A case is a number, and its answer is the total so far. The arguments
+// are its own name, its milliseconds for each case, and then mishaps such as "3:crash". A mishap
+// happens in one life only, unless it's listed again.
+fn running_total() {
+  arguments = Env.args().map(argument => Text("{argument}"))
+  life_file: Path = "./{arguments[0]}.lives"
+  life = io.read_text(life_file).size catch io.Error { reason: :missing, .. } { 0 }
+  io.save(life_file, "x".repeat(life + 1))
+  pace = Duration.from_ms(arguments[1].to_int() else panic("the pace is a number"))
+  (mishap_case, mishap) = (arguments.get(life + 2) else "").cut(':')
 
-test "cases are numbered and journaled, without blank lines or Windows line endings"
-    with scenarios {
+  var total = 0
+  input = io.stdin()
+  input.each_line(line => {
+    (number, amount) = line.utf8_lossy().cut(' ')
+    _ = tasks.sleep(pace)
+    total += amount?.to_int() else panic("a case is a number")
+    match if number == mishap_case { mishap else "" } else { "" } {
+      "" => {}
+      "crash" => fail io.error("core", :invalid)
+      "skip" => return
+      "chatter" => io.write_stdout("warning: low memory\n")
+      "flood" => io.write_stdout("9".repeat(100_000))
+      drift => total += drift.to_int() else panic("any other mishap is an error in the total")
+    }
+
+    io.write_stdout("{number} {total}\n")
+  })
+}
+
+fn calculator_main(_name: Str) -> u8 {
+  running_total() catch _ { return 9 }
+  0
+}
+
+fn with_machine(scene: fn()) {
+  scenarios.run(main, autostart: false, other_programs: calculator_main, scene)
+}
+
+fn arguments(a: Str, b: Str, c: Str) -> Text {
+  "--tolerance 1 --out run 'total A {a}' 'total B {b}' 'total C {c}'"
+}
+
+// Runs `count` cases, whose right answers are 10, 20, 30 and so on.
+fn run_cases(count: Size, a: Str, b: Str, c: Str) -> CommandResult {
+  run_command(arguments(a, b, c), input: "10\n".repeat(count))
+}
+
+fn lines_of(path: Str) -> List<Text> {
+  (read_file(path) else panic("{path} is missing")).lines().map(line => Text(line))
+}
+
+// The report's lines, without the summary.
+fn incidents() -> List<Text> {
+  lines_of("run/report.txt").filter(line => line.starts_with("case "))
+}
+
+fn lives(name: Str) -> Int { read_file("{name}.lives")?.size else 0 }
+
+fn expect_right_figures(count: Size) {
+  rows = lines_of("run/results.csv")
+  expect rows.size == count + 1
+  for number in 1..=count {
+    expect rows[number].starts_with("{number},accepted,{number * 10},")
+  }
+}
+
+test "three calculators that agree" with scenarios {
   with_machine(() => {
-    write_file("cases", "\u{feff}add 5\r\n\r\n  \nadd 7")
-    expect run_command("--cases cases --out run").exit_code == 0
-    expect read_file("run/journal") == "1 add 5\n2 add 7\n"
+    write_file("cases", "\u{feff}5\r\n\r\n  \n7")
+    result = run_command("--cases cases {arguments("0", "300", "20 2:+1")}")
+    summary = """
+      Finished: 2 cases decided
+      Tolerance: 1
+      Accepted: 2 (0 without a third vote)
+      Flagged: 0
+      A: 0 offenses
+      B: 0 offenses
+      C: 0 offenses
+
+      """
+    expect result == CommandResult { stdout: summary } and read_file("run/report.txt") == summary
+    expect read_file("run/journal") == "1 5\n2 7\n"
+    expect lines_of("run/results.csv") == [
+      "case,status,figure,agreed,dissented,A,B,C,input",
+      "1,accepted,5,A B C,,5,5,5,5",
+      "2,accepted,12,A B C,,12,12,13,7",
+    ]
+  })
+}
+
+test "no cases make an empty table" with scenarios {
+  with_machine(() => {
+    expect run_cases(0, "0", "0", "0").exit_code == 0
+    expect_right_figures(0)
+  })
+}
+
+test "a dissenter is restarted and replayed, and then votes again" with scenarios {
+  with_machine(() => {
+    expect run_cases(8, "1000", "1000", "0 3:+50").exit_code == 0
+    expect_right_figures(8)
+    expect incidents() == [
+      "case 3: C dissented (A: 30, B: 30, C: 80). Offense 1 of 3, so it's restarted.",
+      "case 4: C has caught up, and votes again.",
+    ]
+    expect lines_of("run/results.csv")[8] == "8,accepted,80,A B C,,80,80,80,10"
+    expect (lives("A"), lives("B"), lives("C")) == (1, 1, 2)
   })
 }
 
 test "a run never overwrites an earlier one" with scenarios {
   with_machine(() => {
-    expect run_command("--out run", input: "add 5\n").exit_code == 0
-    expect run_command("--out run", input: "add 7\n").exit_code == 2
-    expect read_file("run/journal") == "1 add 5\n"
+    expect run_cases(1, "0", "0", "0").exit_code == 0
+    expect run_cases(2, "0", "0", "0").exit_code == 2
+    expect read_file("run/journal") == "1 10\n"
+    expect_right_figures(1)
   })
 }
 
-test "a missing file of cases is refused" with scenarios {
+test "a missing file or calculator is refused before anything is written" with scenarios {
   with_machine(() => {
-    expect run_command("--cases nowhere --out run")
+    expect run_command("--cases nowhere {arguments("0", "0", "0")}")
       == CommandResult { exit_code: 2, stderr: "three-vote: \"nowhere\": no such file or folder\n" }
+    Exec.only_scripts = true
+    expect run_command("--tolerance 1 --out run x y z")
+      == CommandResult { exit_code: 2, stderr: "three-vote: can't run x: no such file or folder\n" }
+    expect read_file("run/journal") is none
   })
 }

@@ -1,4 +1,5 @@
 // What the actuary reads: the rows of results.csv, and the lines of report.txt.
+import exec
 import printf
 import ./panel { Panel, Ruling }
 import ./vote { Agreement, Ballots, Calculator }
@@ -45,6 +46,34 @@ pub fn disagreement(ruling: Ruling, panel: Panel) -> Text? {
   }
 
   "case {ruling.case_number}: {finding}"
+}
+
+// An offense other than dissent.
+pub type Fault = ended(exec.ExitStatus) | out_of_turn(List<u8>) | line_too_long
+
+// `panel` is as it was just after the calculator was punished.
+pub fn offense(case_number: Int, who: Calculator, fault: Fault, panel: Panel) -> Text {
+  deed = match fault {
+    :ended(:exited(code)) => "exited with code {code}"
+    :ended(:killed(signal)) => "was killed by signal {signal}"
+    :ended(:not_runnable) => "couldn't be started, as it isn't a program"
+    :ended(:failed(reason)) => "couldn't be started: {reason}"
+    :ended(:needs_terminal) => "tried to use the terminal"
+    :ended(:timed_out | :too_large | :canceled) => "was stopped"
+    :out_of_turn(line) => "wrote \"{excerpt(line)}\", which isn't an answer to this case"
+    :line_too_long => "wrote a line that's too long to be an answer"
+  }
+
+  "case {case_number}: {who.label} {deed}. {penalty(who, panel)}"
+}
+
+fn excerpt(line: [u8]) -> Text {
+  text = printf.replace_control_chars(line.utf8_lossy())
+  if text.size <= 80 { text } else { "{text.first_bytes(80)}..." }
+}
+
+pub fn return_to_voting(case_number: Int, who: Calculator) -> Text {
+  "case {case_number}: {who.label} has caught up, and votes again."
 }
 
 fn answers(ballots: Ballots) -> Text {

@@ -1,5 +1,6 @@
 // The folder in which one run keeps its files.
 import io
+import ./vote { Calculator }
 
 pub type RunFolder { top: Path }
 
@@ -11,3 +12,7 @@ pub fn RunFolder.prepare(top: Path) -> RunFolder {
 }
 
 pub fn RunFolder.journal(self) -> Path { "{@top}/journal" }
+pub fn RunFolder.partial_results(self) -> Path { "{@top}/results.partial.csv" }
+pub fn RunFolder.results(self) -> Path { "{@top}/results.csv" }
+pub fn RunFolder.report(self) -> Path { "{@top}/report.txt" }
+pub fn RunFolder.log(self, who: Calculator) -> Path { "{@top}/{who.label}.log" }

@@ -1,0 +1,149 @@
+// The event loop, which joins the input, the journal, the processes and the panel.
+import tasks
+import ./figure { Tolerance }
+import ./intake { Intake }
+import ./journal { Journal }
+import ./panel { OffenseLimit, Panel }
+import ./processes { CommandLine, Event, Processes }
+import ./protocol { Answer }
+import ./records { Records }
+import ./report { Fault, Tally }
+import ./run_folder { RunFolder }
+import ./vote { Calculator }
+
+// No more input is read while this many cases are undecided. That limits how far a fast calculator
+// can run ahead, and so how many of its answers are held in memory.
+const max_undecided = 10_000
+
+pub data Plan { commands: [CommandLine; 3], tolerance: Tolerance, max_offenses: OffenseLimit }
+
+pub table Ending | description: Str {
+  finished       | "Finished"
+  no_quorum      | "UNFINISHED, as two calculators were retired"
+}
+
+pub data Outcome { ending: Ending, flagged: Size, summary: Text }
+
+pub unique type Runner {
+  plan: Plan,
+  folder: RunFolder,
+  intake: Intake,
+  journal: Journal,
+  records: Records,
+  panel: Panel,
+  processes: Processes = Processes.new(),
+  tally: Tally = Tally.new(),
+  // Those that haven't voted since their last offense.
+  replaying: Set<Calculator> = Set(),
+}
+
+pub fn Runner.new(plan: Plan, take intake: Intake, folder: RunFolder) -> Runner {
+  // Of two runs that both found the folder empty, only one can create the journal.
+  journal = Journal.create(folder.journal())
+  records = Records.create(folder)
+  panel = Panel.new(plan.tolerance, plan.max_offenses)
+  Runner { plan, folder, intake, journal, records, panel }
+}
+
+pub fn Runner.run(take self) -> Outcome {
+  ending = @decide_cases()
+  if ending is :finished { @records.publish() }
+
+  decided = @panel.decided.with_noun("case", "cases")
+  summary = "{ending.description}: {decided} decided\n{@tally.summary(@panel)}"
+  @records.add_note(summary)
+  @records.sync()
+
+  (take @processes).kill_all()
+  Outcome { ending, flagged: @tally.flagged, summary }
+}
+
+fn Runner.decide_cases(edit self) -> Ending {
+  loop {
+    if @panel.decided == @panel.posed {
+      if @intake.has_ended { return :finished }
+    } else if not @panel.has_quorum() {
+      return :no_quorum
+    }
+
+    @start_calculators()
+    @processes.feed(@journal, is_complete: @intake.has_ended)
+    @wait()
+    @journal_new_cases()
+    while @processes.next() is some((who, event)) { @handle(who, event) }
+    @record_rulings()
+  }
+}
+
+fn Runner.start_calculators(edit self) {
+  for who in Calculator.all {
+    if @processes.is_stopped(who) and not @panel.is_retired(who) and not @has_answered_all(who) {
+      @processes.start(who, @plan.commands[Int(who)], @folder.log(who))
+    }
+  }
+}
+
+fn Runner.has_answered_all(self, who: Calculator) -> Bool {
+  @intake.has_ended and @panel.next_case(who) > @panel.posed
+}
+
+fn Runner.wait(edit self) {
+  if @intake.has_ended or @panel.posed - @panel.decided >= max_undecided {
+    @processes.wait()
+  } else {
+    // The intake goes first, so a replay that always has output ready can't starve it.
+    tasks.cancel_when_with(edit @intake, () => @processes.wait(), (edit intake) => intake.wait())
+  }
+}
+
+fn Runner.journal_new_cases(edit self) {
+  cases = @intake.take_cases()
+  @journal.append(cases)
+  @panel.pose(cases.size)
+}
+
+fn Runner.handle(edit self, who: Calculator, event: Event) {
+  // After its last answer, a calculator may print what it likes and end as it likes.
+  if @has_answered_all(who) { return }
+  match event {
+    :line(line) => @hear(who, line)
+    :line_too_long => @punish(who, :line_too_long)
+    :ended(status) => @punish(who, :ended(status))
+  }
+}
+
+fn Runner.hear(edit self, who: Calculator, line: [u8]) {
+  case_number = @panel.next_case(who)
+  heard = if Answer.parse(line) is some(answer) { @panel.hear(who, answer) } else { :out_of_turn }
+  match heard {
+    :voted => if @replaying.swap_remove(who) {
+      @records.add_note(report.return_to_voting(case_number, who))
+    }
+    :replayed => {}
+    :out_of_turn => @punish(who, :out_of_turn(line))
+  }
+}
+
+fn Runner.punish(edit self, who: Calculator, fault: Fault) {
+  case_number = @panel.next_case(who)
+  @panel.punish(who)
+  @records.add_note(report.offense(case_number, who, fault, @panel))
+  @kill_offender(who)
+}
+
+// Once it's gone, `start_calculators` starts it again, unless it's retired.
+fn Runner.kill_offender(edit self, who: Calculator) {
+  @processes.kill(who)
+  @replaying.add(who)
+}
+
+fn Runner.record_rulings(edit self) {
+  while @panel.next_ruling() is some(ruling) {
+    @tally.add(ruling)
+    @records.add_row(report.result_row(ruling, @journal.next_case_text()))
+    if report.disagreement(ruling, @panel) is some(note) { @records.add_note(note) }
+    if ruling.verdict.dissenter() is some(who) { @kill_offender(who) }
+  }
+
+  @records.flush()
+}
