@@ -32,6 +32,11 @@ fn running_total() {
 
     io.write_stdout("{number} {total}\n")
   })
+
+  if mishap_case == "end" {
+    io.write_stdout("goodbye\n{"9".repeat(100_000)}")
+    fail io.error("core", :invalid)
+  }
 }
 
 fn calculator_main(_name: Str) -> u8 {
@@ -112,6 +117,79 @@ test "a dissenter is restarted and replayed, and then votes again" with scenario
     ]
     expect lines_of("run/results.csv")[8] == "8,accepted,80,A B C,,80,80,80,10"
     expect (lives("A"), lives("B"), lives("C")) == (1, 1, 2)
+  })
+}
+
+table Mishap | deed: Str {
+  crash      | "exited with code 9"
+  skip       | `wrote "4 40", which isn't an answer to this case`
+  chatter    | `wrote "warning: low memory", which isn't an answer to this case`
+  flood      | "wrote a line that's too long to be an answer"
+}
+
+test "one that crashes or garbles its output is restarted too" with scenarios {
+  mishap = each(Mishap.all)
+  with_machine(() => {
+    expect run_cases(8, "1000", "0 3:{mishap.name}", "1000").exit_code == 0
+    expect_right_figures(8)
+    expect incidents() == [
+      "case 3: B {mishap.deed}. Offense 1 of 3, so it's restarted.",
+      "case 3: B has caught up, and votes again.",
+    ]
+  })
+}
+
+test "what a calculator does after its last answer isn't an offense" with scenarios {
+  with_machine(() => {
+    expect run_cases(3, "1000", "0 end:noise", "1000").exit_code == 0
+    expect incidents() == [] and lives("B") == 1
+  })
+}
+
+test "a borderline case is flagged, and nobody is restarted" with scenarios {
+  with_machine(() => {
+    expect run_cases(2, "0 2:-1", "0", "0 2:+1").exit_code == 1
+    expect lines_of("run/results.csv")[2] == "2,flagged,,,,19,20,21,10"
+    expect incidents() == [
+      "case 2: flagged, as the middle answer agrees with two that disagree (A: 19, B: 20, C: 21).",
+    ]
+    expect (lives("A"), lives("B"), lives("C")) == (1, 1, 1)
+  })
+}
+
+test "the other two don't wait for a replay, unless they disagree" with scenarios {
+  with_machine(() => {
+    expect run_cases(6, "0 5:+50", "0", "5000 2:+50").exit_code == 0
+    expect_right_figures(6)
+    expect lines_of("run/results.csv")[2..] == [
+      "2,accepted,20,A B,C,20,20,70,10",
+      "3,accepted,30,A B,,30,30,,10",
+      "4,accepted,40,A B,,40,40,,10",
+      "5,accepted,50,B C,A,100,50,50,10",
+      "6,accepted,60,A B C,,60,60,60,10",
+    ]
+  })
+}
+
+test "a repeat offender is retired, even if it only crashes in its replays" with scenarios {
+  with_machine(() => {
+    result = run_cases(8, "0 2:+50 1:crash 1:crash", "1000", "1000")
+    expect result.exit_code == 0 and result.stdout.contains("A: 3 offenses, retired")
+    expect_right_figures(8)
+    expect incidents().last() == "case 1: A exited with code 9. Offense 3 of 3, so it's retired."
+    expect lives("A") == 3
+  })
+}
+
+test "a run stops unfinished when two are retired, and keeps what was decided" with scenarios {
+  with_machine(() => {
+    command = "--offenses 1 {arguments("0 2:crash", "0 3:crash", "1000")}"
+    result = run_command(command, input: "10\n".repeat(4))
+    expect result.exit_code == 3
+    expect result.stdout.starts_with("UNFINISHED, as two calculators were retired: 2 cases decided")
+    expect read_file("run/results.csv") is none
+    expect lines_of("run/results.partial.csv")[1..]
+      == ["1,accepted,10,A B C,,10,10,10,10", "2,accepted,20,B C,,,20,20,10"]
   })
 }
 

@@ -111,7 +111,9 @@ pub fn Processes.wait(edit self) { @children.wait() }
 pub fn Processes.next(edit self) -> (Calculator, Event)? {
   loop {
     for who in Calculator.all {
-      if @current[Int(who)].next_line() is some(event) { return (who, event) }
+      event = @current[Int(who)].next_line() else continue
+      if event is :line_too_long { @kill(who) }  // Its output can't be read past that.
+      return (who, event)
     }
 
     match try @children.next() {
