@@ -22,8 +22,11 @@ data Options {
   tolerance: Tolerance,        // the largest difference at which two figures agree
   out: cli.File,               // a new or empty folder for the run's files
   cases: cli.File?,            // the cases, one to a line, if they aren't on standard input
+  timeout: Timeout = 1m,       // how long to wait for each answer
   offenses: OffenseLimit = 3,  // retire a calculator when it has offended this many times
 }
+
+type Timeout = Duration where it > 0s, "must be more than 0s"
 
 Options is cli.Cli {
   a as "A"
@@ -64,6 +67,7 @@ fn main() -> u8 {
   plan = Plan {
     commands: [options.a, options.b, options.c],
     tolerance: options.tolerance,
+    timeout: options.timeout,
     max_offenses: options.offenses,
   }
 

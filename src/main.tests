@@ -2,7 +2,7 @@
 import exec
 import io
 import tasks
-import server/scenarios { CommandResult, read_file, run_command, write_file }
+import server/scenarios { CommandResult, read_file, run_command, start_command, wait, write_file }
 
 // A calculator with state. A case is a number, and its answer is the total so far. The arguments
 // are its own name, its milliseconds for each case, and then mishaps such as "3:crash". A mishap
@@ -24,6 +24,7 @@ fn running_total() {
     match if number == mishap_case { mishap else "" } else { "" } {
       "" => {}
       "crash" => fail io.error("core", :invalid)
+      "stall" => _ = tasks.sleep(24h)
       "skip" => return
       "chatter" => io.write_stdout("warning: low memory\n")
       "flood" => io.write_stdout("9".repeat(100_000))
@@ -34,6 +35,8 @@ fn running_total() {
   })
 
   if mishap_case == "end" {
+    _ = tasks.sleep(if mishap == "stall" { 24h } else { 10s })
+    io.save("./{arguments[0]}.closed", "")
     io.write_stdout("goodbye\n{"9".repeat(100_000)}")
     fail io.error("core", :invalid)
   }
@@ -143,6 +146,50 @@ test "what a calculator does after its last answer isn't an offense" with scenar
   with_machine(() => {
     expect run_cases(3, "1000", "0 end:noise", "1000").exit_code == 0
     expect incidents() == [] and lives("B") == 1
+  })
+}
+
+test "one that stalls is restarted, and the cases that waited for it go on without it"
+    with scenarios {
+  with_machine(() => {
+    expect run_cases(8, "9000", "0 3:stall", "9000").exit_code == 0
+    expect_right_figures(8)
+    expect incidents() == [
+      "case 3: B gave no answer in 60s. Offense 1 of 3, so it's restarted.",
+      "case 7: B has caught up, and votes again.",
+    ]
+  })
+}
+
+test "a calculator gets time to end by itself, but not forever" with scenarios {
+  with_machine(() => {
+    process = start_command(arguments("0 end:noise", "0 end:stall", "0"), piped_input: "10\n")
+    expect process.wait_for_exit(70s) == 0
+    expect read_file("A.closed") is not none and read_file("B.closed") is none
+  })
+}
+
+test "the timeout is for each answer, and not for the run or a replay" with scenarios {
+  with_machine(() => {
+    expect run_cases(5, "50000", "0", "50000 4:+50").exit_code == 0
+    expect incidents().size == 1
+    expect_right_figures(5)
+  })
+}
+
+test "results stream out as cases come in, and a pause in the input isn't a stall" with scenarios {
+  with_machine(() => {
+    process = start_command(arguments("0", "0", "0 2:stall"))
+    process.type_text("10\n1")
+    wait(1h)
+    expect lines_of("run/results.partial.csv").size == 2 and incidents() == []
+
+    process.type_text("0\n")
+    wait(5m)
+    expect incidents()[0] == "case 2: C gave no answer in 60s. Offense 1 of 3, so it's restarted."
+    process.close_input()
+    expect process.wait_for_exit(10s) == 0
+    expect_right_figures(2)
   })
 }
 

@@ -4,6 +4,7 @@ import children
 import exec
 import shlex
 import streams
+import tasks
 import ./journal { Journal }
 import ./vote { Calculator }
 
@@ -132,6 +133,14 @@ pub fn Processes.next(edit self) -> (Calculator, Event)? {
 fn Process.next_line(edit self) -> Event? {
   has_line = @lines.next_from_buffer(edit @unread, false) catch _ { return :line_too_long }
   if has_line { :line(@lines.line()) } else { none }
+}
+
+// Waits until they've all ended or the task is canceled, and discards what they write.
+pub fn Processes.wait_for_exits(edit self) {
+  while not @children.is_empty() and not tasks.is_canceled() {
+    @wait()
+    while @next() is not none {}
+  }
 }
 
 // Kills them all, and waits until they're gone.

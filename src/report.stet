@@ -49,7 +49,7 @@ pub fn disagreement(ruling: Ruling, panel: Panel) -> Text? {
 }
 
 // An offense other than dissent.
-pub type Fault = ended(exec.ExitStatus) | out_of_turn(List<u8>) | line_too_long
+pub type Fault = ended(exec.ExitStatus) | out_of_turn(List<u8>) | line_too_long | stalled(Duration)
 
 // `panel` is as it was just after the calculator was punished.
 pub fn offense(case_number: Int, who: Calculator, fault: Fault, panel: Panel) -> Text {
@@ -61,6 +61,7 @@ pub fn offense(case_number: Int, who: Calculator, fault: Fault, panel: Panel) ->
     :ended(:needs_terminal) => "tried to use the terminal"
     :ended(:timed_out | :too_large | :canceled) => "was stopped"
     :out_of_turn(line) => "wrote \"{excerpt(line)}\", which isn't an answer to this case"
+    :stalled(timeout) => "gave no answer in {timeout}"
     :line_too_long => "wrote a line that's too long to be an answer"
   }
 

@@ -15,7 +15,12 @@ import ./vote { Calculator }
 // can run ahead, and so how many of its answers are held in memory.
 const max_undecided = 10_000
 
-pub data Plan { commands: [CommandLine; 3], tolerance: Tolerance, max_offenses: OffenseLimit }
+pub data Plan {
+  commands: [CommandLine; 3],
+  tolerance: Tolerance,
+  timeout: Duration,
+  max_offenses: OffenseLimit,
+}
 
 pub table Ending | description: Str {
   finished       | "Finished"
@@ -35,6 +40,8 @@ pub unique type Runner {
   tally: Tally = Tally.new(),
   // Those that haven't voted since their last offense.
   replaying: Set<Calculator> = Set(),
+  // How long each calculator's next answer has been waited for.
+  waited: [Duration; 3] = [0s; 3],
 }
 
 pub fn Runner.new(plan: Plan, take intake: Intake, folder: RunFolder) -> Runner {
@@ -54,6 +61,7 @@ pub fn Runner.run(take self) -> Outcome {
   @records.add_note(summary)
   @records.sync()
 
+  if ending is :finished { @let_calculators_exit() }
   (take @processes).kill_all()
   Outcome { ending, flagged: @tally.flagged, summary }
 }
@@ -71,6 +79,7 @@ fn Runner.decide_cases(edit self) -> Ending {
     @wait()
     @journal_new_cases()
     while @processes.next() is some((who, event)) { @handle(who, event) }
+    @punish_stalls()
     @record_rulings()
   }
 }
@@ -87,7 +96,23 @@ fn Runner.has_answered_all(self, who: Calculator) -> Bool {
   @intake.has_ended and @panel.next_case(who) > @panel.posed
 }
 
+fn Runner.owes_answer(self, who: Calculator) -> Bool {
+  @processes.is_running(who) and @panel.next_case(who) <= @panel.posed
+}
+
+// Only the time that's spent here counts toward a stall, so that a slow disk, which holds up the
+// runner, isn't blamed on a calculator.
 fn Runner.wait(edit self) {
+  debtors = Calculator.all.filter(who => @owes_answer(who))
+  time_left = debtors.map(who => @plan.timeout - @waited[Int(who)]).min() else forever
+
+  start = Clock.monotonic()
+  tasks.limit_waits(time_left, () => @wait_for_event())
+  elapsed = Clock.monotonic() - start
+  for who in debtors { @waited[Int(who)] += elapsed }
+}
+
+fn Runner.wait_for_event(edit self) {
   if @intake.has_ended or @panel.posed - @panel.decided >= max_undecided {
     @processes.wait()
   } else {
@@ -113,6 +138,7 @@ fn Runner.handle(edit self, who: Calculator, event: Event) {
 }
 
 fn Runner.hear(edit self, who: Calculator, line: [u8]) {
+  @waited[Int(who)] = 0s
   case_number = @panel.next_case(who)
   heard = if Answer.parse(line) is some(answer) { @panel.hear(who, answer) } else { :out_of_turn }
   match heard {
@@ -121,6 +147,12 @@ fn Runner.hear(edit self, who: Calculator, line: [u8]) {
     }
     :replayed => {}
     :out_of_turn => @punish(who, :out_of_turn(line))
+  }
+}
+
+fn Runner.punish_stalls(edit self) {
+  for who in Calculator.all {
+    if @waited[Int(who)] >= @plan.timeout { @punish(who, :stalled(@plan.timeout)) }
   }
 }
 
@@ -135,6 +167,7 @@ fn Runner.punish(edit self, who: Calculator, fault: Fault) {
 fn Runner.kill_offender(edit self, who: Calculator) {
   @processes.kill(who)
   @replaying.add(who)
+  @waited[Int(who)] = 0s
 }
 
 fn Runner.record_rulings(edit self) {
@@ -146,4 +179,15 @@ fn Runner.record_rulings(edit self) {
   }
 
   @records.flush()
+}
+
+// A calculator may have files of its own to finish once its input ends, so it gets one more timeout
+// for that. A replay that's still going is of no more use.
+fn Runner.let_calculators_exit(edit self) {
+  for who in Calculator.all {
+    if not @has_answered_all(who) { @processes.kill(who) }
+  }
+
+  @processes.feed(@journal, is_complete: true)
+  tasks.limit_waits(@plan.timeout, () => @processes.wait_for_exits())
 }
