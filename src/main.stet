@@ -1,6 +1,7 @@
 // three-vote --tolerance AMOUNT --out FOLDER [--cases FILE] A B C
 import cli
 import io
+import sockets
 import ./figure { Tolerance }
 import ./intake { Intake }
 import ./panel { OffenseLimit }
@@ -11,6 +12,9 @@ import ./runner { Plan, Runner }
 const some_flagged: u8 = 1
 const not_started: u8 = 2
 const unfinished: u8 = 3
+
+// How long a run has, after a signal, to close its records and see its calculators gone.
+const shutdown_time = 30s
 
 // Feeds the same cases to three calculators, and accepts the answers that agree. A, B and C are the
 // calculators' command lines. Each reads lines of "NUMBER CASE", and writes lines of "NUMBER
@@ -71,5 +75,10 @@ fn main() -> u8 {
     max_offenses: options.offenses,
   }
 
-  run(plan, options.cases?.path(), options.out.path())
+  (exit_code, received) = sockets.until_signal([:int, :term, :hup], shutdown_time, () => {
+    run(plan, options.cases?.path(), options.out.path())
+  })
+
+  if received is some(signal) { Signals.exit_with_signal(signal) }
+  exit_code
 }

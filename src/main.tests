@@ -240,6 +240,18 @@ test "a run stops unfinished when two are retired, and keeps what was decided" w
   })
 }
 
+test "a signal ends a run, and the report says that it's unfinished" with scenarios {
+  with_machine(() => {
+    process = start_command(arguments("0", "0", "4000"), piped_input: "10\n".repeat(5))
+    wait(10s)
+    process.signal(:term)
+    expect process.wait_for_exit(1s) == 143
+    expect lines_of("run/report.txt")[0]
+      == "UNFINISHED, as the run was interrupted: 2 cases decided"
+    expect lines_of("run/results.partial.csv").size == 3 and read_file("run/results.csv") is none
+  })
+}
+
 test "a run never overwrites an earlier one" with scenarios {
   with_machine(() => {
     expect run_cases(1, "0", "0", "0").exit_code == 0

@@ -25,6 +25,7 @@ pub data Plan {
 pub table Ending | description: Str {
   finished       | "Finished"
   no_quorum      | "UNFINISHED, as two calculators were retired"
+  interrupted    | "UNFINISHED, as the run was interrupted"
 }
 
 pub data Outcome { ending: Ending, flagged: Size, summary: Text }
@@ -52,36 +53,52 @@ pub fn Runner.new(plan: Plan, take intake: Intake, folder: RunFolder) -> Runner 
   Runner { plan, folder, intake, journal, records, panel }
 }
 
+// Runs until every case is decided, no more can be, or the task is canceled. Only the waits notice
+// a cancel, so that it never leaves a case decided but not recorded.
 pub fn Runner.run(take self) -> Outcome {
   ending = @decide_cases()
-  if ending is :finished { @records.publish() }
-
-  decided = @panel.decided.with_noun("case", "cases")
-  summary = "{ending.description}: {decided} decided\n{@tally.summary(@panel)}"
-  @records.add_note(summary)
-  @records.sync()
-
+  summary = tasks.uncanceled(forever, () => @close_records(ending))
   if ending is :finished { @let_calculators_exit() }
   (take @processes).kill_all()
   Outcome { ending, flagged: @tally.flagged, summary }
 }
 
 fn Runner.decide_cases(edit self) -> Ending {
-  loop {
-    if @panel.decided == @panel.posed {
-      if @intake.has_ended { return :finished }
-    } else if not @panel.has_quorum() {
-      return :no_quorum
-    }
-
-    @start_calculators()
-    @processes.feed(@journal, is_complete: @intake.has_ended)
+  while not tasks.is_canceled() {
+    if tasks.uncanceled(forever, () => @step()) is some(ending) { return ending }
     @wait()
-    @journal_new_cases()
-    while @processes.next() is some((who, event)) { @handle(who, event) }
-    @punish_stalls()
-    @record_rulings()
   }
+
+  :interrupted
+}
+
+// Acts on all that the last wait found, and says if that ends the run.
+fn Runner.step(edit self) -> Ending? {
+  @journal_new_cases()
+  while @processes.next() is some((who, event)) { @handle(who, event) }
+  @punish_stalls()
+  @record_rulings()
+
+  if @panel.decided == @panel.posed {
+    if @intake.has_ended { return :finished }
+  } else if not @panel.has_quorum() {
+    return :no_quorum
+  }
+
+  @start_calculators()
+  @processes.feed(@journal, is_complete: @intake.has_ended)
+  none
+}
+
+// Ends the report with a summary, and returns that.
+fn Runner.close_records(edit self, ending: Ending) -> Text {
+  if ending is :finished { @records.publish() }
+
+  decided = @panel.decided.with_noun("case", "cases")
+  summary = "{ending.description}: {decided} decided\n{@tally.summary(@panel)}"
+  @records.add_note(summary)
+  @records.sync()
+  summary
 }
 
 fn Runner.start_calculators(edit self) {
@@ -188,6 +205,6 @@ fn Runner.let_calculators_exit(edit self) {
     if not @has_answered_all(who) { @processes.kill(who) }
   }
 
-  @processes.feed(@journal, is_complete: true)
+  tasks.uncanceled(forever, () => @processes.feed(@journal, is_complete: true))
   tasks.limit_waits(@plan.timeout, () => @processes.wait_for_exits())
 }
