@@ -2,7 +2,9 @@
 import exec
 import io
 import tasks
-import server/scenarios { CommandResult, read_file, run_command, start_command, wait, write_file }
+import server/scenarios {
+  CommandResult, power_loss, read_file, run_command, start_command, wait, write_file,
+}
 
 // A calculator with state. A case is a number, and its answer is the total so far. The arguments
 // are its own name, its milliseconds for each case, and then mishaps such as "3:crash". A mishap
@@ -269,5 +271,73 @@ test "a missing file or calculator is refused before anything is written" with s
     expect run_command("--tolerance 1 --out run x y z")
       == CommandResult { exit_code: 2, stderr: "three-vote: can't run x: no such file or folder\n" }
     expect read_file("run/journal") is none
+  })
+}
+
+test "of two runs that start in one folder at once, only one goes ahead" with scenarios {
+  with_machine(() => {
+    codes = simulate(only: [], () => tasks.map([2, 3], n => run_cases(n, "0", "0", "0").exit_code))
+    expect codes == [0, 2] or codes == [2, 0]
+    expect_right_figures(if codes[0] == 0 { 2 } else { 3 })
+  })
+}
+
+test "whatever fails, results.csv is complete or isn't there" with scenarios {
+  with_machine(() => {
+    result = simulate(() => run_cases(3, "0", "0", "0 2:+50"))
+    power_loss()
+    says_finished = (read_file("run/report.txt") else "").contains("Finished")
+    if result.exit_code == 0 or says_finished or read_file("run/results.csv") is not none {
+      expect read_file("run/journal") == "1 10\n2 10\n3 10\n"
+      expect lines_of("run/results.csv").map(row => Text(row.cut(',').0)) == ["case", "1", "2", "3"]
+    }
+  })
+}
+
+type CaseNumber = Int where 1 <= it <= 6
+type Trouble = crash | stall | skip | chatter | drift
+type Troubles = List<(CaseNumber, Trouble)> where it.size <= 3
+
+table Pace | milliseconds: Int {
+  instant  | 0
+  brisk    | 700
+  slow     | 20_000
+}
+
+// Each calculator drifts by its own amount, so that two wrong ones never agree.
+fn behavior(pace: Pace, troubles: Troubles, drift: Int) -> Text {
+  mishaps = troubles.map(((number, trouble)) => {
+    if trouble is :drift { "{number}:+{drift}" } else { "{number}:{trouble.name}" }
+  })
+
+  "{pace.milliseconds} {mishaps.join(" ")}"
+}
+
+test "however all three misbehave, no figure is wrong and no result is repeated" (
+  paces: [Pace; 3],
+  troubles: [Troubles; 3],
+) with scenarios {
+  with_machine(() => {
+    result = run_cases(
+      6,
+      behavior(paces[0], troubles[0], drift: 100),
+      behavior(paces[1], troubles[1], drift: 200),
+      behavior(paces[2], troubles[2], drift: 300),
+    )
+
+    is_finished = result.exit_code != 3
+    rows = lines_of(if is_finished { "run/results.csv" } else { "run/results.partial.csv" })
+    expect if is_finished { rows.size == 7 } else { result.stdout.count(", retired") >= 2 }
+    for number in 1..rows.size {
+      expect rows[number].starts_with("{number},accepted,{number * 10},")
+        or rows[number].starts_with("{number},flagged,,")
+    }
+
+    // One that behaves is never restarted, and two that behave get every case accepted.
+    for index, name in ["A", "B", "C"] {
+      if troubles[index].is_empty() { expect lives(name) == 1 }
+    }
+
+    if troubles.count(list => list.is_empty()) >= 2 { expect result.exit_code == 0 }
   })
 }
