@@ -1,7 +1,117 @@
 #!/bin/sh
-# Tests the built program, $PROGRAM. It runs in an empty folder.
+# Tests the built program, $PROGRAM, with real processes and signals. It runs in an empty folder.
 set -eu
 
-printf '5\n7\n' | "$PROGRAM" --tolerance 0 --out run cat cat cat
-printf '1 5\n2 7\n' | diff - run/journal
-grep -qx '2,accepted,7,A B C,,7,7,7,7' run/results.csv
+fail() { echo "$*"; exit 1; }
+expect_line() { grep -qxF -- "$2" "$1" || fail "expected '$2' in $1, but got: $(cat "$1")"; }
+is_alive() { kill -0 "$(cat "$1")" 2> /dev/null; }
+is_gone() { ! is_alive "$1"; }
+has_rows() { [ -f "$1" ] && [ "$(wc -l < "$1")" -gt "$2" ]; }
+
+eventually() {
+  for _ in $(seq 300); do
+    if "$@"; then return; fi
+    sleep 0.1
+  done
+  fail "gave up waiting for: $*"
+}
+
+expect_exit() {
+  expected=$1
+  shift
+  code=0
+  "$@" || code=$?
+  [ "$code" = "$expected" ] || fail "$*: expected exit code $expected, but got $code"
+}
+
+# total NAME [MISHAP] answers with a running total. The mishap comes at case 2 of its first life.
+cat > total <<'END'
+#!/bin/sh
+echo $$ > "$1.pid"
+sum=0
+while read -r number amount; do
+  sum=$((sum + amount))
+  if [ "$number" = 2 ] && [ $# = 2 ] && mkdir "$1.happened" 2> /dev/null; then
+    echo "about to $2" >&2
+    case $2 in
+      dissent) sum=999 ;;
+      crash) printf '2 2'; kill -KILL $$ ;;
+      stall) trap '' TERM; sleep 100 & echo $! > "$1.helper"; wait ;;
+      freeze) kill -STOP $$ ;;
+    esac
+  fi
+  echo "$number $sum"
+done
+END
+chmod +x total
+
+# Starts a run in the background, whose cases are whatever is written to descriptor 3.
+start_run() {
+  mkfifo "$1.cases"
+  "$PROGRAM" --tolerance 0 --timeout 3s --cases "$1.cases" --out "$1" \
+    "./total $1-a" "./total $1-b" "./total $1-c ${2:-}" > "$1.out" &
+  runner=$!
+  exec 3> "$1.cases"
+}
+
+# The mishap is reported, and the replay rebuilds the total, so the calculator can vote again.
+check_recovery() {
+  start_run "$1" "$1"
+  printf '10\n10\n' >&3
+  eventually has_rows "$1/results.partial.csv" 2
+  until grep -q 'votes again' "$1/report.txt"; do
+    [ "$(wc -l < "$1/journal")" -lt 300 ] || fail "$1: it never voted again"
+    echo 0 >&3
+    sleep 0.1
+  done
+  echo 10 >&3
+  exec 3>&-
+  expect_exit 0 wait "$runner"
+
+  expect_line "$1/report.txt" "case 2: C $2. Offense 1 of 3, so it's restarted."
+  expect_line "$1/results.csv" "$(wc -l < "$1/journal"),accepted,30,A B C,,30,30,30,10"
+  expect_line "$1/C.log" "about to $1"
+}
+
+check_recovery dissent 'dissented (A: 20, B: 20, C: 999)'
+check_recovery crash 'was killed by signal 9'
+check_recovery freeze 'gave no answer in 3s'
+check_recovery stall 'gave no answer in 3s'
+is_gone stall-c.helper || fail "a stalled calculator's own child outlived it"
+
+# No calculator outlives the runner, however that ends.
+check_signal() {
+  start_run "$1"
+  echo 10 >&3
+  eventually has_rows "$1/results.partial.csv" 1
+  kill -s "$1" "$runner"
+  expect_exit "$2" wait "$runner"
+  for name in a b c; do eventually is_gone "$1-$name.pid"; done
+  exec 3>&-
+  [ ! -e "$1/results.csv" ] || fail "an unfinished run has results.csv"
+}
+
+check_signal KILL 137
+check_signal TERM 143
+expect_line TERM/report.txt 'UNFINISHED, as the run was interrupted: 1 case decided'
+
+# Nobody is blamed for the time that the runner itself is paused.
+start_run paused
+echo 10 >&3
+eventually has_rows paused/results.partial.csv 1
+kill -STOP "$(cat paused-c.pid)"
+echo 10 >&3
+eventually has_rows paused/journal 1
+sleep 0.5
+kill -STOP "$runner"
+kill -CONT "$(cat paused-c.pid)"
+sleep 4
+kill -CONT "$runner"
+exec 3>&-
+expect_exit 0 wait "$runner"
+expect_line paused/report.txt 'C: 0 offenses'
+
+expect_exit 2 "$PROGRAM" --tolerance 0 --out typo cat cat ./missing < /dev/null
+expect_exit 2 "$PROGRAM" --tolerance -1 --out typo cat cat cat < /dev/null
+expect_exit 2 "$PROGRAM" --tolerance 0 --timeout 0s --out typo cat cat cat < /dev/null
+[ ! -e typo ] || fail "a refused run made its folder"

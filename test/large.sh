@@ -1,0 +1,17 @@
+#!/bin/sh
+# Runs many cases, and a very long one, through the built program, $PROGRAM.
+set -eu
+
+# cat answers each case with the case itself. C is wrong once, so it has a long journal to replay.
+count=500000
+seq $count > cases
+"$PROGRAM" --tolerance 0 --out many cat cat "sed 's/^250000 .*/250000 0/'" < cases > summary
+grep -qx 'C: 1 offense' summary
+awk '{ print $1 ",accepted," $1 "," $1 }' cases > expected
+tail -n +2 many/results.csv | cut -d, -f1-3,9 | cmp - expected
+
+{ head -c 20000000 /dev/zero | tr '\0' x; printf '\nxyz\n'; } > cases
+length="sh -c 'cut -c1-5 | sed \"s/ .*/ 7/\"'"
+"$PROGRAM" --tolerance 0 --cases cases --out long "$length" "$length" "$length" > summary
+cut -d' ' -f2 long/journal | cmp - cases
+tail -n +2 long/results.csv | cut -d, -f9 | cmp - cases
