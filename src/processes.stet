@@ -9,7 +9,7 @@ import ./journal { Journal }
 import ./vote { Calculator }
 
 // No figure comes near this. It keeps a calculator that never ends its line from filling memory.
-pub const max_answer_bytes = 64 << 10
+const max_answer_bytes = 4096
 const max_queued_bytes = 128 << 10
 
 // A program and its arguments, quoted as in a shell, though no shell runs it.
