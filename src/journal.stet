@@ -24,6 +24,8 @@ pub fn Journal.create(path: Path) -> Journal {
 
 // Numbers the cases, and returns once they're safely on disk.
 pub fn Journal.append(edit self, cases: [List<u8>]) {
+  claim if @size != old @size or @case_count != old @case_count { io.File.sync returned _ }
+
   if cases.is_empty() { return }
   var lines = List<u8>()
   for index, text in cases {

@@ -2,7 +2,7 @@
 // so that its rules can be proved. Cases are numbered from 1, and are decided in order.
 import ./figure { Tolerance }
 import ./protocol { Answer }
-import ./vote { Ballots, Calculator, Verdict, agree, decide, is_between }
+import ./vote { Agreement, Ballots, Calculator, Verdict, agree, decide, is_between }
 
 type Seat {
   // How many cases the calculator has answered since it was last started.
@@ -44,6 +44,7 @@ pub type Panel {
   claim every method {
     @decided >= old @decided
       and @max_offenses == old @max_offenses
+      and @tolerance == old @tolerance
       and every at in 0..3 { @seats[at].offenses >= (old @seats)[at].offenses }
   }
 
@@ -93,7 +94,11 @@ pub fn Panel.hear(edit self, who: Calculator, take answer: Answer) -> Heard {
     @seat(who).votes == before.votes
   }
 
-  // Once it has caught up, its answer counts.
+  // Each answer in turn brings it nearer to catching up, and once it has, its answer counts.
+  claim if old answer.case_number == before.answered + 1 <= @posed and not @is_retired(who) {
+    @seat(who).answered == before.answered + 1
+  }
+
   claim (result is :voted)
     == (old answer.case_number == before.answered + 1 == @decided + before.votes.size + 1
       and old answer.case_number <= @posed
@@ -134,6 +139,11 @@ pub fn Panel.next_ruling(edit self) -> Ruling? {
     identical(self, old self)
   }
 
+  // No vote is left out of the count.
+  claim if result is some(ruling) {
+    ruling.ballots == old @ballots() and ruling.verdict == decide(ruling.ballots, @tolerance)
+  }
+
   // Each ballot is something that its calculator said, about this very case.
   claim if result is some(ruling) {
     every who in Calculator.all {
@@ -157,6 +167,10 @@ pub fn Panel.next_ruling(edit self) -> Ruling? {
     @offenses(who) == old @offenses(who) + if result?.verdict.dissenter() == who { 1 } else { 0 }
   }
 
+  claim if result?.verdict is some(:accepted(Agreement { third: :dissented(who), .. })) {
+    @offenses(who) == old @offenses(who) + 1 and @next_case(who) == 1
+  }
+
   claim if result is some(ruling) and ruling.verdict.dissenter() is some(blamed) {
     ruling.verdict is :accepted(_)
       and every other in Calculator.all { not agree(ruling.ballots, blamed, other, @tolerance) }
@@ -166,13 +180,17 @@ pub fn Panel.next_ruling(edit self) -> Ruling? {
   // agree.
   claim every who in Calculator.all {
     if result is some(ruling) and ruling.ballots.of(who) is none {
-      old (@is_behind(who) or @is_retired(who))
+      old (@seat(who).answered < @decided or @seat(who).offenses >= @max_offenses)
     }
+  }
+
+  spec all_present_have_voted = every seat in old @seats {
+    seat.votes.size > 0 or seat.answered < old @decided or seat.offenses >= old @max_offenses
   }
 
   claim every x in Calculator.all {
     every y in Calculator.all {
-      if old (agree(@ballots(), x, y, @tolerance) and not @awaits_answer()) { result is not none }
+      if all_present_have_voted and old agree(@ballots(), x, y, @tolerance) { result is not none }
     }
   }
 
@@ -206,7 +224,7 @@ fn Panel.ballots(self) -> Ballots {
 
 fn Panel.close_case(edit self) {
   proved require @decided < @posed
-  claim @decided == old @decided + 1 and @tolerance == old @tolerance
+  claim @decided == old @decided + 1
   claim every who in Calculator.all { @offenses(who) == old @offenses(who) }
 
   for edit seat in @seats { seat.spend_vote() }

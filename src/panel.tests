@@ -1,5 +1,3 @@
-import ./vote { Agreement }
-
 fn panel_with_cases(count: Size) -> Panel {
   var panel = Panel.new(Tolerance.read("1") else panic("that's a number"), max_offenses: 2)
   panel.pose(count)

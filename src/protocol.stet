@@ -15,6 +15,8 @@ pub type Answer {
   pub readonly text: Text,
   pub readonly figure: Figure?,
 }
+  // The figure that's compared is the one that's written in the results.
+  claim @figure == Figure.parse(@text)
 
 pub fn Answer.new(case_number: Int, text: Str) -> Answer {
   Answer { case_number, text, figure: Figure.parse(text) }
