@@ -24,3 +24,32 @@
 6. One calculator that dissents, crashes or stalls doesn't stop the other two. It votes again once
    it has caught up, and a repeat offender is retired for good.
 7. An unfinished run never looks finished, and a new run never overwrites an earlier one.
+
+## Other rules
+- Blank lines in the input are skipped and get no number. A byte-order mark and CR LF are accepted.
+- The accepted figure is that of the first calculator, in the order A, B, C, among those that agreed.
+  It's copied as written. No cell of results.csv is altered for a spreadsheet's sake, though bytes
+  that aren't UTF-8 are replaced.
+- A case waits for every calculator that has caught up, until its timeout, even if two already agree.
+- An answer that isn't a number, such as `NaN` or `error`, is a vote that agrees with nothing. So a
+  case that all three reject is flagged, and nobody is blamed. A number whose last digit is over 400
+  places from the point counts as not a number.
+- Any line that isn't the answer to the calculator's next case is an offense, and so is a line of over
+  4,096 bytes. A last line with no line ending is never an answer.
+- Votes cast before a crash or a stall still count, even after retirement. But when a calculator
+  dissents, the answers that it had already given to later cases are dropped uncounted, and it may
+  answer those cases again after its replay.
+- A replayed answer's figure isn't compared with anything. A crash, a stall or a stray line during a
+  replay is an offense, so a calculator that always crashes on some case is soon retired.
+- Offenses add up over the whole run, and are never forgiven.
+- A replay that's no faster than the other two may never catch up. The summary says how many figures
+  were accepted without a third vote.
+- Time only counts toward a stall while the calculator has a case to answer, and the runner is waiting.
+- An offender is killed with SIGKILL, along with all that it started, and is gone before it's restarted.
+- After its last answer of the run, a calculator's output and exit code are ignored. At the end it has
+  one more timeout to exit, and an unfinished replay is killed at once.
+- A run stops unfinished at the first case that can't get two votes, because two calculators are
+  retired. It also stops at SIGINT, SIGTERM or SIGHUP, and then ends by that signal.
+- If the cases can't be read or the folder can't be written, the run stops with no summary, and the last
+  row of results.partial.csv may be cut short.
+- The report is in the order that things happened, which isn't always the order of the cases.
