@@ -15,7 +15,7 @@ example/, of which the last has a bug:
 
 That last command prints:
 
-    case 5: C dissented (A: 7721.734929184817, B: 7721.73, C: 8530.2028). Offense 1 of 3, so it's restarted.
+    case 5: C dissented (A: 7721.734929184818, B: 7721.73, C: 8530.2028). Offense 1 of 3, so it's restarted.
 
 The calculators are called A, B and C, in that order. Each is a program and its arguments, quoted as
 in a shell, though no shell runs it.
