@@ -179,6 +179,47 @@ test "the timeout is for each answer, and not for the run or a replay" with scen
   })
 }
 
+test "one that offends late in its timeout gets a whole new one when it's restarted"
+    with scenarios {
+  mishap = each(Mishap.all.filter(kind => kind is not :skip))
+  with_machine(() => {
+    expect run_cases(5, "59000", "59000 1:{mishap.name}", "59000").exit_code == 0
+    expect incidents() == [
+      "case 1: B {mishap.deed}. Offense 1 of 3, so it's restarted.",
+      "case 1: B has caught up, and votes again.",
+    ]
+  })
+}
+
+test "so does a dissenter that's killed late in its wait for another case" with scenarios {
+  with_machine(() => {
+    // C's dissent is found after 118s, when it has spent 38s on case 3.
+    expect run_cases(5, "59000", "59000", "40000 2:+50").exit_code == 0
+    expect incidents() == [
+      "case 2: C dissented (A: 20, B: 20, C: 70). Offense 1 of 3, so it's restarted.",
+      "case 5: C has caught up, and votes again.",
+    ]
+  })
+}
+
+test "each life gets one timeout and no more, however busy the others are" with scenarios {
+  with_machine(() => {
+    process = start_command(
+      arguments("7000", "7000", "0 1:stall 1:stall 1:stall"),
+      piped_input: "10\n".repeat(30),
+    )
+    for offenses in 0..3 {
+      wait(59s)
+      expect incidents().size == offenses
+      wait(1s + 100ms)
+      expect incidents().size == offenses + 1
+    }
+
+    expect process.wait_for_exit(1m) == 0
+    expect_right_figures(30)
+  })
+}
+
 test "results stream out as cases come in, and a pause in the input isn't a stall" with scenarios {
   with_machine(() => {
     process = start_command(arguments("0", "0", "0 2:stall"))

@@ -47,12 +47,16 @@ unique type Process {
 }
 
 // Dropping this kills every calculator.
-pub unique type Processes { children: children.Children<Calculator>, current: List<Process> }
+pub unique type Processes { children: children.Children<Calculator>, current: [Process; 3] }
 
 pub fn Processes.new() -> Processes {
   Processes {
     children: children.Children<Calculator>.new(max_queued_bytes),
-    current: Calculator.all.map(_ => Process { state: :stopped }),
+    current: [
+      Process { state: :stopped },
+      Process { state: :stopped },
+      Process { state: :stopped },
+    ],
   }
 }
 

@@ -174,6 +174,9 @@ fn Runner.punish_stalls(edit self) {
 }
 
 fn Runner.punish(edit self, who: Calculator, fault: Fault) {
+  // Whatever the offense, the next life starts with a whole timeout.
+  claim @waited[Int(who)] == 0s and not @processes.is_running(who)
+
   case_number = @panel.next_case(who)
   @panel.punish(who)
   @records.add_note(report.offense(case_number, who, fault, @panel))
@@ -182,6 +185,16 @@ fn Runner.punish(edit self, who: Calculator, fault: Fault) {
 
 // Once it's gone, `start_calculators` starts it again, unless it's retired.
 fn Runner.kill_offender(edit self, who: Calculator) {
+  claim @waited[Int(who)] == 0s and not @processes.is_running(who)
+
+  // The others keep running, and the time that they've taken still counts.
+  claim every other in Calculator.all {
+    if other != who {
+      @waited[Int(other)] == old @waited[Int(other)]
+        and @processes.is_running(other) == old @processes.is_running(other)
+    }
+  }
+
   @processes.kill(who)
   @replaying.add(who)
   @waited[Int(who)] = 0s
