@@ -4,6 +4,10 @@ import io
 import ./report
 import ./run_folder { RunFolder }
 
+// When a slow calculator answers at last, thousands of cases are decided at once, and each row has
+// a whole case in it. So rows are written out as soon as they add up to this.
+const max_unwritten_bytes = 64 << 10
+
 pub type Records {
   folder: RunFolder,
   results_file: io.File,
@@ -24,7 +28,10 @@ pub fn Records.create(folder: RunFolder) -> Records {
 }
 
 pub fn Records.add_row(edit self, row: [Text]) {
+  claim if succeeds { @unwritten_rows.size + @unwritten_notes.size < 100_000 }
+
   csv.add_exact_row(edit @unwritten_rows, row, ',', line_ending: :lf)
+  if @unwritten_rows.size + @unwritten_notes.size >= max_unwritten_bytes { @flush() }
 }
 
 pub fn Records.add_note(edit self, note: Str) { @unwritten_notes.add("{note}\n") }

@@ -203,8 +203,8 @@ fn Runner.kill_offender(edit self, who: Calculator) {
 fn Runner.record_rulings(edit self) {
   while @panel.next_ruling() is some(ruling) {
     @tally.add(ruling)
-    @records.add_row(report.result_row(ruling, @journal.next_case_text()))
     if report.disagreement(ruling, @panel) is some(note) { @records.add_note(note) }
+    @records.add_row(report.result_row(ruling, @journal.next_case_text()))
     if ruling.verdict.dissenter() is some(who) { @kill_offender(who) }
   }
 
