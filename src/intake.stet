@@ -2,12 +2,16 @@
 import io
 import tasks
 
+// The most cases that are read before the runner takes them.
+const max_batch = 10_000
+
 pub unique type Intake {
   reader: io.Reader,
-  cases: List<List<u8>> = [],
+  pub readonly cases: List<List<u8>> = [],
   failure: io.Error? = none,
   pub readonly has_ended: Bool = false,
 }
+  claim @cases.size <= max_batch
 
 // Reads standard input if there's no path.
 pub fn Intake.open(path: Path?) -> Intake { Intake { reader: io.reader_or_stdin(path) } }
@@ -21,9 +25,9 @@ pub fn Intake.wait(edit self) {
   }
 }
 
-// Waits for one line, and takes with it all the others that have already arrived.
+// Waits for one line, and takes with it the others that have already arrived.
 fn Intake.read_batch(edit self) {
-  loop {
+  while @cases.size < max_batch {
     line = @reader.read_line() else {
       @has_ended = true
       return

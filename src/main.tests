@@ -236,6 +236,20 @@ test "results stream out as cases come in, and a pause in the input isn't a stal
   })
 }
 
+test "input waits for the slowest calculator, and is read again once that has moved on"
+    with scenarios {
+  with_machine(() => {
+    write_file("cases", "10\n".repeat(21_000))
+    process = start_command("--offenses 1 --cases cases {arguments("0", "0", "0 2:stall")}")
+    wait(59s)
+    expect lines_of("run/results.partial.csv").size == 2
+    expect 10_000 < lines_of("run/journal").size <= 20_000
+
+    expect process.wait_for_exit(1h) == 0
+    expect_right_figures(21_000)
+  })
+}
+
 test "a borderline case is flagged, and nobody is restarted" with scenarios {
   with_machine(() => {
     expect run_cases(2, "0 2:-1", "0", "0 2:+1").exit_code == 1

@@ -44,8 +44,13 @@ pub unique type Runner {
   // How long each calculator's next answer has been waited for.
   waited: [Duration; 3] = [0s; 3],
 }
+  // However slow a calculator is, only so many cases are ever read and undecided. The panel holds
+  // at most one answer from each calculator for each of those.
+  claim @intake.cases.size + @panel.posed - @panel.decided < 20_000
 
 pub fn Runner.new(plan: Plan, take intake: Intake, folder: RunFolder) -> Runner {
+  proved require intake.cases.is_empty()
+
   // Of two runs that both found the folder empty, only one can create the journal.
   journal = Journal.create(folder.journal())
   records = Records.create(folder)

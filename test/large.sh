@@ -10,6 +10,12 @@ grep -qx 'C: 1 offense' summary
 awk '{ print $1 ",accepted," $1 "," $1 }' cases > expected
 tail -n +2 many/results.csv | cut -d, -f1-3,9 | cmp - expected
 
+# C is slow to start, and notes how many cases have been read by then. The rest have to wait.
+late="sh -c 'sleep 2; wc -l < slow/journal > backlog; exec cat'"
+head -100000 cases | "$PROGRAM" --tolerance 0 --out slow cat cat "$late" > summary
+grep -qxF 'Accepted: 100000 (0 without a third vote)' summary
+[ "$(cat backlog)" -lt 20000 ]
+
 { head -c 20000000 /dev/zero | tr '\0' x; printf '\nxyz\n'; } > cases
 length="sh -c 'cut -c1-5 | sed \"s/ .*/ 7/\"'"
 "$PROGRAM" --tolerance 0 --cases cases --out long "$length" "$length" "$length" > summary
