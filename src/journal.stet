@@ -22,13 +22,43 @@ pub fn Journal.create(path: Path) -> Journal {
   Journal { file }
 }
 
+// The lines for these cases, if `earlier` cases came before them.
+spec fn numbered(cases: [List<u8>], earlier: Int) -> [u8] {
+  last = cases.last() else return []
+  numbered(cases[..cases.size - 1], earlier)
+    + signed_decimal(earlier + cases.size)
+    + " "
+    + last
+    + "\n"
+}
+
 // Numbers the cases, and returns once they're safely on disk.
 pub fn Journal.append(edit self, cases: [List<u8>]) {
-  claim if @size != old @size or @case_count != old @case_count { io.File.sync returned _ }
+  spec added = numbered(cases, old @case_count)
+  claim if succeeds {
+    @case_count == old @case_count + cases.size and @size == old @size + added.size
+  } else {
+    @case_count == old @case_count and @size == old @size
+  }
+
+  // Only these lines are written, and only at the end, so a replay gets what the first life got.
+  claim never uses files except [io.File.write_at, io.File.sync]
+  claim before io.File.write_at(file, at, bytes) {
+    file.name == old @file.name and at == old @size and bytes == added
+  }
+
+  // They don't count until they've been written, and a sync that came after that has succeeded.
+  claim if @size != old @size or @case_count != old @case_count {
+    io.File.write_at returned _ and after io.File.write_at returned _ {
+      any io.File.sync(file) returned _ { file.name == @file.name }
+    }
+  }
 
   if cases.is_empty() { return }
   var lines = List<u8>()
   for index, text in cases {
+    invariant lines == numbered(cases[..index], @case_count)
+
     lines.append(protocol.case_line(@case_count + index + 1, text))
   }
 
@@ -41,6 +71,11 @@ pub fn Journal.append(edit self, cases: [List<u8>]) {
 // Returns the bytes from `offset` on, or as many of them as make one chunk.
 pub fn Journal.chunk_at(self, offset: Size) -> List<u8> {
   require offset < @size
+  claim if succeeds {
+    any io.File.read_exact(file, at, size) returned some(bytes) {
+      file.name == @file.name and at == offset and at + size <= @size and result == bytes
+    }
+  }
 
   @file.read_exact(offset, min(@size - offset, chunk_bytes)) else fail @file.error(:changed)
 }

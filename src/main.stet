@@ -1,13 +1,17 @@
 // three-vote --tolerance AMOUNT --out FOLDER [--cases FILE] A B C
+import children
 import cli
 import io
 import sockets
 import ./figure { Tolerance }
 import ./intake { Intake }
 import ./panel { OffenseLimit }
-import ./processes { CommandLine }
+import ./processes { CommandLine, Processes }
 import ./run_folder { RunFolder }
 import ./runner { Plan, Runner }
+
+// Calculators get their cases in no other way than from the journal.
+claim never uses children.Children.send except [Processes.feed]
 
 const some_flagged: u8 = 1
 const not_started: u8 = 2

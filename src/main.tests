@@ -3,7 +3,8 @@ import exec
 import io
 import tasks
 import server/scenarios {
-  CommandResult, power_loss, read_file, run_command, start_command, wait, write_file,
+  CommandResult, power_loss, read_file, run_command, set_disk_fault, start_command, wait,
+  write_file,
 }
 
 // A calculator with state. A case is a number, and its answer is the total so far. The arguments
@@ -247,6 +248,33 @@ test "input waits for the slowest calculator, and is read again once that has mo
 
     expect process.wait_for_exit(1h) == 0
     expect_right_figures(21_000)
+  })
+}
+
+test "a case that has been answered is in the journal, even if the power fails mid-run"
+    with scenarios {
+  with_machine(() => {
+    process = start_command(arguments("0", "0", "0"))
+    for count in 1..=2 {
+      process.type_text("10\n")
+      wait(1s)
+      expect lines_of("run/results.partial.csv").size == count + 1
+    }
+
+    power_loss()
+    expect read_file("run/journal") == "1 10\n2 10\n"
+  })
+}
+
+test "a case that can't be journaled stops the run, and gets no result" with scenarios {
+  with_machine(() => {
+    process = start_command(arguments("0", "0", "0"))
+    process.type_text("10\n")
+    wait(1s)
+    set_disk_fault(:error, checks_next_run: false)
+    process.type_text("10\n")
+    expect process.wait_for_exit(1s) == 3 and process.stdout() == ""
+    expect lines_of("run/results.partial.csv").size == 2 and read_file("run/results.csv") is none
   })
 }
 

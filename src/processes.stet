@@ -93,6 +93,11 @@ pub fn Processes.kill(edit self, who: Calculator) {
 // Sends each calculator as much more of the journal as it has room for. If the journal is complete,
 // one that has been sent all of it has its input closed.
 pub fn Processes.feed(edit self, journal: Journal, is_complete: Bool) {
+  // A calculator is only sent what was just read back from the part that has been synced.
+  claim before children.Children<Calculator>.send(_, _, bytes) {
+    last Journal.chunk_at returned chunk and chunk == bytes
+  }
+
   for who in Calculator.all {
     edit process = @current[Int(who)]
     if process.state is not :running { continue }

@@ -48,6 +48,9 @@ pub unique type Runner {
   // at most one answer from each calculator for each of those.
   claim @intake.cases.size + @panel.posed - @panel.decided < 20_000
 
+  // Every case on disk is put to the vote, and no other is.
+  claim @panel.posed == @journal.case_count
+
 pub fn Runner.new(plan: Plan, take intake: Intake, folder: RunFolder) -> Runner {
   proved require intake.cases.is_empty()
 

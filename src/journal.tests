@@ -1,0 +1,34 @@
+import system { FakeDisk }
+
+with Fs, Disk, FileInfo, FileControl = FakeDisk.new()
+
+fn cases(texts: [Str]) -> List<List<u8>> { texts.map(text => copy text.bytes) }
+
+test "every case that's counted survives a power cut, whenever that comes" {
+  var journal = Journal.create("journal")
+  Disk.power_loss_after = each(0..8)
+  for batch in [["a", "b"], ["c", "d"]] {
+    journal.append(cases(batch)) catch _ { break }
+  }
+
+  Disk.restart(each(0..10))
+  counted = "1 a\n2 b\n3 c\n4 d\n"[..journal.size]
+  expect journal.case_count == counted.count("\n") and io.read("journal").starts_with(counted)
+}
+
+test "a case whose sync failed isn't handed out, though it can be read from the file" {
+  var journal = Journal.create("journal")
+  journal.append(cases(["a"]))
+  Fs.failing_syncs = 1
+  expect journal.append(cases(["b"])) fails io.Error { .. }
+  expect io.read_text("journal") == "1 a\n2 b\n"
+  expect journal.case_count == 1 and journal.chunk_at(0) == "1 a\n".bytes
+}
+
+test "a journal that someone has cut short is an error" {
+  var journal = Journal.create("journal")
+  journal.append(cases(["a"]))
+  io.open_to_write("journal").resize(0)
+  expect journal.chunk_at(0) fails io.Error { reason: :changed, .. }
+  expect journal.next_case_text() fails io.Error { reason: :changed, .. }
+}
