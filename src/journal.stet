@@ -85,5 +85,8 @@ pub fn Journal.next_case_text(edit self) -> Text {
   require @read_back.number < @case_count
 
   if not @file.next_line(edit @read_back) { fail @file.error(:changed) }
-  protocol.case_text(@read_back.line()).utf8_lossy()
+
+  // `line()` would take a case's own last CR for part of the line ending.
+  line = @read_back.line_with_ending().strip_suffix("\n") else fail @file.error(:changed)
+  protocol.case_text(line).utf8_lossy()
 }

@@ -32,3 +32,10 @@ test "a journal that someone has cut short is an error" {
   expect journal.chunk_at(0) fails io.Error { reason: :changed, .. }
   expect journal.next_case_text() fails io.Error { reason: :changed, .. }
 }
+
+test "a case reads back as it was given, even if it ends in a carriage return" {
+  var journal = Journal.create("journal")
+  texts: [Str] = ["a\r", " b  c ", "\u{feff}d", "e\rf"]
+  journal.append(cases(texts))
+  for text in texts { expect journal.next_case_text() == text }
+}
