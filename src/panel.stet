@@ -74,7 +74,14 @@ fn Panel.is_behind(self, who: Calculator) -> Bool { @seat(who).answered < @decid
 
 // Whether the next case has, or can still get, two votes. If not, no later one can either.
 pub fn Panel.has_quorum(self) -> Bool {
+  claim result
+    == (@seats.count(seat => seat.offenses >= @max_offenses and seat.votes.size == 0) < 2)
+
   Calculator.all.count(who => not @seat(who).votes.is_empty() or not @is_retired(who)) >= 2
+}
+
+pub spec fn Panel.two_are_retired(self) -> Bool {
+  @seats.count(seat => seat.offenses >= @max_offenses) >= 2
 }
 
 // Notes that this many more cases can be sent to the calculators.
@@ -124,6 +131,7 @@ pub fn Panel.punish(edit self, who: Calculator) {
   claim every each in Calculator.all {
     @offenses(each) == old @offenses(each) + if each == who { 1 } else { 0 }
       and @seat(each).votes == old @seat(each).votes
+      and (each == who or @next_case(each) == old @next_case(each))
   }
 
   edit seat = @seats[Int(who)]
@@ -142,6 +150,28 @@ pub fn Panel.next_ruling(edit self) -> Ruling? {
   // No vote is left out of the count.
   claim if result is some(ruling) {
     ruling.ballots == old @ballots() and ruling.verdict == decide(ruling.ballots, @tolerance)
+  }
+
+  claim every who in Calculator.all {
+    if result is some(ruling) {
+      ruling.ballots.of(who) == (old @seats)[Int(who)].votes.first()
+    }
+  }
+
+  // One that isn't blamed keeps its place and all of its later votes. A dissenter keeps none.
+  claim every who in Calculator.all {
+    spec was = (old @seats)[Int(who)]
+    spec now = @seats[Int(who)]
+    if result is some(ruling) {
+      if ruling.verdict is :accepted(deal) and deal.third == :dissented(who) {
+        now.answered == 0 and now.votes.size == 0
+      } else {
+        now.answered == was.answered
+          and now.offenses == was.offenses
+          and now.votes.size == max(was.votes.size - 1, 0)
+          and every at in 0..now.votes.size { now.votes[at] == was.votes[at + 1] }
+      }
+    }
   }
 
   // Each ballot is something that its calculator said, about this very case.
@@ -194,6 +224,19 @@ pub fn Panel.next_ruling(edit self) -> Ruling? {
     }
   }
 
+  // No case is decided on one vote. Two that disagree wait for a third that's replaying, so a case
+  // is only flagged without a calculator's vote if that calculator is retired.
+  claim if result is not none { (old @seats).count(seat => seat.votes.size > 0) >= 2 }
+  claim if result is some(ruling) and ruling.verdict is not :accepted(_) {
+    every seat in old @seats { seat.votes.size > 0 or seat.offenses >= @max_offenses }
+  }
+
+  // Once there's nobody left to wait for, a case with two votes is decided.
+  claim if (old @seats).count(seat => seat.votes.size > 0) >= 2
+      and every seat in old @seats { seat.votes.size > 0 or seat.offenses >= @max_offenses } {
+    result is not none
+  }
+
   if @awaits_answer() or not @has_quorum() { return none }
   ballots = @ballots()
   verdict = decide(ballots, @tolerance)
@@ -226,6 +269,13 @@ fn Panel.close_case(edit self) {
   proved require @decided < @posed
   claim @decided == old @decided + 1
   claim every who in Calculator.all { @offenses(who) == old @offenses(who) }
+  claim every who in Calculator.all {
+    spec was = (old @seats)[Int(who)]
+    spec now = @seats[Int(who)]
+    now.answered == was.answered
+      and now.votes.size == max(was.votes.size - 1, 0)
+      and every at in 0..now.votes.size { now.votes[at] == was.votes[at + 1] }
+  }
 
   for edit seat in @seats { seat.spend_vote() }
   @decided += 1

@@ -71,7 +71,19 @@ pub fn Runner.run(take self) -> Outcome {
   Outcome { ending, flagged: @tally.flagged, summary }
 }
 
+// Whether the run may end in this way.
+spec fn Runner.justifies(self, ending: Ending) -> Bool {
+  match ending {
+    :finished =>
+      @intake.has_ended and @intake.cases.is_empty() and @panel.decided == @journal.case_count
+    :no_quorum => @panel.two_are_retired() and @panel.decided < @journal.case_count
+    :interrupted => true
+  }
+}
+
 fn Runner.decide_cases(edit self) -> Ending {
+  claim if succeeds { @justifies(result) }
+
   while not tasks.is_canceled() {
     if tasks.uncanceled(forever, () => @step()) is some(ending) { return ending }
     @wait()
@@ -82,6 +94,8 @@ fn Runner.decide_cases(edit self) -> Ending {
 
 // Acts on all that the last wait found, and says if that ends the run.
 fn Runner.step(edit self) -> Ending? {
+  claim if succeeds and result is some(ending) { @justifies(ending) and ending is not :interrupted }
+
   @journal_new_cases()
   while @processes.next() is some((who, event)) { @handle(who, event) }
   @punish_stalls()
