@@ -63,3 +63,25 @@ test "figures in cents agree as integers do" (first: i16, second: i16, tolerance
 }
 
 test "no text makes the parser panic" (text: Text) { _ = Figure.parse(text) }
+
+type Digit = Int where 0 <= it <= 9
+type Digits = List<Digit> where it.size <= 40
+
+test "each digit is worth its place, however the number is written" (
+  whole: Digits,
+  fraction: Digits,
+  exponent: i8,
+  is_negative: Bool,
+) {
+  ten = Integer.from_int(10)
+  var units = Integer.from_int(0)
+  for index, digit in whole + fraction {
+    place = whole.size - 1 - index + exponent
+    units = units.add(ten.pow(400 + place).mul_int(if is_negative { -digit } else { digit }))
+  }
+
+  sign = if is_negative { "-" } else { each("", "+") }
+  (before, after) =
+    (whole.map(digit => "{digit}").join(""), fraction.map(digit => "{digit}").join(""))
+  expect Figure.parse("{sign}0{before}.{after}{each("e", "E")}{exponent}")?.units == units
+}

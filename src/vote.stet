@@ -39,6 +39,25 @@ pub spec fn agree(ballots: Ballots, x: Calculator, y: Calculator, tolerance: Tol
     and second.value() - first.value() <= tolerance.value()
 }
 
+// Agreement is a fact about the digits that were written. An answer's line is too short to have a
+// number of 5,000 bytes.
+pub proof fn agreement_is_as_written(
+  ballots: Ballots,
+  x: Calculator,
+  y: Calculator,
+  tolerance: Tolerance,
+) {
+  require x != y
+
+  claim if ballots.of(x) is some(first) and ballots.of(y) is some(second) {
+    if agree(ballots, x, y, tolerance) {
+      tolerance.spans(first.text, second.text)
+    } else {
+      not tolerance.spans(first.text, second.text) or max(first.text.size, second.text.size) > 5000
+    }
+  }
+}
+
 pub spec fn is_between(ballots: Ballots, middle: Calculator, tolerance: Tolerance) -> Bool {
   (x, y) = match middle {
     :a => (Calculator.b, Calculator.c)
