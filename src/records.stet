@@ -14,9 +14,13 @@ pub type Records {
   report_file: io.File,
   unwritten_rows: Text = "",
   unwritten_notes: Text = "",
+  // Every row so far, from the header on.
+  pub readonly rows: ProofOnly<List<List<Text>>> = proof_only([]),
 }
 
 pub fn Records.create(folder: RunFolder) -> Records {
+  claim if succeeds { result.rows == [report.result_columns] }
+
   var records = Records {
     folder,
     results_file: io.create_new(folder.partial_results(), replacing: none),
@@ -30,6 +34,13 @@ pub fn Records.create(folder: RunFolder) -> Records {
 pub fn Records.add_row(edit self, row: [Text]) {
   claim if succeeds { @unwritten_rows.size + @unwritten_notes.size < 100_000 }
 
+  // The row goes after the earlier ones, as one line of CSV, and is then kept or written.
+  spec pending = old @unwritten_rows + csv.format_row(row, row.size, ',') + "\n"
+  claim @rows == old @rows + [row]
+  claim before Records.flush(records) { records.unwritten_rows == pending }
+  claim if succeeds { Records.flush returned _ or @unwritten_rows == pending }
+
+  @rows = proof_only(@rows + [row])
   csv.add_exact_row(edit @unwritten_rows, row, ',', line_ending: :lf)
   if @unwritten_rows.size + @unwritten_notes.size >= max_unwritten_bytes { @flush() }
 }
@@ -37,6 +48,15 @@ pub fn Records.add_row(edit self, row: [Text]) {
 pub fn Records.add_note(edit self, note: Str) { @unwritten_notes.add("{note}\n") }
 
 pub fn Records.flush(edit self) {
+  // The rows that were kept are written whole, to the results, and aren't kept to be written again.
+  claim @rows == old @rows
+  claim if succeeds { @unwritten_rows.is_empty() }
+  claim if succeeds and not old @unwritten_rows.is_empty() {
+    any io.File.add(file, bytes) returned _ {
+      file.name == @results_file.name and bytes == old @unwritten_rows
+    }
+  }
+
   if not @unwritten_notes.is_empty() { @report_file.add(replace(edit @unwritten_notes, "")) }
   if not @unwritten_rows.is_empty() { @results_file.add(replace(edit @unwritten_rows, "")) }
 }

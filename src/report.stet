@@ -1,14 +1,68 @@
 // What the actuary reads: the rows of results.csv, and the lines of report.txt.
 import exec
 import printf
+import ./figure { Tolerance }
 import ./panel { Panel, Ruling }
-import ./vote { Agreement, Ballots, Calculator }
+import ./vote { Agreement, Ballots, Calculator, agree }
 
 pub const result_columns: List<Text> = [
   "case", "status", "figure", "agreed", "dissented", "A", "B", "C", "input",
 ]
 
+// Whether the row has the ruling's number, verdict and votes, each in its column.
+pub spec fn shows(row: [Text], ruling: Ruling) -> Bool {
+  row.size == 9
+    and row[0] == signed_decimal(ruling.case_number)
+    and row[5] == (ruling.ballots.a?.text else "")
+    and row[6] == (ruling.ballots.b?.text else "")
+    and row[7] == (ruling.ballots.c?.text else "")
+    and if ruling.verdict is :accepted(deal) {
+      row[1] == "accepted"
+        and row[2] == ruling.ballots.of(deal.source)?.text
+        and row[3]
+          == deal.source.label
+            + " "
+            + deal.seconder.label
+            + (if deal.third is :agreed(who) { " " + who.label } else { "" })
+        and row[4] == if deal.third is :dissented(who) { who.label } else { "" }
+    } else {
+      row[1] == "flagged" and row[2] == "" and row[3] == "" and row[4] == ""
+    }
+}
+
+// What the actuary can check from the row alone. Its figure is in one calculator's column, and
+// another's is within the tolerance of it. Otherwise it has no figure, and blames nobody.
+pub spec fn is_sound(row: [Text], case_number: Int, tolerance: Tolerance) -> Bool {
+  row.size == 9
+    and row[0] == signed_decimal(case_number)
+    and if row[1] == "accepted" {
+      any source in 5..8 {
+        any other in 5..8 {
+          source != other and row[2] == row[source] and tolerance.spans(row[2], row[other])
+        }
+      }
+    } else {
+      row[1] == "flagged" and row[2] == "" and row[3] == "" and row[4] == ""
+    }
+}
+
+pub proof fn row_is_sound(row: [Text], ruling: Ruling, tolerance: Tolerance) {
+  require shows(row, ruling)
+  require if ruling.verdict is :accepted(deal) {
+    agree(ruling.ballots, deal.source, deal.seconder, tolerance)
+  }
+
+  claim is_sound(row, ruling.case_number, tolerance)
+
+  if ruling.verdict is :accepted(deal) {
+    prove row[2] == row[5 + Int(deal.source)]
+      and tolerance.spans(row[2], row[5 + Int(deal.seconder)])
+  }
+}
+
 pub fn result_row(ruling: Ruling, input: Str) -> List<Text> {
+  claim shows(result, ruling) and result[8] == input
+
   var row: List<Text> = ["{ruling.case_number}"]
   match ruling.verdict {
     :accepted(deal) => {

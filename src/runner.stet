@@ -48,11 +48,14 @@ pub unique type Runner {
   // at most one answer from each calculator for each of those.
   claim @intake.cases.size + @panel.posed - @panel.decided < 20_000
 
+  claim @panel.tolerance == @plan.tolerance and @panel.max_offenses == @plan.max_offenses
+
   // Every case on disk is put to the vote, and no other is.
   claim @panel.posed == @journal.case_count
 
 pub fn Runner.new(plan: Plan, take intake: Intake, folder: RunFolder) -> Runner {
   proved require intake.cases.is_empty()
+  claim if succeeds { result.has_right_rows() }
 
   // Of two runs that both found the folder empty, only one can create the journal.
   journal = Journal.create(folder.journal())
@@ -64,6 +67,8 @@ pub fn Runner.new(plan: Plan, take intake: Intake, folder: RunFolder) -> Runner 
 // Runs until every case is decided, no more can be, or the task is canceled. Only the waits notice
 // a cancel, so that it never leaves a case decided but not recorded.
 pub fn Runner.run(take self) -> Outcome {
+  proved require @has_right_rows()
+
   ending = @decide_cases()
   summary = tasks.uncanceled(forever, () => @close_records(ending))
   if ending is :finished { @let_calculators_exit() }
@@ -82,9 +87,12 @@ spec fn Runner.justifies(self, ending: Ending) -> Bool {
 }
 
 fn Runner.decide_cases(edit self) -> Ending {
-  claim if succeeds { @justifies(result) }
+  proved require @has_right_rows()
+  claim if succeeds { @justifies(result) and @has_right_rows() }
 
   while not tasks.is_canceled() {
+    invariant @has_right_rows()
+
     if tasks.uncanceled(forever, () => @step()) is some(ending) { return ending }
     @wait()
   }
@@ -94,6 +102,8 @@ fn Runner.decide_cases(edit self) -> Ending {
 
 // Acts on all that the last wait found, and says if that ends the run.
 fn Runner.step(edit self) -> Ending? {
+  proved require @has_right_rows()
+  claim if succeeds { @has_right_rows() }
   claim if succeeds and result is some(ending) { @justifies(ending) and ending is not :interrupted }
 
   @journal_new_cases()
@@ -222,11 +232,28 @@ fn Runner.kill_offender(edit self, who: Calculator) {
   @waited[Int(who)] = 0s
 }
 
+// Whether each decided case has one sound row, in order after the header, and there's no other.
+pub spec fn Runner.has_right_rows(self) -> Bool {
+  @records.rows.size == 1 + @panel.decided and every number in 1..@records.rows.size {
+    report.is_sound(@records.rows[number], number, @panel.tolerance)
+  }
+}
+
 fn Runner.record_rulings(edit self) {
+  proved require @has_right_rows()
+  claim if succeeds { @has_right_rows() }
+  claim before Records.add_row(_, row) {
+    last Panel.next_ruling returned some(ruling) and report.shows(row, ruling)
+  }
+
   while @panel.next_ruling() is some(ruling) {
+    invariant @has_right_rows()
+
     @tally.add(ruling)
     if report.disagreement(ruling, @panel) is some(note) { @records.add_note(note) }
-    @records.add_row(report.result_row(ruling, @journal.next_case_text()))
+    row = report.result_row(ruling, @journal.next_case_text())
+    proof report.row_is_sound(row, ruling, @panel.tolerance)
+    @records.add_row(row)
     if ruling.verdict.dissenter() is some(who) { @kill_offender(who) }
   }
 
