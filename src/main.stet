@@ -1,17 +1,37 @@
 // three-vote --tolerance AMOUNT --out FOLDER [--cases FILE] A B C
 import children
 import cli
+import exec
 import io
 import sockets
 import ./figure { Tolerance }
 import ./intake { Intake }
 import ./panel { OffenseLimit }
 import ./processes { CommandLine, Processes }
+import ./records { Records }
 import ./run_folder { RunFolder }
 import ./runner { Plan, Runner }
 
 // Calculators get their cases in no other way than from the journal.
 claim never uses children.Children.send except [Processes.feed]
+
+// A run only writes to files that it has just created, so it can't overwrite an earlier one. The
+// calculators' logs are added to, and never replaced.
+claim never uses files except [
+  files.read,
+  io.make_folders,
+  io.create_new,
+  io.sync_parent,
+  io.File.sync,
+  io.rename_new,
+  io.File.write_at,
+  io.File.add,
+  exec.start,
+]
+
+// The results get their final name in just one place.
+claim never uses io.rename_new except [Records.publish]
+claim never uses Records.publish except [Runner.close_records]
 
 const some_flagged: u8 = 1
 const not_started: u8 = 2
@@ -51,6 +71,13 @@ fn prepare(plan: Plan, cases: Path?, out: Path) -> Runner {
 }
 
 fn run(plan: Plan, cases: Path?, out: Path) -> u8 {
+  // Only a finished run exits with 0 or 1, and only one with nothing flagged exits with 0.
+  claim if result <= 1 {
+    any Runner.run returned outcome {
+      outcome.ending is :finished and (result == 0) == (outcome.flagged == 0)
+    }
+  }
+
   // A mistyped name would otherwise leave the whole night's run to the other two.
   for command in plan.commands {
     command.check_exists() catch e {

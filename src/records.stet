@@ -70,6 +70,13 @@ pub fn Records.sync(edit self) {
 
 // Gives the results their final name, which says that every case has its row.
 pub fn Records.publish(edit self) {
+  claim before io.rename_new(_, _, _) {
+    Records.flush returned _
+      and after Records.flush returned _ {
+        any io.File.sync(file) returned _ { file.name == old @results_file.name }
+      }
+  }
+
   @sync()
   io.rename_new(@folder.partial_results(), @folder.results())
 }

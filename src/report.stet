@@ -152,6 +152,9 @@ pub type Tally {
 pub fn Tally.new() -> Tally { Tally {} }
 
 pub fn Tally.add(edit self, ruling: Ruling) {
+  claim @flagged == old @flagged + Int(ruling.verdict is not :accepted(_))
+  claim @accepted == old @accepted + Int(ruling.verdict is :accepted(_))
+
   match ruling.verdict {
     :accepted(deal) => {
       @accepted += 1

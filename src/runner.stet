@@ -68,6 +68,7 @@ pub fn Runner.new(plan: Plan, take intake: Intake, folder: RunFolder) -> Runner 
 // a cancel, so that it never leaves a case decided but not recorded.
 pub fn Runner.run(take self) -> Outcome {
   proved require @has_right_rows()
+  claim if succeeds and result.ending is :finished { Records.publish returned _ }
 
   ending = @decide_cases()
   summary = tasks.uncanceled(forever, () => @close_records(ending))
@@ -124,6 +125,15 @@ fn Runner.step(edit self) -> Ending? {
 
 // Ends the report with a summary, and returns that.
 fn Runner.close_records(edit self, ending: Ending) -> Text {
+  proved require @justifies(ending) and @has_right_rows()
+
+  // There's only a results.csv once the input has ended, and every case in the journal has its row.
+  claim before Records.publish(records) {
+    old @intake.has_ended and records.rows.size == 1 + old @journal.case_count
+  }
+
+  claim if succeeds and ending is :finished { Records.publish returned _ }
+
   if ending is :finished { @records.publish() }
 
   decided = @panel.decided.with_noun("case", "cases")
