@@ -2,6 +2,7 @@
 import exec
 import io
 import tasks
+import unix { SignalKind }
 import server/scenarios {
   CommandResult, power_loss, read_file, run_command, set_disk_fault, start_command, wait,
   write_file,
@@ -326,14 +327,52 @@ test "a run stops unfinished when two are retired, and keeps what was decided" w
 }
 
 test "a signal ends a run, and the report says that it's unfinished" with scenarios {
+  (signal, exit_code) = each((SignalKind.term, 143), (:int, 130), (:hup, 129))
   with_machine(() => {
     process = start_command(arguments("0", "0", "4000"), piped_input: "10\n".repeat(5))
     wait(10s)
-    process.signal(:term)
-    expect process.wait_for_exit(1s) == 143
+    process.signal(signal)
+    expect process.wait_for_exit(1s) == exit_code
+    power_loss()
     expect lines_of("run/report.txt")[0]
       == "UNFINISHED, as the run was interrupted: 2 cases decided"
     expect lines_of("run/results.partial.csv").size == 3 and read_file("run/results.csv") is none
+  })
+}
+
+test "a signal that comes while the disk is busy still leaves a summary that matches the rows"
+    with scenarios {
+  with_machine(() => {
+    process = start_command(arguments("0", "0", "0"))
+    process.type_text("10\n")
+    wait(1s)
+    set_disk_fault(:slow(2s))
+    process.type_text("10\n")
+    wait(1s)
+    process.signal(:term)
+    expect process.wait_for_exit(30s) == 143
+    expect lines_of("run/report.txt")[0] == "UNFINISHED, as the run was interrupted: 1 case decided"
+    expect lines_of("run/results.partial.csv").size == 2
+  })
+}
+
+test "a run doesn't wait for a replay that's of no more use, and its records outlast a power cut"
+    with scenarios {
+  with_machine(() => {
+    process = start_command(arguments("0", "0", "30000 1:+50"), piped_input: "10\n".repeat(3))
+    expect process.wait_for_exit(31s) == 0
+    power_loss()
+    expect_right_figures(3)
+    expect lines_of("run/report.txt")[1] == "Finished: 3 cases decided"
+  })
+}
+
+test "a folder that has anything in it is refused, and left as it was" with scenarios {
+  path = "run/{each("results.csv", "A.log", ".notes")}"
+  with_machine(() => {
+    write_file(path, "earlier")
+    expect run_cases(1, "0", "0", "0").exit_code == 2
+    expect read_file(path) == "earlier" and read_file("run/journal") is none
   })
 }
 
