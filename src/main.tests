@@ -30,6 +30,7 @@ fn running_total() {
       "crash" => fail io.error("core", :invalid)
       "stall" => _ = tasks.sleep(24h)
       "skip" => return
+      "repeat" => io.write_stdout("{number} {total + 1}\n")
       "chatter" => io.write_stdout("warning: low memory\n")
       "flood" => io.write_stdout("9".repeat(100_000))
       drift => total += drift.to_int() else panic("any other mishap is an error in the total")
@@ -143,6 +144,21 @@ test "one that crashes or garbles its output is restarted too" with scenarios {
       "case 3: B {mishap.deed}. Offense 1 of 3, so it's restarted.",
       "case 3: B has caught up, and votes again.",
     ]
+  })
+}
+
+test "a second answer is an offense and never a vote, even while the input is paused"
+    with scenarios {
+  with_machine(() => {
+    process = start_command(arguments("1000", "0 1:repeat", "1000"))
+    process.type_text("10\n")
+    wait(1m)
+    expect incidents() == [
+      `case 2: B wrote "1 10", which isn't an answer to this case. Offense 1 of 3, so it's restarted.`,
+    ]
+    process.close_input()
+    expect process.wait_for_exit(1s) == 0
+    expect lines_of("run/results.csv")[1..] == ["1,accepted,10,A B C,,10,11,10,10"]
   })
 }
 
@@ -311,6 +327,16 @@ test "a repeat offender is retired, even if it only crashes in its replays" with
     expect_right_figures(8)
     expect incidents().last() == "case 1: A exited with code 9. Offense 3 of 3, so it's retired."
     expect lives("A") == 3
+  })
+}
+
+test "a calculator gets as many lives as --offenses says" with scenarios {
+  limit = each(1, 2, 5)
+  with_machine(() => {
+    command = "--offenses {limit} {arguments("0{" 1:crash".repeat(6)}", "1000", "1000")}"
+    expect run_command(command, input: "10\n10\n").exit_code == 0
+    expect lives("A") == limit and incidents().size == limit
+    expect_right_figures(2)
   })
 }
 

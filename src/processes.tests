@@ -45,6 +45,21 @@ test "a line may come in pieces, but one that's never ended is dropped" {
   expect processes.run_to_end(Journal.create("journal")) == ["1 1250"]
 }
 
+test "a line may have 4,096 bytes with its ending, and no more" {
+  var processes = Processes.new()
+  longest = "9".repeat(4095)
+  processes.start_script(Script { steps: [:stdout("{longest}\n{longest}9\n3 30\n")] })
+  expect processes.run_to_end(Journal.create("journal")) == [longest]
+}
+
+test "a long journal isn't loaded into memory for a calculator that isn't reading" {
+  var journal = Journal.create("journal"), processes = Processes.new()
+  journal.append([copy "x".repeat(2_000_000).bytes])
+  processes.start_script(Script { steps: [:sleep(1h)] })
+  processes.feed(journal, is_complete: true)
+  expect 0 < processes.current[0].fed_bytes < 500_000
+}
+
 test "nothing more is heard from a process once it's killed" {
   var processes = Processes.new()
   processes.start_script(Script { steps: [:stdout("1 10\n2 20\n"), :sleep(1h)] })

@@ -162,6 +162,13 @@ fn Runner.owes_answer(self, who: Calculator) -> Bool {
 // Only the time that's spent here counts toward a stall, so that a slow disk, which holds up the
 // runner, isn't blamed on a calculator.
 fn Runner.wait(edit self) {
+  // Nor does the time when it has no case to answer, or is between two lives.
+  claim every who in Calculator.all {
+    if not old (@processes.is_running(who) and @panel.next_case(who) <= @journal.case_count) {
+      @waited[Int(who)] == old @waited[Int(who)]
+    }
+  }
+
   debtors = Calculator.all.filter(who => @owes_answer(who))
   time_left = debtors.map(who => @plan.timeout - @waited[Int(who)]).min() else forever
 

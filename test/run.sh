@@ -36,7 +36,11 @@ while read -r number amount; do
     case $2 in
       dissent) sum=999 ;;
       crash) printf '2 2'; kill -KILL $$ ;;
-      stall) trap '' TERM; sleep 100 & echo $! > "$1.helper"; wait ;;
+      stall)
+        trap '' TERM
+        sleep 100 & echo $! > "$1.helper"
+        setsid sleep 100 & echo $! > "$1.daemon"
+        wait ;;
       freeze) kill -STOP $$ ;;
     esac
   fi
@@ -78,6 +82,7 @@ check_recovery crash 'was killed by signal 9'
 check_recovery freeze 'gave no answer in 3s'
 check_recovery stall 'gave no answer in 3s'
 is_gone stall-c.helper || fail "a stalled calculator's own child outlived it"
+is_gone stall-c.daemon || fail "a child that left the calculator's session outlived it"
 
 # No calculator outlives the runner, however that ends.
 check_signal() {
