@@ -306,6 +306,32 @@ test "a borderline case is flagged, and nobody is restarted" with scenarios {
   })
 }
 
+test "three answers that are close give the row that the spec asks for" with scenarios {
+  answers = [10, each(7..=13), each(7..=13)]
+  names: [Str] = ["A", "B", "C"]
+  with_machine(() => {
+    result = run_cases(1, "0", "0 1:{answers[1] - 10}", "0 1:{answers[2] - 10}")
+
+    // With a tolerance of 1, look at the gaps between the answers once they're sorted.
+    sorted = answers.sorted()
+    (low, middle, high) = (sorted[0], sorted[1], sorted[2])
+    is_accepted = high - low <= 1 or (middle - low <= 1) != (high - middle <= 1)
+    agreed = [0, 1, 2].filter(at => (answers[at] - middle).abs() <= 1)
+    outvoted = [0, 1, 2].filter(at => not agreed.has(at))
+    supporters = agreed.map(at => names[at]).join(" ")
+    dissenter = outvoted.map(at => names[at]).join(" ")
+    verdict = if is_accepted {
+      "accepted,{answers[agreed[0]]},{supporters},{dissenter}"
+    } else {
+      "flagged,,,"
+    }
+
+    expect lines_of("run/results.csv")[1..] == ["1,{verdict},10,{answers[1]},{answers[2]},10"]
+    expect result.exit_code == if is_accepted { 0 } else { 1 }
+    expect result.stdout.count(": 1 offense") == if is_accepted { outvoted.size } else { 0 }
+  })
+}
+
 test "the other two don't wait for a replay, unless they disagree" with scenarios {
   with_machine(() => {
     expect run_cases(6, "0 5:+50", "0", "5000 2:+50").exit_code == 0

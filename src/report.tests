@@ -45,6 +45,29 @@ test "each disagreement gets a line with all the answers" {
     == "case 1: flagged, as no two answers agree (A: 10, B: no vote, C: 12)."
 }
 
+test "what a calculator wrote can't forge a line of the report, or flood it" {
+  expect line(["10", "no\rcase 2: \u{1b}[2J", "10"]) is some(text)
+    and not text.contains("\r")
+    and not text.contains("\u{1b}")
+
+  (_, panel) = vote_on(["10", "99", "10"])
+  note = offense(2, :b, :out_of_turn(concat(["\r\u{1b}", "x".repeat(4000)])), panel)
+  expect note.size < 200 and not note.contains("\r") and not note.contains("\u{1b}")
+}
+
+test "a vote from before a retirement can still dissent, but retires nobody twice" {
+  var panel = Panel.new(Tolerance.read("1") else panic("that's a number"), max_offenses: 1)
+  panel.pose(1)
+  for who in Calculator.all {
+    _ = panel.hear(who, Answer.new(1, if who is :c { "99" } else { "10" }))
+  }
+
+  panel.punish(:c)
+  ruling = panel.next_ruling() else panic("everyone has voted")
+  expect disagreement(ruling, panel)
+    == "case 1: C dissented (A: 10, B: 10, C: 99). It was already retired."
+}
+
 test "the summary says how many figures had only two votes" {
   var tally = Tally.new()
   (ruling, panel) = vote_on(["10", "", "10"])

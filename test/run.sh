@@ -116,6 +116,16 @@ exec 3>&-
 expect_exit 0 wait "$runner"
 expect_line paused/report.txt 'C: 0 offenses'
 
+# Odd cases reach the calculators byte for byte, and stay in their own cells of the results.
+printf ' a, "b" \n=1+1\n\377\n 1.50\n' > odd.cases
+expect_exit 1 "$PROGRAM" --tolerance 0 --cases odd.cases --out odd cat cat 'tee odd.sent' > odd.out
+printf '1  a, "b" \n2 =1+1\n3 \377\n4  1.50\n' | cmp - odd.sent
+cmp odd/journal odd.sent
+expect_line odd/results.csv '1,flagged,,,,"a, ""b""","a, ""b""","a, ""b"""," a, ""b"" "'
+expect_line odd/results.csv '2,flagged,,,,=1+1,=1+1,=1+1,=1+1'
+expect_line odd/results.csv '3,flagged,,,,�,�,�,�'
+expect_line odd/results.csv '4,accepted,1.50,A B C,,1.50,1.50,1.50, 1.50'
+
 expect_exit 2 "$PROGRAM" --tolerance 0 --out typo cat cat ./missing < /dev/null
 expect_exit 2 "$PROGRAM" --tolerance -1 --out typo cat cat cat < /dev/null
 expect_exit 2 "$PROGRAM" --tolerance 0 --timeout 0s --out typo cat cat cat < /dev/null
