@@ -411,8 +411,10 @@ test "a signal that comes while the disk is busy still leaves a summary that mat
 test "a run doesn't wait for a replay that's of no more use, and its records outlast a power cut"
     with scenarios {
   with_machine(() => {
-    process = start_command(arguments("0", "0", "30000 1:+50"), piped_input: "10\n".repeat(3))
-    expect process.wait_for_exit(31s) == 0
+    // C is restarted after 30s, and the others finish 3s later.
+    process =
+      start_command(arguments("11000", "11000", "30000 1:+50"), piped_input: "10\n".repeat(3))
+    expect process.wait_for_exit(34s) == 0 and lives("C") == 2
     power_loss()
     expect_right_figures(3)
     expect lines_of("run/report.txt")[1] == "Finished: 3 cases decided"
