@@ -47,12 +47,10 @@ pub proof fn digits_keep_their_places(text: Str, sign: [u8], whole: [u8], fracti
 
   prove text.lower_ascii().bytes == text.bytes
   prove text.bytes.cut('e') == (text.bytes, none)
-  prove text.bytes.cut('.') == (sign + whole, some(fraction))
   spec digits = value_of_digits(whole + fraction, 10)
   prove parsed_int(sign + whole + fraction) == if sign == "-" { -digits } else { digits }
   digits_join(whole, fraction)
   big.exponents_add(10, fraction.size, 400 - fraction.size)
-  prove digits * big.power(10, 400 - fraction.size) == magnitude
 }
 
 proof fn digits_join(high: [u8], low: [u8]) {

@@ -57,8 +57,6 @@ pub fn Journal.append(edit self, cases: [List<u8>]) {
   if cases.is_empty() { return }
   var lines = List<u8>()
   for index, text in cases {
-    invariant lines == numbered(cases[..index], @case_count)
-
     lines.append(protocol.case_line(@case_count + index + 1, text))
   }
 

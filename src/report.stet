@@ -55,6 +55,7 @@ pub proof fn row_is_sound(row: [Text], ruling: Ruling, tolerance: Tolerance) {
   claim is_sound(row, ruling.case_number, tolerance)
 
   if ruling.verdict is :accepted(deal) {
+    // The two columns are those of the source and the seconder.
     prove row[2] == row[5 + Int(deal.source)]
       and tolerance.spans(row[2], row[5 + Int(deal.seconder)])
   }

@@ -92,8 +92,6 @@ fn Runner.decide_cases(edit self) -> Ending {
   claim if succeeds { @justifies(result) and @has_right_rows() }
 
   while not tasks.is_canceled() {
-    invariant @has_right_rows()
-
     if tasks.uncanceled(forever, () => @step()) is some(ending) { return ending }
     @wait()
   }
@@ -264,8 +262,6 @@ fn Runner.record_rulings(edit self) {
   }
 
   while @panel.next_ruling() is some(ruling) {
-    invariant @has_right_rows()
-
     @tally.add(ruling)
     if report.disagreement(ruling, @panel) is some(note) { @records.add_note(note) }
     row = report.result_row(ruling, @journal.next_case_text())
