@@ -24,9 +24,14 @@
 6. One calculator that dissents, crashes or stalls doesn't stop the other two. It votes again once
    it has caught up, and a repeat offender is retired for good.
 7. An unfinished run never looks finished, and a new run never overwrites an earlier one.
+8. A restarted calculator gets a whole timeout for its first answer, whatever its offense was.
+9. Memory doesn't grow with the number of cases, however much slower one calculator is.
 
 ## Other rules
 - Blank lines in the input are skipped and get no number. A byte-order mark and CR LF are accepted.
+- A file of cases is only read as far as it went when the run started. For cases that are still being
+  written, use a pipe.
+- No more cases are read while 10,000 are undecided, so the others can't get far ahead of a slow one.
 - The accepted figure is that of the first calculator, in the order A, B, C, among those that agreed.
   It's copied as written. No cell of results.csv is altered for a spreadsheet's sake, though bytes
   that aren't UTF-8 are replaced.
@@ -35,7 +40,7 @@
   case that all three reject is flagged, and nobody is blamed. A number whose last digit is over 400
   places from the point counts as not a number.
 - Any line that isn't the answer to the calculator's next case is an offense, and so is a line of over
-  4,096 bytes. A last line with no line ending is never an answer.
+  4,096 bytes, counting its ending. A last line with no line ending is never an answer.
 - Votes cast before a crash or a stall still count, even after retirement. But when a calculator
   dissents, the answers that it had already given to later cases are dropped uncounted, and it may
   answer those cases again after its replay.

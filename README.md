@@ -53,20 +53,55 @@ NOTES.md has the finer rules.
 
 ## What's proved
 
-These hold for any order of answers and offenses that reaches the vote (src/panel.stet):
+**The vote** (src/vote.stet, src/panel.stet), for any order of answers and offenses that reaches it:
 
 - An accepted figure is one that a calculator gave for that case, and another calculator's figure
   for that case is within the tolerance of it.
 - A case is flagged, with nobody blamed, when the middle answer agrees with two that disagree, or
   when no two agree. An answer only counts as dissent if the other two agree, and neither agrees
   with it.
-- A replayed answer never adds or replaces a vote. Cases are decided in order, once each.
-- A calculator is only left out of a vote if it's replaying or retired, and it then doesn't hold up
-  two that agree. Once it has caught up, its answer counts. A retired one casts no more votes.
+- A replayed answer never adds or replaces a vote. Cases are decided in order, once each, and never
+  on one vote. Deciding a case leaves all but a dissenter with their place and their later votes.
+- A calculator is only left out of a vote if it's replaying or retired. One that's replaying doesn't
+  hold up two that agree, but two that disagree wait for it. Once it has caught up, its answer
+  counts. A retired one casts no more votes.
 
-It's also proved that the journal only counts a case after a sync has succeeded.
+Splitting a calculator's output into lines, and crediting each to that calculator, are only tested.
 
-Everything around the vote is only tested: reading numbers from text, crediting each line to its
-calculator, feeding and replaying the journal, timeouts, killing and restarting, and writing the
-results and the report. The tests use simulated calculators with random mishaps, disk faults and
-power cuts, and real processes and signals.
+**The figures** (src/figure.stet, src/protocol.stet). Two answers agree exactly when the numbers that
+their digits spell are no further apart than the tolerance as you wrote it. That's for texts of up to
+5,000 bytes, which is more than an answer's line can hold.
+
+**The results** (src/report.stet, src/records.stet, src/runner.stet, src/main.stet):
+
+- Each decided case gets one row, in order and under its own number, with each vote in its
+  calculator's column. An accepted row's figure is the text that the first of those who agreed gave.
+  A flagged row has no figure and no dissenter.
+- results.csv only gets its name once the input has ended, every case in the journal has its row,
+  and the rows have been synced. A run only exits with 0 or 1 after that.
+- A run only stops for lack of votes when two calculators are retired and a case is undecided.
+- The runner has no way to open an existing file for writing, other than for a calculator's log.
+
+These follow a row as far as the calls that write it. That the file then has those rows and nothing
+else is only tested. So are the `input` column, reading the cases, report.txt, the choice between
+exit codes 0 and 1, and refusing a used folder.
+
+**The journal** (src/journal.stet, src/processes.stet). Cases are numbered and added at its end, and
+only count once they've been written and then synced. A calculator is only sent bytes that were read
+back from the part that counts. That each life gets all of them, in order, and that the file's name
+survives a power cut, are only tested.
+
+**Timeouts** (src/runner.stet). When an offender is killed, its wait goes back to zero, and the others
+are left alone. Waiting adds nothing to it while it isn't running, or has no case to answer. Noticing
+a stall or a crash, and really killing and restarting a process, are only tested.
+
+**Memory** (src/runner.stet, src/records.stet). However slow a calculator is, fewer than 20,000 cases
+are ever read and undecided, and each has at most one vote from each calculator. Once a row has been
+added, under 100 KB of results and report are waiting to be written. The limits on an answer's line
+and on a calculator's queued input are only tested. The total was measured by hand, with one
+calculator held up: 13 MB for 3 million short cases, 7 MB for 5,000 cases of 100 KB, and 131 MB when
+every answer had 4,000 digits.
+
+The proofs are about calls that return, so they don't show that a run ends or never panics. They
+assume that Stet's libraries and the disk do as they say. The tests use simulated calculators with
+random mishaps, a plain model of the vote, disk faults and power cuts, and real processes and signals.
