@@ -83,8 +83,8 @@ their digits spell are no further apart than the tolerance as you wrote it. That
 - The runner has no way to open an existing file for writing, other than for a calculator's log.
 
 These follow a row as far as the calls that write it. That the file then has those rows and nothing
-else is only tested. So are the `input` column, reading the cases, report.txt, the choice between
-exit codes 0 and 1, and refusing a used folder.
+else is only tested. So are the files' names, the `input` column, reading the cases, report.txt, the
+choice between exit codes 0 and 1, and refusing a used folder.
 
 **The journal** (src/journal.stet, src/processes.stet). Cases are numbered and added at its end, and
 only count once they've been written and then synced. A calculator is only sent bytes that were read

@@ -70,6 +70,7 @@ pub fn Records.sync(edit self) {
 
 // Gives the results their final name, which says that every case has its row.
 pub fn Records.publish(edit self) {
+  claim if succeeds { io.rename_new returned _ }
   claim before io.rename_new(_, _, _) {
     Records.flush returned _
       and after Records.flush returned _ {
