@@ -517,3 +517,24 @@ test "however all three misbehave, no figure is wrong and no result is repeated"
     if troubles.count(list => list.is_empty()) >= 2 { expect result.exit_code == 0 }
   })
 }
+
+// Writes over a file in place, as a shell's > and some editors do.
+fn overwrite(path: Path, text: Str) {
+  scenarios.main_host().run_function(() => {
+    file = io.open_to_write(path)
+    file.resize(0)
+    file.add(text)
+  })
+}
+
+test "a run doesn't finish on a case that was still being written to its file" with scenarios {
+  with_machine(() => {
+    write_file("cases", "10\n1")
+    process = start_command("--cases cases {arguments("0", "0", "4000")}")
+    wait(1s)
+    overwrite("cases", "10\n10\n10\n")
+    expect process.wait_for_exit(1m) == 3 and read_file("run/results.csv") is none
+    expect lines_of("run/report.txt")[0]
+      == "UNFINISHED, as the file of cases changed: 2 cases decided"
+  })
+}

@@ -16,6 +16,15 @@ head -100000 cases | "$PROGRAM" --tolerance 0 --out slow cat cat "$late" > summa
 grep -qxF 'Accepted: 100000 (0 without a third vote)' summary
 [ "$(cat backlog)" -lt 20000 ]
 
+# Meanwhile the file on standard input is written over. None of its new cases may be mixed in.
+seq 100000 199999 > cases
+overwriter="sh -c 'seq 5000000 5099999 1<> cases; exec cat'"
+code=0
+"$PROGRAM" --tolerance 0 --out mixed cat cat "$overwriter" < cases > summary || code=$?
+[ $code = 3 ]
+grep -q '^UNFINISHED, as the file of cases changed' summary
+[ "$(grep -cv ' 1.....$' mixed/journal)" = 0 ]
+
 { head -c 20000000 /dev/zero | tr '\0' x; printf '\nxyz\n'; } > cases
 length="sh -c 'cut -c1-5 | sed \"s/ .*/ 7/\"'"
 "$PROGRAM" --tolerance 0 --cases cases --out long "$length" "$length" "$length" > summary
