@@ -538,3 +538,36 @@ test "a run doesn't finish on a case that was still being written to its file" w
       == "UNFINISHED, as the file of cases changed: 2 cases decided"
   })
 }
+
+type FileVersion = List<u8> where it.size <= 5
+type Tenths = Int where 0 <= it <= 60
+
+// The cases are padded, so that it takes several reads to get them all.
+fn padded_cases(amounts: FileVersion) -> List<Text> {
+  amounts.map(amount => "{amount}".pad_start(3000, '0'))
+}
+
+test "whenever its file changes, a run never mixes two versions, or finishes on a stale one" (
+  first: FileVersion,
+  second: FileVersion,
+  delay: Tenths,
+) with scenarios {
+  (before, after) = (padded_cases(first), padded_cases(second))
+  with_machine(() => {
+    write_file("cases", before.join("\n"))
+    set_disk_fault(:slow(200ms), optional: true)
+    process = start_command("--cases cases {arguments("0", "0", "1000")}")
+    wait(100ms * delay + 50ms)
+    rows = read_file("run/results.csv") else read_file("run/results.partial.csv") else ""
+    was_decided = rows.count("\n") > before.size
+    overwrite("cases", after.join("\n"))
+
+    exit_code = process.wait_for_exit(1m)
+    journaled = lines_of("run/journal").map(line => Text(line.cut(' ').1 else ""))
+    expect before.starts_with(journaled) or after.starts_with(journaled)
+    expect (exit_code == 0) == (read_file("run/results.csv") is not none)
+    if exit_code == 0 {
+      expect journaled == if was_decided { before } else { after }
+    }
+  })
+}
