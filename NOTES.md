@@ -29,8 +29,9 @@
 
 ## Other rules
 - Blank lines in the input are skipped and get no number. A byte-order mark and CR LF are accepted.
-- A file of cases is only read as far as it went when the run started. For cases that are still being
-  written, use a pipe.
+- A run is unfinished if the size or time of its file of cases changes, even by `touch`. It stops at
+  once, unless it has read the whole file, and then it first decides what it read. Renaming another
+  file over it does no harm. For cases that are still being written, use a pipe.
 - No more cases are read while 10,000 are undecided, so the others can't get far ahead of a slow one.
 - The accepted figure is that of the first calculator, in the order A, B, C, among those that agreed.
   It's copied as written. No cell of results.csv is altered for a spreadsheet's sake, though bytes

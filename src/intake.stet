@@ -5,8 +5,12 @@ import tasks
 // The most cases that are read before the runner takes them.
 const max_batch = 10_000
 
+// An open file, and its size and time when it was opened.
+type Source { file: io.File, at_start: io.Stat }
+
 pub unique type Intake {
   reader: io.Reader,
+  source: Source? = none,  // Standard input only has one if it's redirected from a file.
   pub readonly cases: List<List<u8>> = [],
   failure: io.Error? = none,
   pub readonly has_ended: Bool = false,
@@ -14,7 +18,23 @@ pub unique type Intake {
   claim @cases.size <= max_batch
 
 // Reads standard input if there's no path.
-pub fn Intake.open(path: Path?) -> Intake { Intake { reader: io.reader_or_stdin(path) } }
+pub fn Intake.open(path: Path?) -> Intake {
+  opened = if path is some(name) { io.open(name) } else { io.open_stdin() }
+  file = take opened else return Intake { reader: io.stdin() }
+  at_start = file.stat()
+  Intake { reader: file.reader(), source: Source { file, at_start } }
+}
+
+// Whether the cases come from a file that has been written to since it was opened. What was read
+// of it may then be cut short, or a mix of two versions.
+pub fn Intake.has_changed(self) -> Bool {
+  @source is some(source)
+    and source.at_start.kind is :file
+    and source.file.stat() != source.at_start
+}
+
+// Whether every case has been read and taken.
+pub fn Intake.is_exhausted(self) -> Bool { @has_ended and @cases.is_empty() }
 
 // Waits for more cases, or for the end of the input. A cancel loses nothing, and a failure is kept
 // for `take_cases`, so this can be one side of a race.

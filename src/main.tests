@@ -521,7 +521,7 @@ test "however all three misbehave, no figure is wrong and no result is repeated"
 // Writes over a file in place, as a shell's > and some editors do.
 fn overwrite(path: Path, text: Str) {
   scenarios.main_host().run_function(() => {
-    file = io.open_to_write(path)
+    file = io.open_to_write(path, durable: false)
     file.resize(0)
     file.add(text)
   })

@@ -25,6 +25,7 @@ pub data Plan {
 pub table Ending | description: Str {
   finished       | "Finished"
   no_quorum      | "UNFINISHED, as two calculators were retired"
+  cases_changed  | "UNFINISHED, as the file of cases changed"
   interrupted    | "UNFINISHED, as the run was interrupted"
 }
 
@@ -83,7 +84,7 @@ spec fn Runner.justifies(self, ending: Ending) -> Bool {
     :finished =>
       @intake.has_ended and @intake.cases.is_empty() and @panel.decided == @journal.case_count
     :no_quorum => @panel.two_are_retired() and @panel.decided < @journal.case_count
-    :interrupted => true
+    :cases_changed | :interrupted => true
   }
 }
 
@@ -105,13 +106,24 @@ fn Runner.step(edit self) -> Ending? {
   claim if succeeds { @has_right_rows() }
   claim if succeeds and result is some(ending) { @justifies(ending) and ending is not :interrupted }
 
+  // Cases only reach the journal, and a run only finishes, if their file was then found unchanged.
+  claim before Journal.append(_, cases) {
+    cases.is_empty() or last Intake.has_changed returned false
+  }
+
+  claim if succeeds and result is some(:finished) { last Intake.has_changed returned false }
+
+  // Once it has all been read, the cases are at least of one version, and are worth deciding.
+  if not @intake.is_exhausted() and @intake.has_changed() { return :cases_changed }
   @journal_new_cases()
   while @processes.next() is some((who, event)) { @handle(who, event) }
   @punish_stalls()
   @record_rulings()
 
   if @panel.decided == @panel.posed {
-    if @intake.has_ended { return :finished }
+    if @intake.has_ended {
+      return if @intake.has_changed() { :cases_changed } else { :finished }
+    }
   } else if not @panel.has_quorum() {
     return :no_quorum
   }
