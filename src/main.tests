@@ -571,3 +571,23 @@ test "whenever its file changes, a run never mixes two versions, or finishes on 
     }
   })
 }
+
+test "a run doesn't finish if its results were saved over with an earlier copy" with scenarios {
+  with_machine(() => {
+    process = start_command(arguments("0", "0", "1000"), piped_input: "10\n".repeat(5))
+    wait(1500ms)
+    earlier = read_file("run/results.partial.csv") else panic("the run has started")
+    wait(2s)
+    overwrite("run/results.partial.csv", earlier)
+    expect process.wait_for_exit(1m) == 3 and read_file("run/results.csv") is none
+  })
+}
+
+test "a journal that's edited during the run is an error, and not a panic" with scenarios {
+  with_machine(() => {
+    process = start_command(arguments("0", "0", "1000"), piped_input: "10\n10\n")
+    wait(500ms)
+    overwrite("run/journal", "1,10\n2,10\n")
+    expect process.wait_for_exit(1m) == 3 and read_file("run/results.csv") is none
+  })
+}
