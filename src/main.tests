@@ -1,6 +1,7 @@
 // These tests run the real main on a simulated machine, with simulated calculators.
 import exec
 import io
+import system
 import tasks
 import unix { SignalKind }
 import server/scenarios {
@@ -519,9 +520,9 @@ test "however all three misbehave, no figure is wrong and no result is repeated"
 }
 
 // Writes over a file in place, as a shell's > and some editors do.
-fn overwrite(path: Path, text: Str) {
+fn overwrite(path: Str, text: Str) {
   scenarios.main_host().run_function(() => {
-    file = io.open_to_write(path, durable: false)
+    file = io.open_to_write(system.any_path(path), durable: false)
     file.resize(0)
     file.add(text)
   })
@@ -589,5 +590,40 @@ test "a journal that's edited during the run is an error, and not a panic" with 
     wait(500ms)
     overwrite("run/journal", "1,10\n2,10\n")
     expect process.wait_for_exit(1m) == 3 and read_file("run/results.csv") is none
+  })
+}
+
+table RunFile | path: Str {
+  journal     | "run/journal"
+  results     | "run/results.partial.csv"
+  report      | "run/report.txt"
+}
+
+type Meddling = cut_to(u8) | change_byte(u8) | add_line | remove
+
+test "a run finishes only if nobody else has changed its files, however and whenever" (
+  file: RunFile,
+  meddling: Meddling,
+  delay: Tenths,
+) with scenarios {
+  with_machine(() => {
+    process = start_command(arguments("0 2:+50", "0", "1000"), piped_input: "10\n".repeat(7))
+    wait(100ms * delay + 50ms)
+    text = read_file(file.path) else panic("the run is under way")
+    match meddling {
+      :cut_to(size) => overwrite(file.path, text.first_bytes(size))
+      :change_byte(at) => if at < text.size {
+        overwrite(file.path, "{text[..at]}?{text[Int(at) + 1..]}")
+      }
+      :add_line => overwrite(file.path, "{text}checked so far\n")
+      :remove => scenarios.remove_file(file.path)
+    }
+
+    if read_file(file.path) == text {
+      expect process.wait_for_exit(1m) == 0
+      expect_right_figures(7)
+    } else {
+      expect process.wait_for_exit(1m) == 3 and read_file("run/results.csv") is none
+    }
   })
 }
