@@ -58,4 +58,6 @@
   retired. It also stops at SIGINT, SIGTERM or SIGHUP, and then ends by that signal.
 - If the cases can't be read or the folder can't be written, the run stops with no summary, and the last
   row of results.partial.csv may be cut short.
+- The journal, the results and the report are read back before the run finishes. If anyone else has
+  changed or removed one, the run ends with an error and no summary. To look at one mid-run, copy it.
 - The report is in the order that things happened, which isn't always the order of the cases.

@@ -3,15 +3,18 @@
 import io
 import streams
 import system
+import ./checksum { Checksum }
 import ./protocol
 
 const chunk_bytes = 64 << 10
 
 pub unique type Journal {
+  path: Path,
   file: io.File,
   // These count only what has been synced.
   pub readonly case_count: Size = 0,
   pub readonly size: Size = 0,
+  written: Checksum = Checksum.new(),
   read_back: streams.LineReader = streams.LineReader.new(system.no_limit),
 }
 
@@ -19,7 +22,7 @@ pub unique type Journal {
 pub fn Journal.create(path: Path) -> Journal {
   file = io.create_new(path, replacing: none)
   io.sync_parent(path)
-  Journal { file }
+  Journal { path, file }
 }
 
 // The lines for these cases, if `earlier` cases came before them.
@@ -64,7 +67,11 @@ pub fn Journal.append(edit self, cases: [List<u8>]) {
   @file.sync()
   @case_count += cases.size
   @size += lines.size
+  @written.add(lines)
 }
+
+// Fails if anyone else has changed the file.
+pub fn Journal.check_intact(self) { @written.check_file(@path) }
 
 // Returns the bytes from `offset` on, or as many of them as make one chunk.
 pub fn Journal.chunk_at(self, offset: Size) -> List<u8> {
@@ -86,5 +93,6 @@ pub fn Journal.next_case_text(edit self) -> Text {
 
   // `line()` would take a case's own last CR for part of the line ending.
   line = @read_back.line_with_ending().strip_suffix("\n") else fail @file.error(:changed)
-  protocol.case_text(line).utf8_lossy()
+  text = protocol.case_text(line) else fail @file.error(:changed)
+  text.utf8_lossy()
 }

@@ -6,8 +6,8 @@ pub fn case_line(case_number: Int, text: [u8]) -> List<u8> {
   concat(["{case_number} ", text, "\n"])
 }
 
-// Returns the case's own text, from a line that `case_line` made.
-pub fn case_text(line: [u8]) -> [u8] { line.cut(' ').1 else panic("a case has a number before it") }
+// Returns the case's own text, from a line that `case_line` made. Others may have none.
+pub fn case_text(line: [u8]) -> [u8]? { line.cut(' ').1 }
 
 // `figure` is none if the text isn't a number, as with "NaN" or "error: no such table".
 pub type Answer {

@@ -1,6 +1,7 @@
 // Writes the results and the report as the run goes on.
 import csv
 import io
+import ./checksum { Checksum }
 import ./report
 import ./run_folder { RunFolder }
 
@@ -12,6 +13,8 @@ pub type Records {
   folder: RunFolder,
   results_file: io.File,
   report_file: io.File,
+  written_rows: Checksum = Checksum.new(),
+  written_notes: Checksum = Checksum.new(),
   unwritten_rows: Text = "",
   unwritten_notes: Text = "",
   // Every row so far, from the header on.
@@ -57,6 +60,8 @@ pub fn Records.flush(edit self) {
     }
   }
 
+  @written_notes.add(@unwritten_notes)
+  @written_rows.add(@unwritten_rows)
   if not @unwritten_notes.is_empty() { @report_file.add(replace(edit @unwritten_notes, "")) }
   if not @unwritten_rows.is_empty() { @results_file.add(replace(edit @unwritten_rows, "")) }
 }
@@ -78,6 +83,11 @@ pub fn Records.publish(edit self) {
       }
   }
 
+  // The file that's renamed has been read back, and matched its checksum.
+  claim before io.rename_new(from, _, _) { Checksum.check_file(path: from) returned _ }
+
   @sync()
+  @written_rows.check_file(@folder.partial_results())
+  @written_notes.check_file(@folder.report())
   io.rename_new(@folder.partial_results(), @folder.results())
 }

@@ -142,9 +142,13 @@ fn Runner.close_records(edit self, ending: Ending) -> Text {
     old @intake.has_ended and records.rows.size == 1 + old @journal.case_count
   }
 
+  claim before Records.publish(_) { Journal.check_intact returned _ }
   claim if succeeds and ending is :finished { Records.publish returned _ }
 
-  if ending is :finished { @records.publish() }
+  if ending is :finished {
+    @journal.check_intact()
+    @records.publish()
+  }
 
   decided = @panel.decided.with_noun("case", "cases")
   summary = "{ending.description}: {decided} decided\n{@tally.summary(@panel)}"
