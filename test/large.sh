@@ -16,7 +16,12 @@ head -100000 cases | "$PROGRAM" --tolerance 0 --out slow cat cat "$late" > summa
 grep -qxF 'Accepted: 100000 (0 without a third vote)' summary
 [ "$(cat backlog)" -lt 20000 ]
 
-# Meanwhile the file on standard input is written over. None of its new cases may be mixed in.
+# A stops at the last case, while C is still far behind. That's no offense.
+seq 11000 > cases
+"$PROGRAM" --tolerance 0 --out early "sed -u '/^11000 /q'" cat "sh -c 'sleep 2; exec cat'" < cases > summary
+grep -qx 'A: 0 offenses' summary
+
+# The file on standard input is written over mid-run. None of its new cases may be mixed in.
 seq 100000 199999 > cases
 overwriter="sh -c 'seq 5000000 5099999 1<> cases; exec cat'"
 code=0
