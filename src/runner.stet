@@ -193,6 +193,10 @@ fn Runner.wait(edit self) {
 }
 
 fn Runner.wait_for_event(edit self) {
+  // However many cases are undecided, the runner always looks past the last one that it has taken.
+  // Otherwise it couldn't tell which answer is a calculator's last, or close that one's input.
+  claim if old (@intake.cases.is_empty() and not @intake.has_ended) { Intake.wait called }
+
   if @intake.has_ended or @panel.posed - @panel.decided >= max_undecided {
     @processes.wait()
   } else {
