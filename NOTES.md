@@ -32,7 +32,7 @@
 - A run is unfinished if the size or time of its file of cases changes, even by `touch`. It stops at
   once, unless it has read the whole file, and then it first decides what it read. Renaming another
   file over it does no harm. For cases that are still being written, use a pipe.
-- No more cases are read while 10,000 are undecided, so the others can't get far ahead of a slow one.
+- No more cases are sent while 10,000 are undecided, so the others can't get far ahead of a slow one.
 - The accepted figure is that of the first calculator, in the order A, B, C, among those that agreed.
   It's copied as written. No cell of results.csv is altered for a spreadsheet's sake, though bytes
   that aren't UTF-8 are replaced.
@@ -53,7 +53,8 @@
 - Time only counts toward a stall while the calculator has a case to answer, and the runner is waiting.
 - An offender is killed with SIGKILL, along with all that it started, and is gone before it's restarted.
 - After its last answer of the run, a calculator's output and exit code are ignored. At the end it has
-  one more timeout to exit, and an unfinished replay is killed at once.
+  one more timeout to exit, and an unfinished replay is killed at once. While a pipe of cases is still
+  open, no answer is known to be the last.
 - A run stops unfinished at the first case that can't get two votes, because two calculators are
   retired. It also stops at SIGINT, SIGTERM or SIGHUP, and then ends by that signal.
 - If the cases can't be read or the folder can't be written, the run stops with no summary, and the last

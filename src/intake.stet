@@ -3,7 +3,7 @@ import io
 import tasks
 
 // The most cases that are read before the runner takes them.
-const max_batch = 10_000
+const max_batch = 5000
 
 // An open file, and its size and time when it was opened.
 type Source { file: io.File, at_start: io.Stat }
@@ -13,9 +13,11 @@ pub unique type Intake {
   source: Source? = none,  // Standard input only has one if it's redirected from a file.
   pub readonly cases: List<List<u8>> = [],
   failure: io.Error? = none,
+  // Whether every case has been read and taken.
   pub readonly has_ended: Bool = false,
 }
   claim @cases.size <= max_batch
+  claim if @has_ended { @cases.is_empty() }
 
 // Reads standard input if there's no path.
 pub fn Intake.open(path: Path?) -> Intake {
@@ -33,11 +35,8 @@ pub fn Intake.has_changed(self) -> Bool {
     and source.file.stat() != source.at_start
 }
 
-// Whether every case has been read and taken.
-pub fn Intake.is_exhausted(self) -> Bool { @has_ended and @cases.is_empty() }
-
 // Waits for more cases, or for the end of the input. A cancel loses nothing, and a failure is kept
-// for `take_cases`, so this can be one side of a race.
+// for `check_reads`, so this can be one side of a race.
 pub fn Intake.wait(edit self) {
   @read_batch() catch e {
     is_interruption = e.reason is :canceled | :busy and tasks.is_canceled()
@@ -47,9 +46,9 @@ pub fn Intake.wait(edit self) {
 
 // Waits for one line, and takes with it the others that have already arrived.
 fn Intake.read_batch(edit self) {
-  while @cases.size < max_batch {
+  while @cases.size < max_batch and not @has_ended {
     line = @reader.read_line() else {
-      @has_ended = true
+      @has_ended = @cases.is_empty()
       return
     }
 
@@ -58,7 +57,9 @@ fn Intake.read_batch(edit self) {
   }
 }
 
-pub fn Intake.take_cases(edit self) -> List<List<u8>> {
+// Fails if a read has failed.
+pub fn Intake.check_reads(self) {
   if @failure is some(e) { fail e }
-  replace(edit @cases, [])
 }
+
+pub fn Intake.take_cases(edit self) -> List<List<u8>> { replace(edit @cases, []) }

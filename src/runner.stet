@@ -11,8 +11,8 @@ import ./report { Fault, Tally }
 import ./run_folder { RunFolder }
 import ./vote { Calculator }
 
-// No more input is read while this many cases are undecided. That limits how far a fast calculator
-// can run ahead, and so how many of its answers are held in memory.
+// No more cases are taken from the intake while this many are undecided. That limits how far a fast
+// calculator can run ahead, and so how many of its answers are held in memory.
 const max_undecided = 10_000
 
 pub data Plan {
@@ -48,6 +48,7 @@ pub unique type Runner {
   // However slow a calculator is, only so many cases are ever read and undecided. The panel holds
   // at most one answer from each calculator for each of those.
   claim @intake.cases.size + @panel.posed - @panel.decided < 20_000
+  claim @panel.posed - @panel.decided < 15_000  // That leaves room for the intake's next batch.
 
   claim @panel.tolerance == @plan.tolerance and @panel.max_offenses == @plan.max_offenses
 
@@ -114,11 +115,13 @@ fn Runner.step(edit self) -> Ending? {
   claim if succeeds and result is some(:finished) { last Intake.has_changed returned false }
 
   // Once it has all been read, the cases are at least of one version, and are worth deciding.
-  if not @intake.is_exhausted() and @intake.has_changed() { return :cases_changed }
-  @journal_new_cases()
+  if not @intake.has_ended and @intake.has_changed() { return :cases_changed }
+  @intake.check_reads()
+
   while @processes.next() is some((who, event)) { @handle(who, event) }
   @punish_stalls()
   @record_rulings()
+  @journal_new_cases()
 
   if @panel.decided == @panel.posed {
     if @intake.has_ended {
@@ -197,7 +200,7 @@ fn Runner.wait_for_event(edit self) {
   // Otherwise it couldn't tell which answer is a calculator's last, or close that one's input.
   claim if old (@intake.cases.is_empty() and not @intake.has_ended) { Intake.wait called }
 
-  if @intake.has_ended or @panel.posed - @panel.decided >= max_undecided {
+  if @intake.has_ended or not @intake.cases.is_empty() {
     @processes.wait()
   } else {
     // The intake goes first, so a replay that always has output ready can't starve it.
@@ -206,6 +209,7 @@ fn Runner.wait_for_event(edit self) {
 }
 
 fn Runner.journal_new_cases(edit self) {
+  if @panel.posed - @panel.decided >= max_undecided { return }
   cases = @intake.take_cases()
   @journal.append(cases)
   @panel.pose(cases.size)
