@@ -41,6 +41,7 @@ fn running_total() {
   })
 
   if mishap_case == "end" {
+    if mishap == "summary" { io.write_stdout("{"x".repeat(5000)}\n") }
     _ = tasks.sleep(if mishap == "stall" { 24h } else { 10s })
     io.save("./{arguments[0]}.closed", "")
     io.write_stdout("goodbye\n{"9".repeat(100_000)}")
@@ -187,6 +188,14 @@ test "a calculator gets time to end by itself, but not forever" with scenarios {
     process = start_command(arguments("0 end:noise", "0 end:stall", "0"), piped_input: "10\n")
     expect process.wait_for_exit(70s) == 0
     expect read_file("A.closed") is not none and read_file("B.closed") is none
+  })
+}
+
+test "one that prints a long summary after its last answer still gets to save its files"
+    with scenarios {
+  with_machine(() => {
+    expect run_cases(1, "0 end:summary", "0", "0").exit_code == 0
+    expect read_file("A.closed") is not none
   })
 }
 
