@@ -15,6 +15,9 @@ import ./runner { Plan, Runner }
 // Calculators get their cases in no other way than from the journal.
 claim never uses children.Children.send except [Processes.feed]
 
+// A calculator is only killed for an offense that has been counted, or as the run ends.
+claim never uses children.Children.stop except [Runner.kill_offender, Runner.let_calculators_exit]
+
 // A run only writes to files that it has just created, so it can't overwrite an earlier one. The
 // calculators' logs are added to, and never replaced.
 claim never uses files except [

@@ -217,6 +217,10 @@ fn Runner.journal_new_cases(edit self) {
 
 fn Runner.handle(edit self, who: Calculator, event: Event) {
   // After its last answer, a calculator may print what it likes and end as it likes.
+  claim if old (@intake.has_ended and @panel.next_case(who) > @journal.case_count) {
+    Processes.kill never called and Panel.punish never called
+  }
+
   if @has_answered_all(who) { return }
   match event {
     :line(line) => @hear(who, line)
