@@ -43,7 +43,8 @@ unique type Process {
   fed_bytes: Size = 0,
   can_be_fed: Bool = true,
   unread: List<u8> = [],
-  lines: streams.LineReader = streams.LineReader.new_fail_fast(max_answer_bytes),
+  // Its output can't be read past a line that's too long, so then this is none.
+  lines: streams.LineReader? = streams.LineReader.new_fail_fast(max_answer_bytes),
 }
 
 // Dropping this kills every calculator.
@@ -122,7 +123,6 @@ pub fn Processes.next(edit self) -> (Calculator, Event)? {
   loop {
     for who in Calculator.all {
       event = @current[Int(who)].next_line() else continue
-      if event is :line_too_long { @kill(who) }  // Its output can't be read past that.
       return (who, event)
     }
 
@@ -140,8 +140,17 @@ pub fn Processes.next(edit self) -> (Calculator, Event)? {
 }
 
 fn Process.next_line(edit self) -> Event? {
-  has_line = @lines.next_from_buffer(edit @unread, false) catch _ { return :line_too_long }
-  if has_line { :line(@lines.line()) } else { none }
+  edit lines = @lines else {
+    @unread.clear()
+    return none
+  }
+
+  has_line = lines.next_from_buffer(edit @unread, false) catch _ {
+    @lines = none
+    return :line_too_long
+  }
+
+  if has_line { :line(lines.line()) } else { none }
 }
 
 // Waits until they've all ended or the task is canceled, and discards what they write.

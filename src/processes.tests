@@ -52,6 +52,19 @@ test "a line may have 4,096 bytes with its ending, and no more" {
   expect processes.run_to_end(Journal.create("journal")) == [longest]
 }
 
+test "what follows a line that's too long is dropped, and doesn't fill memory" {
+  var processes = Processes.new()
+  processes.start_script(Script {
+    steps: [:stdout("9".repeat(5000)), :sleep(1s), :stdout("\n2 20\n"), :sleep(1h)],
+  })
+
+  processes.wait()
+  expect processes.next() == (:a, :line_too_long)
+  processes.wait()
+  expect processes.next() is none and processes.current[0].unread.is_empty()
+  expect processes.is_running(:a)
+}
+
 test "a long journal isn't loaded into memory for a calculator that isn't reading" {
   var journal = Journal.create("journal"), processes = Processes.new()
   journal.append([copy "x".repeat(2_000_000).bytes])
