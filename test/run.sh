@@ -116,6 +116,24 @@ exec 3>&-
 expect_exit 0 wait "$runner"
 expect_line paused/report.txt 'C: 0 offenses'
 
+# Nor for the time that they're all paused together, as when a container is.
+start_run frozen
+echo 10 >&3
+eventually has_rows frozen/results.partial.csv 1
+kill -STOP $(cat frozen-?.pid)
+echo 10 >&3
+eventually has_rows frozen/journal 1
+sleep 0.2
+kill -STOP "$runner"
+sleep 4
+kill -CONT "$runner"
+sleep 0.2
+kill -CONT $(cat frozen-?.pid) || fail "a calculator was killed for being paused"
+exec 3>&-
+expect_exit 0 wait "$runner"
+expect_line frozen/results.csv '2,accepted,20,A B C,,20,20,20,10'
+for name in A B C; do expect_line frozen/report.txt "$name: 0 offenses"; done
+
 # Odd cases reach the calculators byte for byte, and stay in their own cells of the results.
 printf ' a, "b" \n=1+1\n\377\n 1.50\n' > odd.cases
 expect_exit 1 "$PROGRAM" --tolerance 0 --cases odd.cases --out odd cat cat 'tee odd.sent' > odd.out
