@@ -248,6 +248,21 @@ test "each life gets one timeout and no more, however busy the others are" with 
   })
 }
 
+type Minutes = Int where 0 <= it <= 600
+
+test "nobody is blamed for a pause of the whole machine, whenever and however long" (
+  delay: Tenths,
+  minutes: Minutes,
+) with scenarios {
+  with_machine(() => {
+    process = start_command(arguments("0", "2000", "50000"), piped_input: "10\n10\n")
+    wait(1s * delay)
+    scenarios.main_host().pause(1m * minutes)
+    expect process.wait_for_exit(11h) == 0 and incidents() == []
+    expect_right_figures(2)
+  })
+}
+
 test "results stream out as cases come in, and a pause in the input isn't a stall" with scenarios {
   with_machine(() => {
     process = start_command(arguments("0", "0", "0 2:stall"))

@@ -186,6 +186,11 @@ fn Runner.wait(edit self) {
     }
   }
 
+  // However long the runner is paused here, that takes little from anyone's timeout.
+  claim every who in Calculator.all {
+    @waited[Int(who)] <= old @waited[Int(who)] + max(@plan.timeout / 10, 1ms)
+  }
+
   debtors = Calculator.all.filter(who => @owes_answer(who))
   time_left = debtors.map(who => @plan.timeout - @waited[Int(who)]).min() else forever
 
