@@ -51,6 +51,7 @@
 - A replay that's no faster than the other two may never catch up. The summary says how many figures
   were accepted without a third vote.
 - Time only counts toward a stall while the calculator has a case to answer, and the runner is waiting.
+  If the runner is paused, however long, that counts for at most a tenth of the timeout.
 - An offender is killed with SIGKILL, along with all that it started, and is gone before it's restarted.
 - After its last answer of the run, a calculator's output and exit code are ignored. At the end it has
   one more timeout to exit, and an unfinished replay is killed at once. While a pipe of cases is still

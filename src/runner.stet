@@ -192,11 +192,14 @@ fn Runner.wait(edit self) {
   }
 
   debtors = Calculator.all.filter(who => @owes_answer(who))
-  time_left = debtors.map(who => @plan.timeout - @waited[Int(who)]).min() else forever
+  time_left = debtors.map(who => @plan.timeout - @waited[Int(who)]).min()
 
+  // A wait that outlasts its limit was paused, perhaps along with the calculators. So a timeout is
+  // spent in short waits, and none counts for more than its limit.
+  limit = if time_left is some(left) { min(left, max(@plan.timeout / 10, 1ms)) } else { forever }
   start = Clock.monotonic()
-  tasks.limit_waits(time_left, () => @wait_for_event())
-  elapsed = Clock.monotonic() - start
+  tasks.limit_waits(limit, () => @wait_for_event())
+  elapsed = min(Clock.monotonic() - start, limit)
   for who in debtors { @waited[Int(who)] += elapsed }
 }
 
