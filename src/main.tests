@@ -475,6 +475,15 @@ test "a missing file or calculator is refused before anything is written" with s
   })
 }
 
+test "a folder given as the cases is refused before anything is written" with scenarios {
+  with_machine(() => {
+    write_file("cases/january", "10\n")
+    expect run_command("--cases cases {arguments("0", "0", "0")}")
+      == CommandResult { exit_code: 2, stderr: "three-vote: \"cases\": it's a folder\n" }
+    expect read_file("run/journal") is none
+  })
+}
+
 test "of two runs that start in one folder at once, only one goes ahead" with scenarios {
   with_machine(() => {
     codes = simulate(only: [], () => tasks.map([2, 3], n => run_cases(n, "0", "0", "0").exit_code))
