@@ -484,6 +484,17 @@ test "a folder given as the cases is refused before anything is written" with sc
   })
 }
 
+test "after any mistake in --cases, the corrected command can still use the folder" with scenarios {
+  mistake = each("in", "in/", ".", "in/june", "in/may/", "in/may/1", "in/private", "run")
+  with_machine(() => {
+    for path in ["in/may", "in/private"] { write_file(path, "10\n") }
+    scenarios.main_host().edit_disk(disk => disk.denied = ["in/private"])
+    expect run_command("--cases {mistake} {arguments("0", "0", "0")}").exit_code == 2
+    expect run_command("--cases in/may {arguments("0", "0", "0")}").exit_code == 0
+    expect_right_figures(1)
+  })
+}
+
 test "of two runs that start in one folder at once, only one goes ahead" with scenarios {
   with_machine(() => {
     codes = simulate(only: [], () => tasks.map([2, 3], n => run_cases(n, "0", "0", "0").exit_code))
