@@ -24,6 +24,7 @@ pub fn Intake.open(path: Path?) -> Intake {
   opened = if path is some(name) { io.open(name) } else { io.open_stdin() }
   file = take opened else return Intake { reader: io.stdin() }
   at_start = file.stat()
+  if at_start.kind is :folder { fail file.error(:is_folder) }
   Intake { reader: file.reader(), source: Source { file, at_start } }
 }
 

@@ -144,6 +144,10 @@ expect_line odd/results.csv '2,flagged,,,,=1+1,=1+1,=1+1,=1+1'
 expect_line odd/results.csv '3,flagged,,,,�,�,�,�'
 expect_line odd/results.csv '4,accepted,1.50,A B C,,1.50,1.50,1.50, 1.50'
 
+# A read that fails isn't the end of the input. Here standard input is only open for writing.
+expect_exit 3 "$PROGRAM" --tolerance 0 --out unread cat cat cat 0> unread.cases
+[ ! -e unread/results.csv ] || fail "a run that couldn't read its cases has results.csv"
+
 expect_exit 2 "$PROGRAM" --tolerance 0 --out typo cat cat ./missing < /dev/null
 expect_exit 2 "$PROGRAM" --tolerance -1 --out typo cat cat cat < /dev/null
 expect_exit 2 "$PROGRAM" --tolerance 0 --timeout 0s --out typo cat cat cat < /dev/null
