@@ -113,6 +113,7 @@ fn Runner.step(edit self) -> Ending? {
   }
 
   claim if succeeds and result is some(:finished) { last Intake.has_changed returned false }
+  claim if succeeds and result is some(:cases_changed) { last Intake.has_changed returned true }
 
   // Once it has all been read, the cases are at least of one version, and are worth deciding.
   if not @intake.has_ended and @intake.has_changed() { return :cases_changed }

@@ -86,6 +86,15 @@ pub fn decide(ballots: Ballots, tolerance: Tolerance) -> Verdict {
     }
   }
 
+  // The third is only listed as agreeing if it agreed with both, and as absent if it didn't vote.
+  claim if result is :accepted(Agreement { source, seconder, third: :agreed(who) }) {
+    agree(ballots, who, source, tolerance) and agree(ballots, who, seconder, tolerance)
+  }
+
+  claim if result is :accepted(Agreement { source, seconder, third: :absent }) {
+    every who in Calculator.all { who == source or who == seconder or ballots.of(who) is none }
+  }
+
   // Nobody is blamed for an answer that it didn't give, or that anyone agreed with.
   claim if result is :accepted(Agreement { third: :dissented(blamed), .. }) {
     ballots.of(blamed) is not none
