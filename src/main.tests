@@ -25,7 +25,7 @@ fn running_total() {
   input.each_line(line => {
     (number, amount) = line.utf8_lossy().cut(' ')
     _ = tasks.sleep(pace)
-    total += amount?.to_int() else panic("a case is a number")
+    total += amount?.to_int() else fail io.error("case", :invalid)
     match if number == mishap_case { mishap else "" } else { "" } {
       "" => {}
       "crash" => fail io.error("core", :invalid)
