@@ -10,6 +10,18 @@
   voted and the third is replaying, the case first waits for the third to break the tie.
 - **Should a run survive the death of the runner itself?** The spec only restarts calculators, so
   an interrupted run isn't resumed. Start it again in a new folder.
+- **Should a run that lost a calculator exit with 0?** It does if every case was accepted, even if the
+  third was retired at case 1, as `python3 typo.py` would be. Only the report says so. The
+  alternative is an exit code of its own.
+- **Should the other two wait for a replay that can't catch up?** They don't. One that's no faster
+  than they are stays out for the rest of the run, so one early offense can leave nearly every figure
+  with two votes. Waiting would get three, but make the run longer.
+- **Should one bad case end the run?** If two calculators always crash on it, both are retired and the
+  later cases are never run. Skipping it would go on, but with state that lacks that case.
+- **Should the cases have to end with a marker?** They don't, so a file that was cut short before the
+  run, or a pipe whose writer died, looks complete, and half a last line is valued as a case.
+- **Should results.csv be made safe for a spreadsheet?** It isn't, so a case or an answer such as
+  `=1+1` may be run as a formula there. Escaping it would mean that cells aren't as they were written.
 
 ## Rules that must always hold
 1. Every accepted figure is one that a calculator really gave and another agreed with, for that
@@ -23,12 +35,14 @@
    before it's on disk.
 6. One calculator that dissents, crashes or stalls doesn't stop the other two. It votes again once
    it has caught up, and a repeat offender is retired for good.
-7. An unfinished run never looks finished, and a new run never overwrites an earlier one.
+7. An unfinished run never looks finished, and a new run never overwrites an earlier one. A run whose
+   cases or records were changed under it is unfinished.
 8. A restarted calculator gets a whole timeout for its first answer, whatever its offense was.
 9. Memory doesn't grow with the number of cases, however much slower one calculator is.
 
 ## Other rules
 - Blank lines in the input are skipped and get no number. A byte-order mark and CR LF are accepted.
+  CR alone doesn't end a line.
 - A run is unfinished if the size or time of its file of cases changes, even by `touch`. It stops at
   once, unless it has read the whole file, and then it first decides what it read. Renaming another
   file over it does no harm. For cases that are still being written, use a pipe.
@@ -41,7 +55,8 @@
   case that all three reject is flagged, and nobody is blamed. A number whose last digit is over 400
   places from the point counts as not a number.
 - Any line that isn't the answer to the calculator's next case is an offense, and so is a line of over
-  4,096 bytes, counting its ending. A last line with no line ending is never an answer.
+  4,096 bytes, counting its ending. A space, and not a tab, follows the number. A last
+  line with no line ending is never an answer.
 - Votes cast before a crash or a stall still count, even after retirement. But when a calculator
   dissents, the answers that it had already given to later cases are dropped uncounted, and it may
   answer those cases again after its replay.

@@ -24,7 +24,7 @@ in a shell, though no shell runs it.
 |-|-|
 | `--tolerance AMOUNT` | The largest difference at which two figures agree. Required |
 | `--out FOLDER` | A new or empty folder for the run's files. Required |
-| `--cases FILE` | The cases, one to a line. Without it, they're read from standard input |
+| `--cases FILE` | The cases, one to a line. The file mustn't change during the run. Without it, they're read from standard input |
 | `--timeout TIME` | How long to wait for each answer, including the time to start up. 60s by default |
 | `--offenses N` | Retire a calculator at this many offenses. 3 by default |
 
@@ -49,14 +49,15 @@ number and one figure, such as `1250.75` or `1.25e3`. It should flush its output
 | journal | Exactly what each calculator was sent, so `your-calculator < run/journal` repeats its run |
 | A.log, B.log, C.log | What each calculator wrote to standard error |
 
-NOTES.md has the finer rules.
+Don't edit the first three until the run has ended, or it can't finish. NOTES.md has the finer rules.
 
 ## What's proved
 
 **The vote** (src/vote.stet, src/panel.stet), for any order of answers and offenses that reaches it:
 
 - An accepted figure is one that a calculator gave for that case, and another calculator's figure
-  for that case is within the tolerance of it.
+  for that case is within the tolerance of it. A third is only listed as agreeing if it agreed with
+  both.
 - A case is flagged, with nobody blamed, when the middle answer agrees with two that disagree, or
   when no two agree. An answer only counts as dissent if the other two agree, and neither agrees
   with it.
@@ -69,8 +70,8 @@ NOTES.md has the finer rules.
 Splitting a calculator's output into lines, and crediting each to that calculator, are only tested.
 
 **The figures** (src/figure.stet, src/protocol.stet). Two answers agree exactly when the numbers that
-their digits spell are no further apart than the tolerance as you wrote it. That's for texts of up to
-5,000 bytes, which is more than an answer's line can hold.
+their digits spell are no further apart than the tolerance as you wrote it. That's for any number that
+fits on an answer's line, and whose last digit is within 400 places of the point.
 
 **The results** (src/report.stet, src/records.stet, src/runner.stet, src/main.stet):
 
@@ -79,12 +80,15 @@ their digits spell are no further apart than the tolerance as you wrote it. That
   A flagged row has no figure and no dissenter.
 - results.csv only gets its name once the input has ended, every case in the journal has its row,
   and the rows have been synced. A run only exits with 0 or 1 after that.
+- Cases are only journaled, and a run only finishes, after a check that the file of cases hasn't
+  changed. The journal and the results are checked too, before results.csv gets its name.
 - A run only stops for lack of votes when two calculators are retired and a case is undecided.
 - The runner has no way to open an existing file for writing, other than for a calculator's log.
 
 These follow a row as far as the calls that write it. That the file then has those rows and nothing
-else is only tested. So are the files' names, the `input` column, reading the cases, report.txt, the
-choice between exit codes 0 and 1, and refusing a used folder.
+else is checked on every run, by a checksum. That those checks notice a change is only tested. So are
+the files' names, the `input` column, reading the cases, report.txt, the choice between exit codes 0
+and 1, and refusing a used folder.
 
 **The journal** (src/journal.stet, src/processes.stet). Cases are numbered and added at its end, and
 only count once they've been written and then synced. A calculator is only sent bytes that were read
@@ -92,14 +96,16 @@ back from the part that counts. That each life gets all of them, in order, and t
 survives a power cut, are only tested.
 
 **Timeouts** (src/runner.stet). When an offender is killed, its wait goes back to zero, and the others
-are left alone. Waiting adds nothing to it while it isn't running, or has no case to answer. Noticing
-a stall or a crash, and really killing and restarting a process, are only tested.
+are left alone. Waiting adds nothing to it while it isn't running, or has no case to answer. A pause
+of the runner adds at most a tenth of the timeout, or 1 ms if that's more. Once the input has ended
+and a calculator has answered it all, nothing that it then writes, nor its exit, is an offense.
+Noticing a stall or a crash, and really killing and restarting a process, are only tested.
 
 **Memory** (src/runner.stet, src/records.stet). However slow a calculator is, fewer than 20,000 cases
 are ever read and undecided, and each has at most one vote from each calculator. Once a row has been
 added, under 100 KB of results and report are waiting to be written. The limits on an answer's line
 and on a calculator's queued input are only tested. The total was measured by hand, with one
-calculator held up: 13 MB for 3 million short cases, 7 MB for 5,000 cases of 100 KB, and 131 MB when
+calculator held up: 14 MB for 3 million short cases, 7 MB for 5,000 cases of 100 KB, and 187 MB when
 every answer had 4,000 digits.
 
 The proofs are about calls that return, so they don't show that a run ends or never panics. They
