@@ -1,27 +1,7 @@
 # Notes
 
 ## Open questions about the spec
-- **Does a flagged case get a figure?** When the middle answer is within tolerance of two that
-  disagree, the spec flags the case and doesn't say whether the middle one is accepted. It isn't:
-  the case gets no figure, and the actuary is shown all three answers.
-- **Is the tolerance an amount or a proportion?** It's an amount, such as 0.01, and a difference of
-  exactly that much still agrees.
-- **What if no two answers agree?** The case is flagged and nobody is blamed. If only two have
-  voted and the third is replaying, the case first waits for the third to break the tie.
-- **Should a run survive the death of the runner itself?** The spec only restarts calculators, so
-  an interrupted run isn't resumed. Start it again in a new folder.
-- **Should a run that lost a calculator exit with 0?** It does if every case was accepted, even if the
-  third was retired at case 1, as `python3 typo.py` would be. Only the report says so. The
-  alternative is an exit code of its own.
-- **Should the other two wait for a replay that can't catch up?** They don't. One that's no faster
-  than they are stays out for the rest of the run, so one early offense can leave nearly every figure
-  with two votes. Waiting would get three, but make the run longer.
-- **Should one bad case end the run?** If two calculators always crash on it, both are retired and the
-  later cases are never run. Skipping it would go on, but with state that lacks that case.
-- **Should the cases have to end with a marker?** They don't, so a file that was cut short before the
-  run, or a pipe whose writer died, looks complete, and half a last line is valued as a case.
-- **Should results.csv be made safe for a spreadsheet?** It isn't, so a case or an answer such as
-  `=1+1` may be run as a formula there. Escaping it would mean that cells aren't as they were written.
+None.
 
 ## Rules that must always hold
 1. Every accepted figure is one that a calculator really gave and another agreed with, for that
@@ -39,8 +19,18 @@
    cases or records were changed under it is unfinished.
 8. A restarted calculator gets a whole timeout for its first answer, whatever its offense was.
 9. Memory doesn't grow with the number of cases, however much slower one calculator is.
+10. Exit code 0 means that the run finished, no case was flagged and no calculator was retired.
 
 ## Other rules
+- A finished run exits with 1 if a case was flagged, and otherwise with 4 if a calculator was retired.
+  An unfinished one exits with 3, whoever was retired. Offenses short of retirement still give 0.
+- The tolerance is an amount, and not a proportion. A difference of exactly that much still agrees.
+- A flagged case gets no figure, even if its middle answer agrees with both others. The actuary is
+  shown every answer.
+- When no two answers agree, the case is flagged and nobody is blamed. If only two have voted and the
+  third is replaying, the case first waits for the third to break the tie.
+- The cases need no end marker. So input that was cut short looks complete, and half a last line is
+  valued as a case.
 - Blank lines in the input are skipped and get no number. A byte-order mark and CR LF are accepted.
   CR alone doesn't end a line.
 - A run is unfinished if the size or time of its file of cases changes, even by `touch`. It stops at
@@ -48,23 +38,23 @@
   file over it does no harm. For cases that are still being written, use a pipe.
 - No more cases are sent while 10,000 are undecided, so the others can't get far ahead of a slow one.
 - The accepted figure is that of the first calculator, in the order A, B, C, among those that agreed.
-  It's copied as written. No cell of results.csv is altered for a spreadsheet's sake, though bytes
-  that aren't UTF-8 are replaced.
+  It's copied as written. No cell of results.csv is escaped for a spreadsheet, which may run one such
+  as `=1+1` as a formula. Bytes that aren't UTF-8 are replaced.
 - A case waits for every calculator that has caught up, until its timeout, even if two already agree.
 - An answer that isn't a number, such as `NaN` or `error`, is a vote that agrees with nothing. So a
   case that all three reject is flagged, and nobody is blamed. A number whose last digit is over 400
   places from the point counts as not a number.
 - Any line that isn't the answer to the calculator's next case is an offense, and so is a line of over
-  4,096 bytes, counting its ending. A space, and not a tab, follows the number. A last
-  line with no line ending is never an answer.
+  4,096 bytes, counting its ending. A space follows the case's number, and a tab there is an offense. A
+  last line with no line ending is never an answer.
 - Votes cast before a crash or a stall still count, even after retirement. But when a calculator
   dissents, the answers that it had already given to later cases are dropped uncounted, and it may
   answer those cases again after its replay.
 - A replayed answer's figure isn't compared with anything. A crash, a stall or a stray line during a
   replay is an offense, so a calculator that always crashes on some case is soon retired.
 - Offenses add up over the whole run, and are never forgiven.
-- A replay that's no faster than the other two may never catch up. The summary says how many figures
-  were accepted without a third vote.
+- Two that agree don't wait for a replay, so one that's no faster than they are may never catch up. The
+  summary says how many figures were accepted without a third vote.
 - Time only counts toward a stall while the calculator has a case to answer, and the runner is waiting.
   If the runner is paused, however long, that counts for at most a tenth of the timeout.
 - An offender is killed with SIGKILL, along with all that it started, and is gone before it's restarted.
@@ -72,7 +62,9 @@
   one more timeout to exit, and an unfinished replay is killed at once. While a pipe of cases is still
   open, no answer is known to be the last.
 - A run stops unfinished at the first case that can't get two votes, because two calculators are
-  retired. It also stops at SIGINT, SIGTERM or SIGHUP, and then ends by that signal.
+  retired. No case is ever skipped, so one that always crashes two calculators ends the run.
+- A run also stops at SIGINT, SIGTERM or SIGHUP, and then ends by that signal. An interrupted run isn't
+  resumed. Start it again in a new folder.
 - If the cases can't be read or the folder can't be written, the run stops with no summary, and the last
   row of results.partial.csv may be cut short.
 - The journal, the results and the report are read back before the run finishes. If anyone else has

@@ -31,11 +31,15 @@ in a shell, though no shell runs it.
 The exit code is 0 if every case was accepted, 1 if some were flagged, 2 if the run couldn't start,
 and 3 if it couldn't finish.
 
+The cases have no end marker, so input that was cut short looks complete. That goes for a file that was
+only partly copied, and for a pipe whose writer died. Check the count of cases in the summary.
+
 ## What a calculator does
 
 It reads a line for each case, which is the case's number, a space and the case as you wrote it. It
 answers every case in order, even one that only sets an assumption, with a line that has the same
-number and one figure, such as `1250.75` or `1.25e3`. It should flush its output after each answer.
+number, a space and one figure, such as `1250.75` or `1.25e3`. A tab in place of that space is an
+offense. It should flush its output after each answer.
 
     5 annuity 1000 10    is read
     5 7721.73            is written
