@@ -22,8 +22,8 @@ None.
 10. Exit code 0 means that the run finished, no case was flagged and no calculator was retired.
 
 ## Other rules
-- A finished run exits with 1 if a case was flagged, and otherwise with 4 if a calculator was retired.
-  An unfinished one exits with 3, whoever was retired. Offenses short of retirement still give 0.
+- A retirement gives exit code 4 even if it came at the last case, and every figure had three votes.
+  Offenses short of retirement still give 0.
 - The tolerance is an amount, and not a proportion. A difference of exactly that much still agrees.
 - A flagged case gets no figure, even if its middle answer agrees with both others. The actuary is
   shown every answer.

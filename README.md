@@ -28,8 +28,13 @@ in a shell, though no shell runs it.
 | `--timeout TIME` | How long to wait for each answer, including the time to start up. 60s by default |
 | `--offenses N` | Retire a calculator at this many offenses. 3 by default |
 
-The exit code is 0 if every case was accepted, 1 if some were flagged, 2 if the run couldn't start,
-and 3 if it couldn't finish.
+| Exit code | Meaning |
+|-|-|
+| 0 | The run finished, no case was flagged and no calculator was retired |
+| 1 | It finished, and some cases were flagged, whoever was retired |
+| 2 | It couldn't start |
+| 3 | It couldn't finish, whoever was retired |
+| 4 | It finished with nothing flagged, but a calculator was retired |
 
 The cases have no end marker, so input that was cut short looks complete. That goes for a file that was
 only partly copied, and for a pipe whose writer died. Check the count of cases in the summary.
@@ -83,7 +88,7 @@ fits on an answer's line, and whose last digit is within 400 places of the point
   calculator's column. An accepted row's figure is the text that the first of those who agreed gave.
   A flagged row has no figure and no dissenter.
 - results.csv only gets its name once the input has ended, every case in the journal has its row,
-  and the rows have been synced. A run only exits with 0 or 1 after that.
+  and the rows have been synced. A run only exits with 0, 1 or 4 after that.
 - Cases are only journaled, and a run only finishes, after a check that the file of cases hasn't
   changed. The journal and the results are checked too, before results.csv gets its name.
 - A run only stops for lack of votes when two calculators are retired and a case is undecided.

@@ -39,6 +39,7 @@ claim never uses Records.publish except [Runner.close_records]
 const some_flagged: u8 = 1
 const not_started: u8 = 2
 const unfinished: u8 = 3
+const some_retired: u8 = 4
 
 // How long a run has, after a signal, to close its records and see its calculators gone.
 const shutdown_time = 30s
@@ -74,11 +75,25 @@ fn prepare(plan: Plan, cases: Path?, out: Path) -> Runner {
 }
 
 fn run(plan: Plan, cases: Path?, out: Path) -> u8 {
-  // Only a finished run exits with 0 or 1, and only one with nothing flagged exits with 0.
-  claim if result <= 1 {
+  // 0 means that there's nothing to chase.
+  claim if result == 0 {
     any Runner.run returned outcome {
-      outcome.ending is :finished and (result == 0) == (outcome.flagged == 0)
+      outcome.ending is :finished and outcome.flagged == 0 and not outcome.lost_calculator
     }
+  }
+
+  // Only a finished run exits with 0, 1 or 4. A flagged case outranks a lost calculator.
+  claim if result is not 2 | 3 {
+    any Runner.run returned outcome {
+      outcome.ending is :finished
+        and (result == 1) == (outcome.flagged > 0)
+        and (result == 4) == (outcome.flagged == 0 and outcome.lost_calculator)
+    }
+  }
+
+  // Once a run has an outcome, it exits with 3 just if that's unfinished, whoever was retired.
+  claim after Runner.run returned outcome {
+    result != 2 and (result == 3) == (outcome.ending is not :finished)
   }
 
   // A mistyped name would otherwise leave the whole night's run to the other two.
@@ -95,6 +110,8 @@ fn run(plan: Plan, cases: Path?, out: Path) -> u8 {
     unfinished
   } else if outcome.flagged > 0 {
     some_flagged
+  } else if outcome.lost_calculator {
+    some_retired
   } else {
     0
   }

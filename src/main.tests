@@ -243,7 +243,7 @@ test "each life gets one timeout and no more, however busy the others are" with 
       expect incidents().size == offenses + 1
     }
 
-    expect process.wait_for_exit(1m) == 0
+    expect process.wait_for_exit(1m) == 4
     expect_right_figures(30)
   })
 }
@@ -288,7 +288,7 @@ test "input waits for the slowest calculator, and is read again once that has mo
     expect lines_of("run/results.partial.csv").size == 2
     expect 10_000 < lines_of("run/journal").size <= 20_000
 
-    expect process.wait_for_exit(1h) == 0
+    expect process.wait_for_exit(1h) == 4
     expect_right_figures(21_000)
   })
 }
@@ -374,7 +374,7 @@ test "the other two don't wait for a replay, unless they disagree" with scenario
 test "a repeat offender is retired, even if it only crashes in its replays" with scenarios {
   with_machine(() => {
     result = run_cases(8, "0 2:+50 1:crash 1:crash", "1000", "1000")
-    expect result.exit_code == 0 and result.stdout.contains("A: 3 offenses, retired")
+    expect result.exit_code == 4 and result.stdout.contains("A: 3 offenses, retired")
     expect_right_figures(8)
     expect incidents().last() == "case 1: A exited with code 9. Offense 3 of 3, so it's retired."
     expect lives("A") == 3
@@ -385,9 +385,20 @@ test "a calculator gets as many lives as --offenses says" with scenarios {
   limit = each(1, 2, 5)
   with_machine(() => {
     command = "--offenses {limit} {arguments("0{" 1:crash".repeat(6)}", "1000", "1000")}"
-    expect run_command(command, input: "10\n10\n").exit_code == 0
+    expect run_command(command, input: "10\n10\n").exit_code == 4
     expect lives("A") == limit and incidents().size == limit
     expect_right_figures(2)
+  })
+}
+
+test "a run exits with 4 if any calculator was retired, even at the last case" with scenarios {
+  (offender, limit) = (each(0..3), each(1, 2))
+  mishap = each("1:crash", "2:stall", "3:+50")
+  behaviors = [0, 1, 2].map(at => if at == offender { "0 {mishap}" } else { "0" })
+  with_machine(() => {
+    command = "--offenses {limit} {arguments(behaviors[0], behaviors[1], behaviors[2])}"
+    expect run_command(command, input: "10\n".repeat(3)).exit_code == if limit == 1 { 4 } else { 0 }
+    expect_right_figures(3)
   })
 }
 
@@ -508,7 +519,7 @@ test "whatever fails, results.csv is complete or isn't there" with scenarios {
     result = simulate(() => run_cases(3, "0", "0", "0 2:+50"))
     power_loss()
     says_finished = (read_file("run/report.txt") else "").contains("Finished")
-    if result.exit_code == 0 or says_finished or read_file("run/results.csv") is not none {
+    if result.exit_code is 0 | 1 | 4 or says_finished or read_file("run/results.csv") is not none {
       expect read_file("run/journal") == "1 10\n2 10\n3 10\n"
       expect lines_of("run/results.csv").map(row => Text(row.cut(',').0)) == ["case", "1", "2", "3"]
     }
@@ -559,7 +570,14 @@ test "however all three misbehave, no figure is wrong and no result is repeated"
       if troubles[index].is_empty() { expect lives(name) == 1 }
     }
 
-    if troubles.count(list => list.is_empty()) >= 2 { expect result.exit_code == 0 }
+    is_flagged = rows.any(row => row.contains(",flagged,"))
+    if troubles.count(list => list.is_empty()) >= 2 { expect is_finished and not is_flagged }
+
+    // The exit code tells of the worst thing in the run's files.
+    is_retired = incidents().any(line => line.ends_with("so it's retired."))
+    if is_finished {
+      expect result.exit_code == if is_flagged { 1 } else if is_retired { 4 } else { 0 }
+    }
   })
 }
 

@@ -29,7 +29,7 @@ pub table Ending | description: Str {
   interrupted    | "UNFINISHED, as the run was interrupted"
 }
 
-pub data Outcome { ending: Ending, flagged: Size, summary: Text }
+pub data Outcome { ending: Ending, flagged: Size, lost_calculator: Bool, summary: Text }
 
 pub unique type Runner {
   plan: Plan,
@@ -72,11 +72,20 @@ pub fn Runner.run(take self) -> Outcome {
   proved require @has_right_rows()
   claim if succeeds and result.ending is :finished { Records.publish returned _ }
 
+  // The outcome tells of any calculator that had used up its offenses when the report was closed.
+  claim if succeeds {
+    any Runner.close_records(runner, _) returned _ {
+      result.lost_calculator
+        == Calculator.all.any(who => runner.panel.offenses(who) >= runner.plan.max_offenses)
+    }
+  }
+
   ending = @decide_cases()
   summary = tasks.uncanceled(forever, () => @close_records(ending))
   if ending is :finished { @let_calculators_exit() }
   (take @processes).kill_all()
-  Outcome { ending, flagged: @tally.flagged, summary }
+  lost_calculator = Calculator.all.any(who => @panel.is_retired(who))
+  Outcome { ending, flagged: @tally.flagged, lost_calculator, summary }
 }
 
 // Whether the run may end in this way.
