@@ -110,6 +110,19 @@ test "three calculators that agree" with scenarios {
   })
 }
 
+test "a file whose lines end in CR alone has a case on each line" with scenarios {
+  with_machine(() => {
+    write_file("cases", "10\r20\r30\r")
+    exit_code = run_command("--cases cases {arguments("0", "0", "0")}").exit_code
+    expect read_file("run/journal") == "1 10\n2 20\n3 30\n" and exit_code == 0
+    expect lines_of("run/results.csv")[1..] == [
+      "1,accepted,10,A B C,,10,10,10,10",
+      "2,accepted,30,A B C,,30,30,30,20",
+      "3,accepted,60,A B C,,60,60,60,30",
+    ]
+  })
+}
+
 test "no cases make an empty table" with scenarios {
   with_machine(() => {
     expect run_cases(0, "0", "0", "0").exit_code == 0

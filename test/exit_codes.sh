@@ -72,3 +72,24 @@ A: 0 offenses
 B: 3 offenses, retired
 C: 3 offenses, retired
 END
+
+printf '10\r20\r30\r' > cases.txt
+check 0 '' --cases cases.txt cat cat cat <<'END'
+Finished: 3 cases decided
+Tolerance: 0.01
+Accepted: 3 (0 without a third vote)
+Flagged: 0
+A: 0 offenses
+B: 0 offenses
+C: 0 offenses
+END
+
+check 0 '\357\273\27710\r\n\r20\n\r\n30\r\r\n40\r50' cat cat cat <<'END'
+Finished: 5 cases decided
+Tolerance: 0.01
+Accepted: 5 (0 without a third vote)
+Flagged: 0
+A: 0 offenses
+B: 0 offenses
+C: 0 offenses
+END
