@@ -18,6 +18,7 @@ pub unique type Intake {
 }
   claim @cases.size <= max_batch
   claim if @has_ended { @cases.is_empty() }
+  claim every text in @cases { not text.has('\r') and not text.has('\n') }
 
 // Reads standard input if there's no path.
 pub fn Intake.open(path: Path?) -> Intake {
