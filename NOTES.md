@@ -18,8 +18,11 @@ None.
 7. An unfinished run never looks finished, and a new run never overwrites an earlier one. A run whose
    cases or records were changed under it is unfinished.
 8. A restarted calculator gets a whole timeout for its first answer, whatever its offense was.
-9. Memory doesn't grow with the number of cases, however much slower one calculator is.
+9. Memory doesn't grow with the number of cases, however much slower one calculator is, and
+   whichever line endings the cases have.
 10. Exit code 0 means that the run finished, no case was flagged and no calculator was retired.
+11. The same cases give the same journal, whichever line endings they have and however a pipe splits
+    them.
 
 ## Other rules
 - A retirement gives exit code 4 even if it came at the last case, and every figure had three votes.
@@ -31,8 +34,8 @@ None.
   third is replaying, the case first waits for the third to break the tie.
 - The cases need no end marker. So input that was cut short looks complete, and half a last line is
   valued as a case.
-- Blank lines in the input are skipped and get no number. A byte-order mark and CR LF are accepted.
-  CR alone doesn't end a line.
+- A line of cases ends at LF, CR LF or CR alone, in any mix, so no case contains a CR. Blank lines are
+  skipped and get no number. A byte-order mark at the very start is dropped.
 - A run is unfinished if the size or time of its file of cases changes, even by `touch`. It stops at
   once, unless it has read the whole file, and then it first decides what it read. Renaming another
   file over it does no harm. For cases that are still being written, use a pipe.
@@ -46,7 +49,7 @@ None.
   places from the point counts as not a number.
 - Any line that isn't the answer to the calculator's next case is an offense, and so is a line of over
   4,096 bytes, counting its ending. A space follows the case's number, and a tab there is an offense. A
-  last line with no line ending is never an answer.
+  last line with no line ending is never an answer, and CR alone doesn't end one.
 - Votes cast before a crash or a stall still count, even after retirement. But when a calculator
   dissents, the answers that it had already given to later cases are dropped uncounted, and it may
   answer those cases again after its replay.

@@ -24,7 +24,7 @@ in a shell, though no shell runs it.
 |-|-|
 | `--tolerance AMOUNT` | The largest difference at which two figures agree. Required |
 | `--out FOLDER` | A new or empty folder for the run's files. Required |
-| `--cases FILE` | The cases, one to a line. The file mustn't change during the run. Without it, they're read from standard input |
+| `--cases FILE` | The cases, one to a line, which ends at LF, CR LF or CR. The file mustn't change during the run. Without it, they're read from standard input |
 | `--timeout TIME` | How long to wait for each answer, including the time to start up. 60s by default |
 | `--offenses N` | Retire a calculator at this many offenses. 3 by default |
 

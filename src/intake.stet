@@ -5,12 +5,19 @@ import tasks
 // The most cases that are read before the runner takes them.
 const max_batch = 5000
 
+// Either one ends a line. A CR LF that's split between two reads also ends an empty line, which is
+// skipped like any blank one.
+const line_endings = ascii_set("\r\n")
+
 // An open file, and its size and time when it was opened.
 type Source { file: io.File, at_start: io.Stat }
 
 pub unique type Intake {
   reader: io.Reader,
   source: Source? = none,  // Standard input only has one if it's redirected from a file.
+  // What has been read of the next line.
+  partial_line: List<u8> = [],
+  is_at_first_line: Bool = true,
   pub readonly cases: List<List<u8>> = [],
   failure: io.Error? = none,
   // Whether every case has been read and taken.
@@ -19,6 +26,7 @@ pub unique type Intake {
   claim @cases.size <= max_batch
   claim if @has_ended { @cases.is_empty() }
   claim every text in @cases { not text.has('\r') and not text.has('\n') }
+  claim not @partial_line.has('\r') and not @partial_line.has('\n')
 
 // Reads standard input if there's no path.
 pub fn Intake.open(path: Path?) -> Intake {
@@ -49,14 +57,39 @@ pub fn Intake.wait(edit self) {
 // Waits for one line, and takes with it the others that have already arrived.
 fn Intake.read_batch(edit self) {
   while @cases.size < max_batch and not @has_ended {
-    line = @reader.read_line() else {
+    line = @read_line() else {
       @has_ended = @cases.is_empty()
       return
     }
 
     if not line.trim().is_empty() { @cases.push(line) }
-    if not @reader.buffered().has('\n') { return }
+    if @reader.buffered().find_in(line_endings) is none { return }
   }
+}
+
+// Returns the next line without its ending, or none at the end of the input. It may pass over empty
+// lines.
+fn Intake.read_line(edit self) -> List<u8>? {
+  while @reader.fill(1) > 0 {
+    chunk = @reader.buffered()
+    if chunk.find_in(line_endings) is some(end) {
+      @partial_line.extend(chunk[..end])
+      @reader.skip(chunk.skip(end, line_endings))
+      return @take_line()
+    }
+
+    @partial_line.extend(chunk)
+    @reader.skip(chunk.size)
+  }
+
+  if @partial_line.is_empty() { none } else { @take_line() }
+}
+
+// A byte-order mark is only dropped at the very start of the input.
+fn Intake.take_line(edit self) -> List<u8> {
+  line = replace(edit @partial_line, [])
+  is_first = replace(edit @is_at_first_line, false)
+  if is_first and line.strip_prefix("\u{feff}") is some(rest) { copy rest } else { line }
 }
 
 // Fails if a read has failed.

@@ -15,7 +15,7 @@ table Piece | text: Str {
 // The rule, for an input that's all there at once.
 fn cases_in(input: Str) -> List<Text> {
   lines = input.trim_prefix("\u{feff}").replace("\r\n", "\n").replace("\r", "\n").split('\n')
-  lines.filter(line => not line.is_blank()).map(line => Text(line))
+  lines.filter(line => line.bytes.any(byte => byte != ' ')).map(line => Text(line))
 }
 
 // Gives up each wait after `patience`, as the runner does whenever a calculator answers.

@@ -16,10 +16,8 @@ import ./runner { Plan, Runner }
 // Calculators get their cases in no other way than from the journal.
 claim never uses children.Children.send except [Processes.feed]
 
-// No case has a line ending in it, so whatever a calculator takes for one, it reads one line a case.
-claim before Journal.append(_, cases) {
-  every text in cases { not text.has('\r') and not text.has('\n') }
-}
+// Cases reach the journal in just one place.
+claim never uses Journal.append except [Runner.journal_new_cases]
 
 // A calculator is only killed for an offense that has been counted, or as the run ends.
 claim never uses children.Children.stop except [Runner.kill_offender, Runner.let_calculators_exit]

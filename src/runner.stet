@@ -227,6 +227,11 @@ fn Runner.wait_for_event(edit self) {
 }
 
 fn Runner.journal_new_cases(edit self) {
+  // A case is one line, whether a calculator takes CR or LF for a line's end.
+  claim before Journal.append(_, cases) {
+    every text in cases { not text.has('\r') and not text.has('\n') }
+  }
+
   if @panel.posed - @panel.decided >= max_undecided { return }
   cases = @intake.take_cases()
   @journal.append(cases)

@@ -10,6 +10,10 @@ grep -qx 'C: 1 offense' summary
 awk '{ print $1 ",accepted," $1 "," $1 }' cases > expected
 tail -n +2 many/results.csv | cut -d, -f1-3,9 | cmp - expected
 
+# With CR line endings, a pipe gives the same journal.
+tr '\n' '\r' < cases | "$PROGRAM" --tolerance 0 --out mac cat cat cat > summary
+cmp mac/journal many/journal
+
 # C is slow to start, and notes how many cases have been read by then. The rest have to wait.
 late="sh -c 'sleep 2; wc -l < slow/journal > backlog; exec cat'"
 head -100000 cases | "$PROGRAM" --tolerance 0 --out slow cat cat "$late" > summary
