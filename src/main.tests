@@ -415,6 +415,16 @@ test "a run exits with 4 if any calculator was retired, even at the last case" w
   })
 }
 
+test "a run exits with 0 even if nobody reads its summary any more" with scenarios {
+  with_machine(() => {
+    process = start_command(arguments("0", "0", "1000"), piped_input: "10\n".repeat(3))
+    process.close_output()
+    expect process.wait_for_exit(1m) == 0
+    expect process.stderr().starts_with("three-vote: couldn't print the summary")
+    expect_right_figures(3)
+  })
+}
+
 test "a run stops unfinished when two are retired, and keeps what was decided" with scenarios {
   with_machine(() => {
     command = "--offenses 1 {arguments("0 2:crash", "0 3:crash", "1000")}"
