@@ -100,6 +100,10 @@ fn run(plan: Plan, cases: Path?, out: Path) -> u8 {
     result != 2 and (result == 3) == (outcome.ending is not :finished)
   }
 
+  // Any other way of printing lets lost output end the program, or choose its exit code.
+  claim never uses Console except [io.write_stdout]
+  claim never uses Stdout except [io.write_stdout]
+
   // A mistyped name would otherwise leave the whole night's run to the other two.
   for command in plan.commands {
     command.check_exists() catch e {

@@ -439,11 +439,14 @@ test "a run stops unfinished when two are retired, and keeps what was decided" w
 
 test "a signal ends a run, and the report says that it's unfinished" with scenarios {
   (signal, exit_code) = each((SignalKind.term, 143), (:int, 130), (:hup, 129))
+  is_read = each(true, false)
   with_machine(() => {
     process = start_command(arguments("0", "0", "4000"), piped_input: "10\n".repeat(5))
     wait(10s)
+    if not is_read { process.close_output() }
     process.signal(signal)
     expect process.wait_for_exit(1s) == exit_code
+    expect process.stdout().starts_with("UNFINISHED") == is_read
     power_loss()
     expect lines_of("run/report.txt")[0]
       == "UNFINISHED, as the run was interrupted: 2 cases decided"

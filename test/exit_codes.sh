@@ -93,3 +93,31 @@ A: 0 offenses
 B: 0 offenses
 C: 0 offenses
 END
+
+# Descriptor 5 is a pipe whose reader has gone.
+mkfifo pipe
+exec 4<> pipe 5> pipe 4<&-
+
+# check_lost_output CODE CASE A B C: the code is the same wherever the summary and the errors go.
+check_lost_output() {
+  expected=$1
+  echo "$2" > cases.txt
+  shift 2
+  for output in '> /dev/full' '>&-' '>&5' '1< cases.txt'; do
+    for errors in '2> errors' '2> /dev/full' '2>&-' '2>&5'; do
+      rm -rf run
+      code=0
+      (eval 'exec "$PROGRAM" --tolerance 0 --out run "$@" < cases.txt' "$output $errors") || code=$?
+      [ "$code" = "$expected" ] || fail "$* $output $errors: expected $expected, but got $code"
+      grep -q '^Flagged: ' run/report.txt || fail "$* $output $errors: the report has no summary"
+    done
+
+    [ "$(wc -l < errors)" = 1 ] && grep -q "couldn't print the summary" errors ||
+      fail "$* $output: expected one line about the summary, but got: $(cat errors)"
+  done
+}
+
+check_lost_output 0 10 cat cat cat
+check_lost_output 1 NaN cat cat cat
+check_lost_output 3 10 cat false false
+check_lost_output 4 10 cat cat false
