@@ -20,7 +20,8 @@ None.
 8. A restarted calculator gets a whole timeout for its first answer, whatever its offense was.
 9. Memory doesn't grow with the number of cases, however much slower one calculator is, and
    whichever line endings the cases have.
-10. Exit code 0 means that the run finished, no case was flagged and no calculator was retired.
+10. Exit code 0 means that the run finished, no case was flagged and no calculator was retired. What
+    becomes of standard output never changes the exit code.
 11. The same cases give the same journal, whichever line endings they have and however a pipe splits
     them.
 

@@ -36,6 +36,8 @@ in a shell, though no shell runs it.
 | 3 | It couldn't finish, whoever was retired |
 | 4 | It finished with nothing flagged, but a calculator was retired |
 
+If the summary can't be printed, a line on standard error says so, and the exit code is the same.
+
 The cases have no end marker, so input that was cut short looks complete. That goes for a file that was
 only partly copied, and for a pipe whose writer died. Check the count of cases in the summary.
 

@@ -4,6 +4,7 @@ import cli
 import exec
 import io
 import sockets
+import tasks
 import ./figure { Tolerance }
 import ./intake { Intake }
 import ./journal { Journal }
@@ -78,6 +79,13 @@ fn prepare(plan: Plan, cases: Path?, out: Path) -> Runner {
   Runner.new(plan, intake, RunFolder.prepare(out))
 }
 
+// It's printed even after a signal. If it can't be, the run is none the worse.
+fn print_summary(summary: Str) {
+  tasks.uncanceled(forever, () => io.write_stdout("{summary}\n")) catch e {
+    Log.line("three-vote: couldn't print the summary, which is in report.txt: {e}")
+  }
+}
+
 fn run(plan: Plan, cases: Path?, out: Path) -> u8 {
   // 0 means that there's nothing to chase.
   claim if result == 0 {
@@ -113,7 +121,7 @@ fn run(plan: Plan, cases: Path?, out: Path) -> u8 {
 
   runner = prepare(plan, cases, out) catch e { return io.report(not_started, "three-vote: {e}") }
   outcome = runner.run() catch e { return io.report(unfinished, "three-vote: UNFINISHED: {e}") }
-  Console.print(outcome.summary)
+  print_summary(outcome.summary)
   if outcome.ending is not :finished {
     unfinished
   } else if outcome.flagged > 0 {
