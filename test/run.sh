@@ -144,6 +144,10 @@ expect_line odd/results.csv '2,flagged,,,,=1+1,=1+1,=1+1,=1+1'
 expect_line odd/results.csv '3,flagged,,,,�,�,�,�'
 expect_line odd/results.csv '4,accepted,1.50,A B C,,1.50,1.50,1.50, 1.50'
 
+# Whoever can read the results can read the logs.
+(umask 022; echo 10 | "$PROGRAM" --tolerance 0 --out shared cat cat cat > shared.out)
+[ "$(stat -c %a shared/results.csv shared/?.log | uniq)" = 644 ] || fail "$(ls -l shared)"
+
 # A read that fails isn't the end of the input. Here standard input is only open for writing.
 expect_exit 3 "$PROGRAM" --tolerance 0 --out unread cat cat cat 0> unread.cases
 [ ! -e unread/results.csv ] || fail "a run that couldn't read its cases has results.csv"
