@@ -1,5 +1,6 @@
 // These tests run the real main on a simulated machine, with simulated calculators.
 import exec
+import file_details
 import io
 import system
 import tasks
@@ -713,5 +714,30 @@ test "a run finishes only if nobody else has changed its files, however and when
     } else {
       expect process.wait_for_exit(1m) == 3 and read_file("run/results.csv") is none
     }
+  })
+}
+
+fn mode_of(path: Str) -> Int? {
+  scenarios.main_host().run_function(() => {
+    file_details.metadata(system.any_path(path), follow: false)?.mode
+  })
+}
+
+// What a umask takes from the group and from others.
+type Umask = Int where 0 <= it <= 0o077
+
+test "every file of a run has the mode that the umask gives, even a log that's made again" (
+  umask: Umask,
+) with scenarios {
+  with_machine(() => {
+    scenarios.main_host().edit_disk(disk => disk.default_umask = umask)
+    process = start_command(arguments("0", "1000 2:crash", "1000 2:crash"), piped_input: "10\n10\n")
+    wait(500ms)
+    scenarios.remove_file("run/C.log")
+    expect process.wait_for_exit(1m) == 0
+
+    names = scenarios.main_host().run_function(() => io.list_names("run"))
+    expect names == ["A.log", "B.log", "C.log", "journal", "report.txt", "results.csv"]
+    for name in names { expect mode_of("run/{name}") == 0o666 & ~umask }
   })
 }

@@ -144,9 +144,14 @@ expect_line odd/results.csv '2,flagged,,,,=1+1,=1+1,=1+1,=1+1'
 expect_line odd/results.csv '3,flagged,,,,�,�,�,�'
 expect_line odd/results.csv '4,accepted,1.50,A B C,,1.50,1.50,1.50, 1.50'
 
-# Whoever can read the results can read the logs.
-(umask 022; echo 10 | "$PROGRAM" --tolerance 0 --out shared cat cat cat > shared.out)
-[ "$(stat -c %a shared/results.csv shared/?.log | uniq)" = 644 ] || fail "$(ls -l shared)"
+# Whoever can read the results can read the logs. A log keeps what each life wrote.
+echo 10 > one.case
+crasher="sh -c 'echo oops >&2'"
+for mask in 022 000 002 027 077; do
+  (umask $mask; expect_exit 4 "$PROGRAM" --tolerance 0 --out $mask cat cat "$crasher" < one.case)
+  [ "$(stat -c %a $mask/* | uniq)" = "$(printf %o $((0666 & ~0$mask)))" ] || fail "$(ls -l $mask)"
+  printf 'oops\noops\noops\n' | cmp - $mask/C.log
+done
 
 # A read that fails isn't the end of the input. Here standard input is only open for writing.
 expect_exit 3 "$PROGRAM" --tolerance 0 --out unread cat cat cat 0> unread.cases
