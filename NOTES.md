@@ -73,4 +73,5 @@ None.
   row of results.partial.csv may be cut short.
 - The journal, the results and the report are read back before the run finishes. If anyone else has
   changed or removed one, the run ends with an error and no summary. To look at one mid-run, copy it.
+- All of a run's files, including the logs, get the permissions that the umask gives a new file.
 - The report is in the order that things happened, which isn't always the order of the cases.

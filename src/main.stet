@@ -34,8 +34,11 @@ claim never uses files except [
   io.rename_new,
   io.File.write_at,
   io.File.add,
+  FileControl.open_append,
   exec.start,
 ]
+
+claim never uses FileControl.open_append except [Processes.start]
 
 // The results get their final name in just one place.
 claim never uses io.rename_new except [Records.publish]

@@ -12,6 +12,9 @@ import ./vote { Calculator }
 const max_answer_bytes = 4096
 const max_queued_bytes = 128 << 10
 
+// The mode of any new file, before the umask takes its share.
+const new_file_mode = 0o666
+
 // A program and its arguments, quoted as in a shell, though no shell runs it.
 pub type CommandLine { words: List<Text> } where words.size > 0
 
@@ -66,17 +69,32 @@ pub fn Processes.is_running(self, who: Calculator) -> Bool { @current[Int(who)].
 // A process that has been killed isn't stopped until it's really gone, along with its locks.
 pub fn Processes.is_stopped(self, who: Calculator) -> Bool { @current[Int(who)].state is :stopped }
 
-// If the program doesn't start, that's reported by an `ended` event.
-pub fn Processes.start(edit self, who: Calculator, command_line: CommandLine, log: Path) {
+fn launch(command_line: CommandLine, log: Path) -> exec.StartResult {
+  // If exec opened the log, it would create it for its owner alone.
+  file = match FileControl.open_append(:path(log), new_file_mode) {
+    :ok(opened) => opened
+    :failed(reason) => return :failed(reason)
+  }
+
+  errors = match Exec.from_file_at_end(file) {
+    :ok(stream) => stream
+    :failed(reason) => return :failed(reason)
+  }
+
   options = exec.Start {
     input: :pipe,
     output: :pipe,
-    error: :file(log, :append),
+    error: :conn(errors.id()),
     // A calculator may be a script, so whatever it has started is killed with it.
     group: :tree(0s),
   }
 
-  started = exec.start(command_line.command(), options)
+  exec.start(command_line.command(), options)
+}
+
+// If the program doesn't start, that's reported by an `ended` event.
+pub fn Processes.start(edit self, who: Calculator, command_line: CommandLine, log: Path) {
+  started = launch(command_line, log)
   if not @children.add(who, started, stop: exec.StopOptions { signal: :kill }) {
     panic("a calculator is only started when it's stopped")
   }
