@@ -161,3 +161,6 @@ expect_exit 2 "$PROGRAM" --tolerance 0 --out typo cat cat ./missing < /dev/null
 expect_exit 2 "$PROGRAM" --tolerance -1 --out typo cat cat cat < /dev/null
 expect_exit 2 "$PROGRAM" --tolerance 0 --timeout 0s --out typo cat cat cat < /dev/null
 [ ! -e typo ] || fail "a refused run made its folder"
+mkdir folder
+expect_exit 2 "$PROGRAM" --tolerance 0 --out typo cat cat cat < folder
+[ ! -e typo ] || fail "a run that was given a folder as standard input made its own"
