@@ -161,6 +161,21 @@ expect_exit 2 "$PROGRAM" --tolerance 0 --out typo cat cat ./missing < /dev/null
 expect_exit 2 "$PROGRAM" --tolerance -1 --out typo cat cat cat < /dev/null
 expect_exit 2 "$PROGRAM" --tolerance 0 --timeout 0s --out typo cat cat cat < /dev/null
 [ ! -e typo ] || fail "a refused run made its folder"
+
+# A folder is refused however it's given as the cases, and the corrected command can then be run.
 mkdir folder
-expect_exit 2 "$PROGRAM" --tolerance 0 --out typo cat cat cat < folder
-[ ! -e typo ] || fail "a run that was given a folder as standard input made its own"
+ln -s folder link
+for mistake in '< folder' '< link' '< .' '< again' '--cases folder' '--cases /dev/stdin < folder'; do
+  rm -rf again && mkdir again
+  for out in typo again; do
+    eval 'expect_exit 2 "$PROGRAM" --tolerance 0 --out $out cat cat cat' "$mistake"
+  done
+  [ ! -e typo ] && [ -z "$(ls -A again)" ] || fail "$mistake: a refused run wrote something"
+  expect_exit 0 "$PROGRAM" --tolerance 0 --out again cat cat cat < one.case
+done
+
+# Other input isn't refused, and standard input doesn't matter if the cases come from elsewhere.
+for input in '< /dev/null' '0<> one.case' '--cases one.case < folder' '--cases one.case <&-'; do
+  rm -rf again
+  eval 'expect_exit 0 "$PROGRAM" --tolerance 0 --out again cat cat cat' "$input"
+done
