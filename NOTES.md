@@ -69,6 +69,8 @@ None.
   retired. No case is ever skipped, so one that always crashes two calculators ends the run.
 - A run also stops at SIGINT, SIGTERM or SIGHUP, and then ends by that signal. An interrupted run isn't
   resumed. Start it again in a new folder.
+- A folder given as the cases, by `--cases` or as standard input, is refused with exit code 2 before
+  anything is written.
 - If the cases can't be read or the folder can't be written, the run stops with no summary, and the last
   row of results.partial.csv may be cut short.
 - The journal, the results and the report are read back before the run finishes. If anyone else has

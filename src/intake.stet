@@ -30,11 +30,22 @@ pub unique type Intake {
 
 // Reads standard input if there's no path.
 pub fn Intake.open(path: Path?) -> Intake {
+  if path is none and stdin_is_folder() {
+    fail io.Error { path: "standard input", reason: :is_folder }
+  }
+
   opened = if path is some(name) { io.open(name) } else { io.open_stdin() }
   file = take opened else return Intake { reader: io.stdin() }
   at_start = file.stat()
   if at_start.kind is :folder { fail file.error(:is_folder) }
   Intake { reader: file.reader(), source: Source { file, at_start } }
+}
+
+// `open_stdin` takes a folder for a stream, and a trial read could wait, or use up a pipe's cases.
+// If the system won't say, the run goes ahead, and its first read finds any fault.
+fn stdin_is_folder() -> Bool {
+  found = io.stat("/dev/stdin") catch _ { return false }
+  found?.kind is some(:folder)
 }
 
 // Whether the cases come from a file that has been written to since it was opened. What was read
