@@ -1,7 +1,8 @@
 # Notes
 
 ## Open questions about the spec
-None.
+- **Should other standard input that can't be read be refused, as a folder is?** If it's closed, or only
+  open for writing, the run exits with 3 at its first read, and has used up the `--out` folder.
 
 ## Rules that must always hold
 1. Every accepted figure is one that a calculator really gave and another agreed with, for that
@@ -75,5 +76,7 @@ None.
   row of results.partial.csv may be cut short.
 - The journal, the results and the report are read back before the run finishes. If anyone else has
   changed or removed one, the run ends with an error and no summary. To look at one mid-run, copy it.
+- The runner waits for a reader of its summary that's slow, or stuck, for as long as that keeps the pipe
+  open.
 - All of a run's files, including the logs, get the permissions that the umask gives a new file.
 - The report is in the order that things happened, which isn't always the order of the cases.

@@ -98,8 +98,16 @@ fits on an answer's line, and whose last digit is within 400 places of the point
 
 These follow a row as far as the calls that write it. That the file then has those rows and nothing
 else is checked on every run, by a checksum. That those checks notice a change is only tested. So are
-the files' names, the `input` column, reading the cases, report.txt, the choice between exit codes 0
-and 1, and refusing a used folder.
+the files' names and permissions, the `input` column, report.txt, and refusing a used folder.
+
+**The exit code** (src/main.stet, src/runner.stet). A finished run exits with 1 if its count of flagged
+cases isn't zero. Otherwise it exits with 4 if any calculator was retired, and with 0 if none was. An
+unfinished one never exits with any of those. That the count matches the flagged rows is only tested.
+So is that the code reaches the scheduler when the summary can't be printed.
+
+**The cases** (src/intake.stet, src/runner.stet). No case that's journaled has a CR or an LF in it. That
+the cases are the input's lines, whatever their endings and however a pipe splits them, is only tested.
+So is refusing a folder given as the cases.
 
 **The journal** (src/journal.stet, src/processes.stet). Cases are numbered and added at its end, and
 only count once they've been written and then synced. A calculator is only sent bytes that were read
@@ -115,9 +123,10 @@ Noticing a stall or a crash, and really killing and restarting a process, are on
 **Memory** (src/runner.stet, src/records.stet). However slow a calculator is, fewer than 20,000 cases
 are ever read and undecided, and each has at most one vote from each calculator. Once a row has been
 added, under 100 KB of results and report are waiting to be written. The limits on an answer's line
-and on a calculator's queued input are only tested. The total was measured by hand, with one
-calculator held up: 14 MB for 3 million short cases, 7 MB for 5,000 cases of 100 KB, and 187 MB when
-every answer had 4,000 digits.
+and on a calculator's queued input are only tested, and so is reading the input a piece at a time. The
+total was measured by hand. It was 13 MB for 15 million cases that end in CR. With one calculator held
+up, it was 14 MB for 3 million short cases, 7 MB for 5,000 cases of 100 KB, and 187 MB when every
+answer had 4,000 digits.
 
 The proofs are about calls that return, so they don't show that a run ends or never panics. They
 assume that Stet's libraries and the disk do as they say. The tests use simulated calculators with
