@@ -1,8 +1,10 @@
 # Notes
 
 ## Open questions about the spec
-- **Should other standard input that can't be read be refused, as a folder is?** If it's closed, or only
-  open for writing, the run exits with 3 at its first read, and has used up the `--out` folder.
+- **May a run's folder hold other files too?** A resume is refused if it does, even for a copy of the
+  results or an editor's backup, and names the file. Move that away, and resume again.
+- **Is a line added to the end of the results or the report an edit?** After a stop that wrote a summary
+  it is, and the resume is refused. After any other it's dropped, like the run's own unsaved work.
 
 ## Rules that must always hold
 1. Every accepted figure is one that a calculator really gave and another agreed with, for that
@@ -19,12 +21,15 @@
 7. An unfinished run never looks finished, and a new run never overwrites an earlier one. A run whose
    cases or records were changed under it is unfinished.
 8. A restarted calculator gets a whole timeout for its first answer, whatever its offense was.
-9. Memory doesn't grow with the number of cases, however much slower one calculator is, and
+9. Memory doesn't grow with the number of cases, kept or new, however much slower one calculator is, and
    whichever line endings the cases have.
 10. Exit code 0 means that the run finished, no case was flagged and no calculator was retired. What
     becomes of standard output never changes the exit code.
 11. The same cases give the same journal, whichever line endings they have and however a pipe splits
     them.
+12. However often a run is stopped and resumed, each case ends with exactly one row, in order, whose
+    votes were given for that case after the same earlier cases.
+13. A refused resume changes nothing, and two runs never write one folder at once.
 
 ## Other rules
 - A retirement gives exit code 4 even if it came at the last case, and every figure had three votes.
@@ -57,7 +62,8 @@
   answer those cases again after its replay.
 - A replayed answer's figure isn't compared with anything. A crash, a stall or a stray line during a
   replay is an offense, so a calculator that always crashes on some case is soon retired.
-- Offenses add up over the whole run, and are never forgiven.
+- A calculator's offenses add up over the whole run, through every resume, and are never forgiven. That
+  includes one at an undecided case that's then corrected or removed.
 - Two that agree don't wait for a replay, so one that's no faster than they are may never catch up. The
   summary says how many figures were accepted without a third vote.
 - Time only counts toward a stall while the calculator has a case to answer, and the runner is waiting.
@@ -68,8 +74,9 @@
   open, no answer is known to be the last.
 - A run stops unfinished at the first case that can't get two votes, because two calculators are
   retired. No case is ever skipped, so one that always crashes two calculators ends the run.
-- A run also stops at SIGINT, SIGTERM or SIGHUP, and then ends by that signal. An interrupted run isn't
-  resumed. Start it again in a new folder.
+- A run also stops at SIGINT, SIGTERM or SIGHUP, and then ends by that signal. A shutdown may reach the
+  calculators first, so one that's ended by such a signal only offends if the run is still going a quarter
+  of a second later.
 - A folder given as the cases, by `--cases` or as standard input, is refused with exit code 2 before
   anything is written.
 - If the cases can't be read or the folder can't be written, the run stops with no summary, and the last
@@ -80,3 +87,16 @@
   open.
 - All of a run's files, including the logs, get the permissions that the umask gives a new file.
 - The report is in the order that things happened, which isn't always the order of the cases.
+- Work is saved two seconds after it's done. A resume drops the rows, report lines and offenses that came
+  after the last save.
+- A resume also needs the file `checkpoint`, and is refused if that has been changed or removed.
+- A run is finished once results.csv has its name. If it stopped before its summary, a resume adds that.
+- A resume that's given only the decided cases finishes the run, even if two calculators are retired.
+- A resume that's interrupted, or can't read its cases, before it has compared all the decided ones changes
+  nothing. A failed read exits with 3.
+- A resume doesn't need the program of a calculator that it won't start.
+- The report doesn't say when a calculator has caught up after a resume, unless it has offended since.
+- Each resume with `--replace` is a new replacement, even with the same command line. The letters are
+  capitals. Command lines are compared word by word, so their quoting may differ.
+- A run holds its folder until its calculators are gone, and stops with an error if that's moved or removed.
+  On a network disk, the lock may only keep out resumes on the same machine.
