@@ -28,6 +28,8 @@ claim never uses children.Children.stop except [Runner.kill_offender, Runner.let
 claim never uses files except [
   files.read,
   io.make_folders,
+  io.Folder.open_to_edit,
+  io.Folder.lock,
   io.create_new,
   io.sync_parent,
   io.File.sync,

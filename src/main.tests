@@ -541,6 +541,41 @@ test "of two runs that start in one folder at once, only one goes ahead" with sc
   })
 }
 
+test "a run holds its folder, even if that's emptied" with scenarios {
+  with_machine(() => {
+    process = start_command(arguments("0", "0", "0"))
+    wait(1m)
+    for name in scenarios.main_host().run_function(() => io.list_names("run")) {
+      scenarios.remove_file("run/{name}")
+    }
+
+    expect run_cases(1, "0", "0", "0") == CommandResult {
+      exit_code: 2,
+      stderr: "three-vote: another run is still using the folder\n",
+    }
+
+    process.signal(:kill)
+    wait(1s)
+    expect run_cases(1, "0", "0", "0").exit_code == 0
+  })
+}
+
+test "a run whose folder is moved writes nothing in the one that takes its place" with scenarios {
+  with_machine(() => {
+    process = start_command(arguments("0", "0", each("0", "0 1:crash")))
+    wait(1m)
+    scenarios.main_host().run_function(() => {
+      io.rename("run", "moved")
+      io.make_folders("run")
+    })
+
+    process.type_text("10\n")
+    process.close_input()
+    expect process.wait_for_exit(1m) == 3
+    expect scenarios.main_host().run_function(() => io.list_names("run")) == []
+  })
+}
+
 test "whatever fails, results.csv is complete or isn't there" with scenarios {
   with_machine(() => {
     result = simulate(() => run_cases(3, "0", "0", "0 2:+50"))

@@ -10,7 +10,6 @@ import ./run_folder { RunFolder }
 const max_unwritten_bytes = 64 << 10
 
 pub type Records {
-  folder: RunFolder,
   results_file: io.File,
   report_file: io.File,
   written_rows: Checksum = Checksum.new(),
@@ -25,11 +24,11 @@ pub fn Records.create(folder: RunFolder) -> Records {
   claim if succeeds { result.rows == [report.result_columns] }
 
   var records = Records {
-    folder,
     results_file: io.create_new(folder.partial_results(), replacing: none),
     report_file: io.create_new(folder.report(), replacing: none),
   }
 
+  io.sync_parent(folder.report())
   records.add_row(report.result_columns)
   records
 }
@@ -70,11 +69,10 @@ pub fn Records.sync(edit self) {
   @flush()
   @report_file.sync()
   @results_file.sync()
-  io.sync_parent(@folder.report())
 }
 
 // Gives the results their final name, which says that every case has its row.
-pub fn Records.publish(edit self) {
+pub fn Records.publish(edit self, folder: RunFolder) {
   claim if succeeds { io.rename_new returned _ }
   claim before io.rename_new(_, _, _) {
     Records.flush returned _
@@ -87,7 +85,7 @@ pub fn Records.publish(edit self) {
   claim before io.rename_new(from, _, _) { Checksum.check_file(path: from) returned _ }
 
   @sync()
-  @written_rows.check_file(@folder.partial_results())
-  @written_notes.check_file(@folder.report())
-  io.rename_new(@folder.partial_results(), @folder.results())
+  @written_rows.check_file(folder.partial_results())
+  @written_notes.check_file(folder.report())
+  io.rename_new(folder.partial_results(), folder.results())
 }

@@ -55,11 +55,10 @@ pub unique type Runner {
   // Every case on disk is put to the vote, and no other is.
   claim @panel.posed == @journal.case_count
 
-pub fn Runner.new(plan: Plan, take intake: Intake, folder: RunFolder) -> Runner {
+pub fn Runner.new(plan: Plan, take intake: Intake, take folder: RunFolder) -> Runner {
   proved require intake.cases.is_empty()
   claim if succeeds { result.has_right_rows() }
 
-  // Of two runs that both found the folder empty, only one can create the journal.
   journal = Journal.create(folder.journal())
   records = Records.create(folder)
   panel = Panel.new(plan.tolerance, plan.max_offenses)
@@ -151,16 +150,16 @@ fn Runner.close_records(edit self, ending: Ending) -> Text {
   proved require @justifies(ending) and @has_right_rows()
 
   // There's only a results.csv once the input has ended, and every case in the journal has its row.
-  claim before Records.publish(records) {
+  claim before Records.publish(records, _) {
     old @intake.has_ended and records.rows.size == 1 + old @journal.case_count
   }
 
-  claim before Records.publish(_) { Journal.check_intact returned _ }
+  claim before Records.publish(_, _) { Journal.check_intact returned _ }
   claim if succeeds and ending is :finished { Records.publish returned _ }
 
   if ending is :finished {
     @journal.check_intact()
-    @records.publish()
+    @records.publish(@folder)
   }
 
   decided = @panel.decided.with_noun("case", "cases")
