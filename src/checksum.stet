@@ -1,9 +1,11 @@
 // What the runner has written to one of its files, so that it can tell if anyone else has changed
 // that file, as by saving it from an editor.
+import bytes { Bytes }
 import crc
 import io
 
-pub type Checksum { size: Size = 0, crc: u32 = 0 }
+pub type Checksum { pub readonly size: Size = 0, crc: u32 = 0 }
+pub Checksum is Bytes
 
 pub fn Checksum.new() -> Checksum { Checksum {} }
 

@@ -16,6 +16,10 @@ pub unique type Journal {
   pub readonly size: Size = 0,
   written: Checksum = Checksum.new(),
   read_back: streams.LineReader = streams.LineReader.new(system.no_limit),
+  // What was written up to the end of the last case that `next_case_text` returned, and of each
+  // later one. They aren't worked out from the file, since someone may have changed that.
+  pub readonly part_read_back: Checksum = Checksum.new(),
+  later_parts: Deque<Checksum> = Deque(),
 }
 
 // Fails if the file exists.
@@ -67,7 +71,16 @@ pub fn Journal.append(edit self, cases: [List<u8>]) {
   @file.sync()
   @case_count += cases.size
   @size += lines.size
-  @written.add(lines)
+  @add_to_checksums(lines)
+}
+
+fn Journal.add_to_checksums(edit self, lines: [u8]) {
+  var rest = lines
+  while rest.find('\n') is some(end) {
+    @written.add(rest[..end + 1])
+    @later_parts.push_back(@written)
+    rest = rest[end + 1..]
+  }
 }
 
 // Fails if anyone else has changed the file.
@@ -94,5 +107,6 @@ pub fn Journal.next_case_text(edit self) -> Text {
   // `line()` would take a case's own last CR for part of the line ending.
   line = @read_back.line_with_ending().strip_suffix("\n") else fail @file.error(:changed)
   text = protocol.case_text(line) else fail @file.error(:changed)
+  @part_read_back = @later_parts.pop_front() else panic("every case has a checksum")
   text.utf8_lossy()
 }

@@ -39,3 +39,11 @@ test "a case reads back as it was given, even if it ends in a carriage return" {
   journal.append(cases(texts))
   for text in texts { expect journal.next_case_text() == text }
 }
+
+test "the part that has been read back is checked against what was written, and not what was read" {
+  var journal = Journal.create("journal"), expected = Checksum.new()
+  journal.append(cases(["a", "b"]))
+  io.open_to_write("journal").write_at(2, "x")
+  expected.add("1 a\n")
+  expect journal.next_case_text() == "x" and journal.part_read_back == expected
+}

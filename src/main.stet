@@ -5,6 +5,7 @@ import exec
 import io
 import sockets
 import tasks
+import ./checkpoint { Plan }
 import ./figure { Tolerance }
 import ./intake { Intake }
 import ./journal { Journal }
@@ -12,7 +13,7 @@ import ./panel { OffenseLimit }
 import ./processes { CommandLine, Processes }
 import ./records { Records }
 import ./run_folder { RunFolder }
-import ./runner { Plan, Runner }
+import ./runner { Runner }
 
 // Calculators get their cases in no other way than from the journal.
 claim never uses children.Children.send except [Processes.feed]
@@ -30,6 +31,8 @@ claim never uses files except [
   io.make_folders,
   io.Folder.open_to_edit,
   io.Folder.lock,
+  io.save_new,
+  io.save,
   io.create_new,
   io.sync_parent,
   io.File.sync,
@@ -39,6 +42,9 @@ claim never uses files except [
   FileControl.open_append,
   exec.start,
 ]
+
+// The only file that's ever replaced is the checkpoint.
+claim never uses io.save except [RunFolder.save]
 
 claim never uses FileControl.open_append except [Processes.start]
 

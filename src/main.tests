@@ -5,6 +5,7 @@ import io
 import system
 import tasks
 import unix { SignalKind }
+import ./checkpoint { Checkpoint }
 import server/scenarios {
   CommandResult, power_loss, read_file, run_command, set_disk_fault, start_command, wait,
   write_file,
@@ -772,7 +773,22 @@ test "every file of a run has the mode that the umask gives, even a log that's m
     expect process.wait_for_exit(1m) == 0
 
     names = scenarios.main_host().run_function(() => io.list_names("run"))
-    expect names == ["A.log", "B.log", "C.log", "journal", "report.txt", "results.csv"]
+    expect names
+      == ["A.log", "B.log", "C.log", "checkpoint", "journal", "report.txt", "results.csv"]
     for name in names { expect mode_of("run/{name}") == 0o666 & ~umask }
+  })
+}
+
+test "a checkpoint has all but the last ten seconds' work, whether the run is busy or idle"
+    with scenarios {
+  count = each(5, 100)
+  with_machine(() => {
+    process = start_command(arguments("1000", "1000", "0 2:crash"))
+    process.type_text("10\n".repeat(count))
+    wait(15s)
+    power_loss()
+    expect Checkpoint.decode(scenarios.read_file_bytes("run/checkpoint") else []) is some(saved)
+      and saved.decided >= 5
+      and saved.offenses == [0, 0, 1]
   })
 }

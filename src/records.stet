@@ -12,10 +12,12 @@ const max_unwritten_bytes = 64 << 10
 pub type Records {
   results_file: io.File,
   report_file: io.File,
-  written_rows: Checksum = Checksum.new(),
-  written_notes: Checksum = Checksum.new(),
+  pub readonly written_rows: Checksum = Checksum.new(),
+  pub readonly written_notes: Checksum = Checksum.new(),
   unwritten_rows: Text = "",
   unwritten_notes: Text = "",
+  // Whether all that has been written is safely on disk.
+  pub readonly is_synced: Bool = true,
   // Every row so far, from the header on.
   pub readonly rows: ProofOnly<List<List<Text>>> = proof_only([]),
 }
@@ -59,6 +61,8 @@ pub fn Records.flush(edit self) {
     }
   }
 
+  if @unwritten_notes.is_empty() and @unwritten_rows.is_empty() { return }
+  @is_synced = false
   @written_notes.add(@unwritten_notes)
   @written_rows.add(@unwritten_rows)
   if not @unwritten_notes.is_empty() { @report_file.add(replace(edit @unwritten_notes, "")) }
@@ -69,6 +73,7 @@ pub fn Records.sync(edit self) {
   @flush()
   @report_file.sync()
   @results_file.sync()
+  @is_synced = true
 }
 
 // Gives the results their final name, which says that every case has its row.

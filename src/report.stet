@@ -1,4 +1,5 @@
 // What the actuary reads: the rows of results.csv, and the lines of report.txt.
+import bytes { Bytes }
 import exec
 import printf
 import ./figure { Tolerance }
@@ -144,11 +145,20 @@ fn penalty(who: Calculator, panel: Panel) -> Text {
   "Offense {count} of {panel.max_offenses}, so it's {action}."
 }
 
+pub table Ending | description: Str {
+  finished       | "Finished"
+  no_quorum      | "UNFINISHED, as two calculators were retired"
+  cases_changed  | "UNFINISHED, as the file of cases changed"
+  interrupted    | "UNFINISHED, as the run was interrupted"
+}
+
 pub type Tally {
   accepted: Size = 0,
   accepted_on_two_votes: Size = 0,
   pub readonly flagged: Size = 0,
 }
+
+pub Tally is Bytes
 
 pub fn Tally.new() -> Tally { Tally {} }
 

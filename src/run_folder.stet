@@ -1,5 +1,6 @@
 // The folder in which one run keeps its files.
 import io
+import ./checkpoint { Checkpoint }
 import ./refusal { Refusal }
 import ./vote { Calculator }
 
@@ -27,6 +28,17 @@ fn RunFolder.check_still_held(self) {
   if not is_held { fail io.error(@top, :changed) }
 }
 
+// Fails if there's one already, as from a run on another machine that the lock didn't keep out.
+pub fn RunFolder.save_first(self, checkpoint: Checkpoint) {
+  io.save_new(@checkpoint(), checkpoint.encode())
+}
+
+pub fn RunFolder.save(self, checkpoint: Checkpoint) {
+  @check_still_held()
+  io.save(@checkpoint(), checkpoint.encode())
+}
+
+fn RunFolder.checkpoint(self) -> Path { "{@top}/checkpoint" }
 pub fn RunFolder.journal(self) -> Path { "{@top}/journal" }
 pub fn RunFolder.partial_results(self) -> Path { "{@top}/results.partial.csv" }
 pub fn RunFolder.results(self) -> Path { "{@top}/results.csv" }

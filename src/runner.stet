@@ -1,13 +1,13 @@
 // The event loop, which joins the input, the journal, the processes and the panel.
 import tasks
-import ./figure { Tolerance }
+import ./checkpoint { Checkpoint, Plan, Stage }
 import ./intake { Intake }
 import ./journal { Journal }
-import ./panel { OffenseLimit, Panel }
-import ./processes { CommandLine, Event, Processes }
+import ./panel { Panel }
+import ./processes { Event, Processes }
 import ./protocol { Answer }
 import ./records { Records }
-import ./report { Fault, Tally }
+import ./report { Ending, Fault, Tally }
 import ./run_folder { RunFolder }
 import ./vote { Calculator }
 
@@ -15,19 +15,9 @@ import ./vote { Calculator }
 // calculator can run ahead, and so how many of its answers are held in memory.
 const max_undecided = 10_000
 
-pub data Plan {
-  commands: [CommandLine; 3],
-  tolerance: Tolerance,
-  timeout: Duration,
-  max_offenses: OffenseLimit,
-}
-
-pub table Ending | description: Str {
-  finished       | "Finished"
-  no_quorum      | "UNFINISHED, as two calculators were retired"
-  cases_changed  | "UNFINISHED, as the file of cases changed"
-  interrupted    | "UNFINISHED, as the run was interrupted"
-}
+// How long work may go without a checkpoint. The owner allows ten seconds, and the rest of those
+// are left for the disk.
+const checkpoint_delay = 2s
 
 pub data Outcome { ending: Ending, flagged: Size, lost_calculator: Bool, summary: Text }
 
@@ -44,6 +34,8 @@ pub unique type Runner {
   replaying: Set<Calculator> = Set(),
   // How long each calculator's next answer has been waited for.
   waited: [Duration; 3] = [0s; 3],
+  // This is none while the last checkpoint covers all the work.
+  checkpoint_due: MonotonicTime? = none,
 }
   // However slow a calculator is, only so many cases are ever read and undecided. The panel holds
   // at most one answer from each calculator for each of those.
@@ -59,6 +51,8 @@ pub fn Runner.new(plan: Plan, take intake: Intake, take folder: RunFolder) -> Ru
   proved require intake.cases.is_empty()
   claim if succeeds { result.has_right_rows() }
 
+  // This comes first, so that whatever a stop leaves behind can be told for a run's.
+  folder.save_first(Checkpoint { plan })
   journal = Journal.create(folder.journal())
   records = Records.create(folder)
   panel = Panel.new(plan.tolerance, plan.max_offenses)
@@ -142,7 +136,33 @@ fn Runner.step(edit self) -> Ending? {
 
   @start_calculators()
   @processes.feed(@journal, is_complete: @intake.has_ended)
+  @save_checkpoint_if_due()
   none
+}
+
+// Every decision and offense adds to the records, so they tell if there's anything to save.
+fn Runner.save_checkpoint_if_due(edit self) {
+  if @checkpoint_due is some(due) {
+    if Clock.monotonic() >= due { @save_checkpoint(:running) }
+  } else if not @records.is_synced {
+    @checkpoint_due = Clock.monotonic() + checkpoint_delay
+  }
+}
+
+fn Runner.save_checkpoint(edit self, stage: Stage) {
+  @records.sync()
+  @folder.save(Checkpoint {
+    plan: @plan,
+    stage,
+    decided: @panel.decided,
+    tally: @tally,
+    offenses: [@panel.offenses(:a), @panel.offenses(:b), @panel.offenses(:c)],
+    journal: @journal.part_read_back,
+    results: @records.written_rows,
+    report: @records.written_notes,
+  })
+
+  @checkpoint_due = none
 }
 
 // Ends the report with a summary, and returns that.
@@ -157,6 +177,7 @@ fn Runner.close_records(edit self, ending: Ending) -> Text {
   claim before Records.publish(_, _) { Journal.check_intact returned _ }
   claim if succeeds and ending is :finished { Records.publish returned _ }
 
+  @save_checkpoint(:closing(ending))
   if ending is :finished {
     @journal.check_intact()
     @records.publish(@folder)
@@ -165,7 +186,7 @@ fn Runner.close_records(edit self, ending: Ending) -> Text {
   decided = @panel.decided.with_noun("case", "cases")
   summary = "{ending.description}: {decided} decided\n{@tally.summary(@panel)}"
   @records.add_note(summary)
-  @records.sync()
+  @save_checkpoint(:closed(ending))
   summary
 }
 
@@ -207,7 +228,8 @@ fn Runner.wait(edit self) {
   // spent in short waits, and none counts for more than its limit.
   limit = if time_left is some(left) { min(left, max(@plan.timeout / 10, 1ms)) } else { forever }
   start = Clock.monotonic()
-  tasks.limit_waits(limit, () => @wait_for_event())
+  until_checkpoint = if @checkpoint_due is some(due) { max(due - start, 0s) } else { forever }
+  tasks.limit_waits(min(limit, until_checkpoint), () => @wait_for_event())
   elapsed = min(Clock.monotonic() - start, limit)
   for who in debtors { @waited[Int(who)] += elapsed }
 }
