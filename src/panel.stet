@@ -10,6 +10,8 @@ type Seat {
   // Its answers to the next undecided cases. It may be well ahead of the others.
   votes: Deque<Answer> = Deque(),
   offenses: Size = 0,
+  // Whether it's waited for even while it replays, as it is after a resume until it offends.
+  is_awaited: Bool = false,
   // Everything that it has ever said.
   said: ProofOnly<List<Answer>> = proof_only([]),
 }
@@ -17,6 +19,7 @@ type Seat {
 
 fn Seat.spend_vote(edit self) {
   claim @answered == old @answered and @offenses == old @offenses
+  claim @is_awaited == old @is_awaited
   claim @votes.size == max(old @votes.size - 1, 0)
   claim every at in 0..@votes.size { @votes[at] == (old @votes)[at + 1] }
 
@@ -53,8 +56,29 @@ pub data Ruling { case_number: Size, ballots: Ballots, verdict: Verdict }
 // What became of an answer. It's `out_of_turn` if it isn't for the calculator's next case.
 pub type Heard = voted | replayed | out_of_turn
 
-pub fn Panel.new(tolerance: Tolerance, max_offenses: OffenseLimit) -> Panel {
-  Panel { tolerance, max_offenses }
+// A run that's resumed begins with some cases decided, and some offenses counted.
+pub fn Panel.new(
+  tolerance: Tolerance,
+  max_offenses: OffenseLimit,
+  decided: Size = 0,
+  offenses: [Size; 3] = [0; 3],
+) -> Panel {
+  claim result.decided == decided and result.posed == decided
+
+  // Each keeps its offenses, starts from case 1 with no votes, and is waited for.
+  claim every who in Calculator.all {
+    result.offenses(who) == offenses[Int(who)]
+      and result.next_case(who) == 1
+      and result.seat(who).votes.size == 0
+      and result.seat(who).is_awaited
+  }
+
+  seats = [
+    Seat { offenses: offenses[0], is_awaited: true },
+    Seat { offenses: offenses[1], is_awaited: true },
+    Seat { offenses: offenses[2], is_awaited: true },
+  ]
+  Panel { tolerance, max_offenses, posed: decided, decided, seats }
 }
 
 fn Panel.seat(self, who: Calculator) -> read Seat { @seats[Int(who)] }
@@ -70,7 +94,10 @@ fn Panel.may_yet_vote(self, who: Calculator) -> Bool {
   @seat(who).votes.is_empty() and not @is_retired(who)
 }
 
-fn Panel.is_behind(self, who: Calculator) -> Bool { @seat(who).answered < @decided }
+// Whether an offense has left it replaying cases that are decided.
+fn Panel.is_behind(self, who: Calculator) -> Bool {
+  @seat(who).answered < @decided and not @seat(who).is_awaited
+}
 
 // Whether the next case has, or can still get, two votes. If not, no later one can either.
 pub fn Panel.has_quorum(self) -> Bool {
@@ -90,6 +117,7 @@ pub fn Panel.pose(edit self, count: Size) { @posed += count }
 pub fn Panel.hear(edit self, who: Calculator, take answer: Answer) -> Heard {
   spec before = old @seat(who)
   claim @decided == old @decided
+  claim @seat(who).is_awaited == before.is_awaited
   claim @seat(who).said == before.said + [old answer]
   claim every other in Calculator.all {
     if other != who { identical(@seat(other), old @seat(other)) }
@@ -132,10 +160,12 @@ pub fn Panel.punish(edit self, who: Calculator) {
     @offenses(each) == old @offenses(each) + if each == who { 1 } else { 0 }
       and @seat(each).votes == old @seat(each).votes
       and (each == who or @next_case(each) == old @next_case(each))
+      and @seat(each).is_awaited == (each != who and old @seat(each).is_awaited)
   }
 
   edit seat = @seats[Int(who)]
   seat.answered = 0
+  seat.is_awaited = false
   seat.offenses += 1
 }
 
@@ -164,10 +194,11 @@ pub fn Panel.next_ruling(edit self) -> Ruling? {
     spec now = @seats[Int(who)]
     if result is some(ruling) {
       if ruling.verdict is :accepted(deal) and deal.third == :dissented(who) {
-        now.answered == 0 and now.votes.size == 0
+        now.answered == 0 and now.votes.size == 0 and not now.is_awaited
       } else {
         now.answered == was.answered
           and now.offenses == was.offenses
+          and now.is_awaited == was.is_awaited
           and now.votes.size == max(was.votes.size - 1, 0)
           and every at in 0..now.votes.size { now.votes[at] == was.votes[at + 1] }
       }
@@ -206,16 +237,19 @@ pub fn Panel.next_ruling(edit self) -> Ruling? {
       and every other in Calculator.all { not agree(ruling.ballots, blamed, other, @tolerance) }
   }
 
-  // A calculator is only left out if it's replaying or retired, and then it holds up no two that
-  // agree.
+  // A calculator is only left out if it's retired, or replaying after an offense, and then it holds
+  // up no two that agree.
   claim every who in Calculator.all {
     if result is some(ruling) and ruling.ballots.of(who) is none {
-      old (@seat(who).answered < @decided or @seat(who).offenses >= @max_offenses)
+      old ((@seat(who).answered < @decided and not @seat(who).is_awaited)
+        or @seat(who).offenses >= @max_offenses)
     }
   }
 
   spec all_present_have_voted = every seat in old @seats {
-    seat.votes.size > 0 or seat.answered < old @decided or seat.offenses >= old @max_offenses
+    seat.votes.size > 0
+      or (seat.answered < old @decided and not seat.is_awaited)
+      or seat.offenses >= old @max_offenses
   }
 
   claim every x in Calculator.all {
@@ -273,6 +307,7 @@ fn Panel.close_case(edit self) {
     spec was = (old @seats)[Int(who)]
     spec now = @seats[Int(who)]
     now.answered == was.answered
+      and now.is_awaited == was.is_awaited
       and now.votes.size == max(was.votes.size - 1, 0)
       and every at in 0..now.votes.size { now.votes[at] == was.votes[at + 1] }
   }

@@ -101,6 +101,31 @@ test "one calculator can't decide anything alone" {
   expect not panel.has_quorum()
 }
 
+// Two of its three cases were decided before the resume.
+fn resumed_panel(offenses: [Size; 3]) -> Panel {
+  tolerance = Tolerance.read("1") else panic("that's a number")
+  var panel = Panel.new(tolerance, max_offenses: 2, decided: 2, offenses)
+  panel.pose(1)
+  for who in [Calculator.a, :b] { panel.say(who, "77 77 30") }
+  panel
+}
+
+test "after a resume the next case waits for every replay, whose answers aren't votes" {
+  var panel = resumed_panel([0, 0, each(0, 1)])
+  expect panel.rulings() == []
+  panel.say(:c, "99 99 31")
+  expect panel.rulings() == ["3: 30 30 31"]
+}
+
+test "but not for one that was retired, or that offends meanwhile" {
+  var panel = resumed_panel([0, 0, 2])
+  expect panel.rulings() == ["3: 30 30 -"]
+
+  panel = resumed_panel([0, 0, 0])
+  panel.punish(:c)
+  expect panel.rulings() == ["3: 30 30 -"]
+}
+
 type SmallFigure = Int where 0 <= it <= 3
 type Step = answer(Calculator, SmallFigure) | crash(Calculator) | rule
 
