@@ -3,6 +3,7 @@
 import bytes { Bytes }
 import crc
 import io
+import system
 
 pub type Checksum { pub readonly size: Size = 0, crc: u32 = 0 }
 pub Checksum is Bytes
@@ -15,8 +16,25 @@ pub fn Checksum.add(edit self, bytes: [u8]) {
 }
 
 // Fails unless the file that now has this name holds just the bytes that were added.
-pub fn Checksum.check_file(self, path: Path) {
+pub fn Checksum.check_file(self, path: Path) { @check(path, max_bytes: system.no_limit) }
+
+// Fails unless the file begins with them. If there are none, it may be missing.
+pub fn Checksum.check_start(self, path: Path) {
+  if @size > 0 { @check(path, max_bytes: @size) }
+}
+
+fn Checksum.check(self, path: Path, max_bytes: Size) {
   var found = Checksum.new()
-  io.open(path).read_with(chunk => found.add(chunk))
+  io.open(path).read_with(0, max_bytes, chunk => found.add(chunk))
   if found != self { fail io.error(path, :changed) }
+}
+
+// Opens or creates the file, and drops whatever it has after these bytes.
+pub fn Checksum.open_and_trim(self, path: Path) -> io.File {
+  claim before io.File.resize(_, size) { size == @size }
+
+  file = io.open_to_write(path)
+  file.resize(@size)
+  file.sync()
+  file
 }

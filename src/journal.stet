@@ -12,21 +12,29 @@ pub unique type Journal {
   path: Path,
   file: io.File,
   // These count only what has been synced.
-  pub readonly case_count: Size = 0,
-  pub readonly size: Size = 0,
-  written: Checksum = Checksum.new(),
+  pub readonly case_count: Size,
+  pub readonly size: Size,
+  written: Checksum,
   read_back: streams.LineReader = streams.LineReader.new(system.no_limit),
+  read_offset: Size,
   // What was written up to the end of the last case that `next_case_text` returned, and of each
   // later one. They aren't worked out from the file, since someone may have changed that.
-  pub readonly part_read_back: Checksum = Checksum.new(),
+  pub readonly part_read_back: Checksum,
   later_parts: Deque<Checksum> = Deque(),
 }
 
-// Fails if the file exists.
-pub fn Journal.create(path: Path) -> Journal {
-  file = io.create_new(path, replacing: none)
-  io.sync_parent(path)
-  Journal { path, file }
+// Keeps just the file's first `case_count` cases, which count as read back.
+pub fn Journal.open(path: Path, case_count: Size = 0, kept: Checksum = Checksum.new()) -> Journal {
+  file = kept.open_and_trim(path)
+  Journal {
+    path,
+    file,
+    case_count,
+    size: kept.size,
+    written: kept,
+    read_offset: kept.size,
+    part_read_back: kept,
+  }
 }
 
 // The lines for these cases, if `earlier` cases came before them.
@@ -98,11 +106,15 @@ pub fn Journal.chunk_at(self, offset: Size) -> List<u8> {
   @file.read_exact(offset, min(@size - offset, chunk_bytes)) else fail @file.error(:changed)
 }
 
-// Returns the first case's text, then the second's, and so on.
+// Returns the first new case's text, then the second's, and so on.
 pub fn Journal.next_case_text(edit self) -> Text {
-  require @read_back.number < @case_count
+  require not @later_parts.is_empty()
 
-  if not @file.next_line(edit @read_back) { fail @file.error(:changed) }
+  has_line = @read_back.next(() => @file.next_at(edit @read_offset)) catch streams.LineTooLong(_) {
+    panic("a case may be of any length")
+  }
+
+  if not has_line { fail @file.error(:changed) }
 
   // `line()` would take a case's own last CR for part of the line ending.
   line = @read_back.line_with_ending().strip_suffix("\n") else fail @file.error(:changed)

@@ -5,7 +5,8 @@ import exec
 import io
 import sockets
 import tasks
-import ./checkpoint { Plan }
+import ./checkpoint { Checkpoint, Plan }
+import ./checksum { Checksum }
 import ./figure { Tolerance }
 import ./intake { Intake }
 import ./journal { Journal }
@@ -24,8 +25,8 @@ claim never uses Journal.append except [Runner.journal_new_cases]
 // A calculator is only killed for an offense that has been counted, or as the run ends.
 claim never uses children.Children.stop except [Runner.kill_offender, Runner.let_calculators_exit]
 
-// A run only writes to files that it has just created, so it can't overwrite an earlier one. The
-// calculators' logs are added to, and never replaced.
+// A run only cuts its files back to a checkpoint, and adds to them. The calculators' logs are never
+// cut.
 claim never uses files except [
   files.read,
   io.make_folders,
@@ -33,8 +34,7 @@ claim never uses files except [
   io.Folder.lock,
   io.save_new,
   io.save,
-  io.create_new,
-  io.sync_parent,
+  Checksum.open_and_trim,
   io.File.sync,
   io.rename_new,
   io.File.write_at,
@@ -87,7 +87,12 @@ Options is cli.Cli {
 
 fn prepare(plan: Plan, cases: Path?, out: Path) -> Runner {
   intake = Intake.open(cases)
-  Runner.new(plan, intake, RunFolder.prepare(out))
+  folder = RunFolder.prepare(out)
+
+  // This comes first, so that whatever a stop leaves behind can be told for a run's.
+  beginning = Checkpoint { plan }
+  folder.save_first(beginning)
+  Runner.new(beginning, intake, folder)
 }
 
 // It's printed even after a signal. If it can't be, the run is none the worse.

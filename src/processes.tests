@@ -28,7 +28,7 @@ fn Processes.run_to_end(edit self, journal: Journal) -> List<Text> {
 }
 
 test "each life of a calculator is fed the whole journal" {
-  var journal = Journal.create("journal"), processes = Processes.new()
+  var journal = Journal.open("journal"), processes = Processes.new()
   journal.append([copy "x".repeat(300_000).bytes, copy "y".bytes])
   for life in 0..2 {
     processes.start_script(Script { steps: [:read_to_end] })
@@ -42,14 +42,14 @@ test "each life of a calculator is fed the whole journal" {
 test "a line may come in pieces, but one that's never ended is dropped" {
   var processes = Processes.new()
   processes.start_script(Script { steps: [:stdout("1 12"), :sleep(1s), :stdout("50\n2 12")] })
-  expect processes.run_to_end(Journal.create("journal")) == ["1 1250"]
+  expect processes.run_to_end(Journal.open("journal")) == ["1 1250"]
 }
 
 test "a line may have 4,096 bytes with its ending, and no more" {
   var processes = Processes.new()
   longest = "9".repeat(4095)
   processes.start_script(Script { steps: [:stdout("{longest}\n{longest}9\n3 30\n")] })
-  expect processes.run_to_end(Journal.create("journal")) == [longest]
+  expect processes.run_to_end(Journal.open("journal")) == [longest]
 }
 
 test "what follows a line that's too long is dropped, and doesn't fill memory" {
@@ -66,7 +66,7 @@ test "what follows a line that's too long is dropped, and doesn't fill memory" {
 }
 
 test "a long journal isn't loaded into memory for a calculator that isn't reading" {
-  var journal = Journal.create("journal"), processes = Processes.new()
+  var journal = Journal.open("journal"), processes = Processes.new()
   journal.append([copy "x".repeat(2_000_000).bytes])
   processes.start_script(Script { steps: [:sleep(1h)] })
   processes.feed(journal, is_complete: true)
@@ -79,7 +79,7 @@ test "nothing more is heard from a process once it's killed" {
   processes.wait()
   expect processes.next() is some((:a, :line(_)))
   processes.kill(:a)
-  expect processes.run_to_end(Journal.create("journal")) == []
+  expect processes.run_to_end(Journal.open("journal")) == []
   expect Exec.signals.has(:kill)
 }
 

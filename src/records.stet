@@ -12,26 +12,45 @@ const max_unwritten_bytes = 64 << 10
 pub type Records {
   results_file: io.File,
   report_file: io.File,
-  pub readonly written_rows: Checksum = Checksum.new(),
-  pub readonly written_notes: Checksum = Checksum.new(),
+  pub readonly written_rows: Checksum,
+  pub readonly written_notes: Checksum,
   unwritten_rows: Text = "",
   unwritten_notes: Text = "",
   // Whether all that has been written is safely on disk.
   pub readonly is_synced: Bool = true,
-  // Every row so far, from the header on.
+  // Every row that has been added to those that were kept.
   pub readonly rows: ProofOnly<List<List<Text>>> = proof_only([]),
 }
 
-pub fn Records.create(folder: RunFolder) -> Records {
-  claim if succeeds { result.rows == [report.result_columns] }
+// Keeps just these parts of the two files.
+pub fn Records.open(
+  folder: RunFolder,
+  kept_rows: Checksum = Checksum.new(),
+  kept_notes: Checksum = Checksum.new(),
+) -> Records {
+  claim if succeeds { result.rows.size == 0 }
 
-  var records = Records {
-    results_file: io.create_new(folder.partial_results(), replacing: none),
-    report_file: io.create_new(folder.report(), replacing: none),
+  // The results get their header once.
+  spec header = csv.format_row(report.result_columns, report.result_columns.size, ',') + "\n"
+  claim if succeeds {
+    if kept_rows.size == 0 {
+      result.unwritten_rows == header
+    } else {
+      result.unwritten_rows.is_empty()
+    }
   }
 
-  io.sync_parent(folder.report())
-  records.add_row(report.result_columns)
+  var records = Records {
+    results_file: kept_rows.open_and_trim(folder.partial_results()),
+    report_file: kept_notes.open_and_trim(folder.report()),
+    written_rows: kept_rows,
+    written_notes: kept_notes,
+  }
+
+  if kept_rows.size == 0 {
+    csv.add_exact_row(edit records.unwritten_rows, report.result_columns, ',', line_ending: :lf)
+  }
+
   records
 }
 

@@ -4,7 +4,7 @@ with Fs, Disk, FileInfo, FileControl = FakeDisk.new()
 
 test "rows and notes don't pile up in memory between flushes" {
   (cell, note) = each(("x".repeat(10_000), "short"), ("short", "x".repeat(10_000)))
-  var records = Records.create(RunFolder.prepare("run"))
+  var records = Records.open(RunFolder.prepare("run"))
   var rows = "{report.result_columns.join(",")}\n", notes = ""
   for number in 1..=100 {
     records.add_note(note)
@@ -18,4 +18,22 @@ test "rows and notes don't pile up in memory between flushes" {
 
   records.flush()
   expect io.read_text("run/results.partial.csv") == rows and io.read_text("run/report.txt") == notes
+}
+
+test "records that are opened again go on from the parts that are kept" {
+  folder = RunFolder.prepare("run")
+  var first = Records.open(folder)
+  first.add_row(["kept"])
+  first.add_note("kept")
+  first.sync()
+  (rows, notes) = (first.written_rows, first.written_notes)
+  first.add_row(["dropped"])
+  first.add_note("dropped")
+  first.flush()
+
+  var second = Records.open(folder, rows, notes)
+  second.add_row(["new"])
+  second.publish(folder)
+  expect io.read_text("run/results.csv") == "{report.result_columns.join(",")}\nkept\nnew\n"
+  expect io.read_text("run/report.txt") == "kept\n"
 }

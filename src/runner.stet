@@ -29,7 +29,9 @@ pub unique type Runner {
   records: Records,
   panel: Panel,
   processes: Processes = Processes.new(),
-  tally: Tally = Tally.new(),
+  // How many cases were decided before this runner began.
+  kept_rows: Size,
+  tally: Tally,
   // Those that haven't voted since their last offense.
   replaying: Set<Calculator> = Set(),
   // How long each calculator's next answer has been waited for.
@@ -47,16 +49,24 @@ pub unique type Runner {
   // Every case on disk is put to the vote, and no other is.
   claim @panel.posed == @journal.case_count
 
-pub fn Runner.new(plan: Plan, take intake: Intake, take folder: RunFolder) -> Runner {
-  proved require intake.cases.is_empty()
+// Carries on from a checkpoint. The intake has to be past the cases that are decided.
+pub fn Runner.new(from: Checkpoint, take intake: Intake, take folder: RunFolder) -> Runner {
   claim if succeeds { result.has_right_rows() }
 
-  // This comes first, so that whatever a stop leaves behind can be told for a run's.
-  folder.save_first(Checkpoint { plan })
-  journal = Journal.create(folder.journal())
-  records = Records.create(folder)
-  panel = Panel.new(plan.tolerance, plan.max_offenses)
-  Runner { plan, folder, intake, journal, records, panel }
+  plan = from.plan
+  journal = Journal.open(folder.journal(), from.decided, from.journal)
+  records = Records.open(folder, from.results, from.report)
+  panel = Panel.new(plan.tolerance, plan.max_offenses, from.decided, from.offenses)
+  Runner {
+    plan,
+    folder,
+    intake,
+    journal,
+    records,
+    panel,
+    kept_rows: from.decided,
+    tally: from.tally,
+  }
 }
 
 // Runs until every case is decided, no more can be, or the task is canceled. Only the waits notice
@@ -171,7 +181,7 @@ fn Runner.close_records(edit self, ending: Ending) -> Text {
 
   // There's only a results.csv once the input has ended, and every case in the journal has its row.
   claim before Records.publish(records, _) {
-    old @intake.has_ended and records.rows.size == 1 + old @journal.case_count
+    old @intake.has_ended and old @kept_rows + records.rows.size == old @journal.case_count
   }
 
   claim before Records.publish(_, _) { Journal.check_intact returned _ }
@@ -319,10 +329,11 @@ fn Runner.kill_offender(edit self, who: Calculator) {
   @waited[Int(who)] = 0s
 }
 
-// Whether each decided case has one sound row, in order after the header, and there's no other.
+// Whether each decided case has one sound row, in order after those that were kept, and there's no
+// other.
 pub spec fn Runner.has_right_rows(self) -> Bool {
-  @records.rows.size == 1 + @panel.decided and every number in 1..@records.rows.size {
-    report.is_sound(@records.rows[number], number, @panel.tolerance)
+  @kept_rows + @records.rows.size == @panel.decided and every at in 0..@records.rows.size {
+    report.is_sound(@records.rows[at], @kept_rows + at + 1, @panel.tolerance)
   }
 }
 
