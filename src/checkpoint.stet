@@ -4,9 +4,11 @@ import bytes { Bytes }
 import crc
 import ./checksum { Checksum }
 import ./figure { Tolerance }
-import ./panel { OffenseLimit }
+import ./panel { OffenseLimit, Panel }
 import ./processes { CommandLine }
+import ./refusal { Refusal }
 import ./report { Ending, Tally }
+import ./vote { Calculator }
 
 pub data Plan {
   commands: [CommandLine; 3],
@@ -44,4 +46,43 @@ pub fn Checkpoint.decode(saved: [u8]) -> Checkpoint? {
   expected = try saved.be32(0)
   body = saved[4..]
   if crc.crc32(0, body) == expected { bytes.try_decode<Checkpoint>(body) } else { none }
+}
+
+pub fn Checkpoint.panel(self) -> Panel {
+  Panel.new(@plan.tolerance, @plan.max_offenses, @decided, @offenses)
+}
+
+pub fn Checkpoint.summary(self, ending: Ending) -> Text {
+  "{ending.description}: {@decided.with_noun("case", "cases")} decided\n{@tally.summary(@panel())}"
+}
+
+// Says why the run can't be resumed with this plan, or none if it can.
+pub fn Checkpoint.refusal(self, plan: Plan) -> Refusal? {
+  claim (result is none)
+    == (plan.tolerance.value() == @plan.tolerance.value()
+      and plan.max_offenses == @plan.max_offenses
+      and every who in Calculator.all { plan.commands[Int(who)] == @plan.commands[Int(who)] })
+
+  if not plan.tolerance.has_same_value(@plan.tolerance) { return :other_tolerance(@plan.tolerance) }
+  if plan.max_offenses != @plan.max_offenses { return :other_offense_limit(@plan.max_offenses) }
+  for who in Calculator.all {
+    command = @plan.commands[Int(who)]
+    if plan.commands[Int(who)] != command { return :other_command(who, command) }
+  }
+
+  none
+}
+
+// Where a resume with this plan begins. The tolerance stays as it was first written.
+pub fn Checkpoint.resumed(self, plan: Plan) -> Checkpoint {
+  Checkpoint { ..self, plan: Plan { ..plan, tolerance: @plan.tolerance }, stage: :running }
+}
+
+// A mistyped name would otherwise leave the whole night's run to the other two.
+pub fn Checkpoint.check_programs(self) {
+  for who in Calculator.all {
+    if @panel().is_retired(who) { continue }
+    command = @plan.commands[Int(who)]
+    command.check_exists() catch e { fail Refusal.not_runnable(command, e) }
+  }
 }

@@ -114,3 +114,9 @@ pub fn Tolerance.allows(self, first: Figure, second: Figure) -> Bool {
 
   first.units.sub(second.units).abs().compare(@amount.units) <= 0
 }
+
+pub fn Tolerance.has_same_value(self, other: Tolerance) -> Bool {
+  claim result == (@value() == other.value())
+
+  @amount.units.compare(other.amount.units) == 0
+}

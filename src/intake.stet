@@ -109,3 +109,16 @@ pub fn Intake.check_reads(self) {
 }
 
 pub fn Intake.take_cases(edit self) -> List<List<u8>> { replace(edit @cases, []) }
+
+// Waits for cases, and takes the first of them. It only returns an empty list at the end of the
+// input.
+pub fn Intake.next_cases(edit self, at_most: Size) -> List<List<u8>> {
+  require at_most > 0
+
+  // Reading a file never waits, so a signal would go unnoticed.
+  if not tasks.yield_now() { fail io.Error { path: "the cases", reason: :canceled } }
+
+  while @cases.is_empty() and not @has_ended { @read_batch() }
+  rest = @cases.split_off(min(at_most, @cases.size))
+  replace(edit @cases, rest)
+}

@@ -13,8 +13,10 @@ import ./journal { Journal }
 import ./panel { OffenseLimit }
 import ./processes { CommandLine, Processes }
 import ./records { Records }
+import ./refusal { Refusal }
+import ./resume
 import ./run_folder { RunFolder }
-import ./runner { Runner }
+import ./runner { Outcome, Runner }
 
 // Calculators get their cases in no other way than from the journal.
 claim never uses children.Children.send except [Processes.feed]
@@ -72,6 +74,7 @@ data Options {
   cases: cli.File?,            // the cases, one to a line, if they aren't on standard input
   timeout: Timeout = 1m,       // how long to wait for each answer
   offenses: OffenseLimit = 3,  // retire a calculator when it has offended this many times
+  resume: Bool,                // carry on the run in the --out folder, if there is one
 }
 
 type Timeout = Duration where it > 0s, "must be more than 0s"
@@ -85,12 +88,35 @@ Options is cli.Cli {
   cases as "--cases FILE"
 }
 
-fn prepare(plan: Plan, cases: Path?, out: Path) -> Runner {
+// Until the run has begun, a file that can't be used is a reason not to start.
+fn or_refuse<T>(prepare: fn() -> T fails io.Error | Refusal) -> T {
+  prepare() catch io.Error(e) { fail Refusal.unusable(e) }
+}
+
+fn start_or_resume(options: Options) -> Outcome {
+  (cases, out) = (options.cases?.path(), options.out.path())
+  plan = Plan {
+    commands: [options.a, options.b, options.c],
+    tolerance: options.tolerance,
+    timeout: options.timeout,
+    max_offenses: options.offenses,
+  }
+
+  if options.resume and or_refuse(() => run_folder.has_run(out)) {
+    intake = or_refuse(() => Intake.open(cases))
+    return resume.resume(plan, intake, or_refuse(() => RunFolder.hold(out)))
+  }
+
+  or_refuse(() => prepare(plan, cases, out, is_resume: options.resume)).run()
+}
+
+fn prepare(plan: Plan, cases: Path?, out: Path, is_resume: Bool) -> Runner {
+  beginning = Checkpoint { plan }
+  beginning.check_programs()
   intake = Intake.open(cases)
-  folder = RunFolder.prepare(out)
+  folder = RunFolder.prepare(out, is_resume)
 
   // This comes first, so that whatever a stop leaves behind can be told for a run's.
-  beginning = Checkpoint { plan }
   folder.save_first(beginning)
   Runner.new(beginning, intake, folder)
 }
@@ -102,7 +128,7 @@ fn print_summary(summary: Str) {
   }
 }
 
-fn run(plan: Plan, cases: Path?, out: Path) -> u8 {
+fn run(options: Options) -> u8 {
   // 0 means that there's nothing to chase.
   claim if result == 0 {
     any Runner.run returned outcome {
@@ -128,15 +154,13 @@ fn run(plan: Plan, cases: Path?, out: Path) -> u8 {
   claim never uses Console except [io.write_stdout]
   claim never uses Stdout except [io.write_stdout]
 
-  // A mistyped name would otherwise leave the whole night's run to the other two.
-  for command in plan.commands {
-    command.check_exists() catch e {
-      return io.report(not_started, "three-vote: can't run {command}: {e}")
+  outcome = start_or_resume(options) catch e {
+    return match e {
+      Refusal(reason) => io.report(not_started, "three-vote: {reason}")
+      io.Error(reason) => io.report(unfinished, "three-vote: UNFINISHED: {reason}")
     }
   }
 
-  runner = prepare(plan, cases, out) catch e { return io.report(not_started, "three-vote: {e}") }
-  outcome = runner.run() catch e { return io.report(unfinished, "three-vote: UNFINISHED: {e}") }
   print_summary(outcome.summary)
   if outcome.ending is not :finished {
     unfinished
@@ -151,17 +175,8 @@ fn run(plan: Plan, cases: Path?, out: Path) -> u8 {
 
 fn main() -> u8 {
   options = cli.read<Options>("three-vote") catch e { return cli.report(e) }
-  plan = Plan {
-    commands: [options.a, options.b, options.c],
-    tolerance: options.tolerance,
-    timeout: options.timeout,
-    max_offenses: options.offenses,
-  }
-
-  (exit_code, received) = sockets.until_signal([:int, :term, :hup], shutdown_time, () => {
-    run(plan, options.cases?.path(), options.out.path())
-  })
-
+  (exit_code, received) =
+    sockets.until_signal([:int, :term, :hup], shutdown_time, () => run(options))
   if received is some(signal) { Signals.exit_with_signal(signal) }
   exit_code
 }

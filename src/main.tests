@@ -726,6 +726,18 @@ table RunFile | path: Str {
 
 type Meddling = cut_to(u8) | change_byte(u8) | add_line | remove
 
+fn meddle(file: RunFile, meddling: Meddling) {
+  text = read_file(file.path) else panic("the run has started")
+  match meddling {
+    :cut_to(size) => overwrite(file.path, text.first_bytes(size))
+    :change_byte(at) => if at < text.size {
+      overwrite(file.path, "{text[..at]}?{text[Int(at) + 1..]}")
+    }
+    :add_line => overwrite(file.path, "{text}checked so far\n")
+    :remove => scenarios.remove_file(file.path)
+  }
+}
+
 test "a run finishes only if nobody else has changed its files, however and whenever" (
   file: RunFile,
   meddling: Meddling,
@@ -735,15 +747,7 @@ test "a run finishes only if nobody else has changed its files, however and when
     process = start_command(arguments("0 2:+50", "0", "1000"), piped_input: "10\n".repeat(7))
     wait(100ms * delay + 50ms)
     text = read_file(file.path) else panic("the run is under way")
-    match meddling {
-      :cut_to(size) => overwrite(file.path, text.first_bytes(size))
-      :change_byte(at) => if at < text.size {
-        overwrite(file.path, "{text[..at]}?{text[Int(at) + 1..]}")
-      }
-      :add_line => overwrite(file.path, "{text}checked so far\n")
-      :remove => scenarios.remove_file(file.path)
-    }
-
+    meddle(file, meddling)
     if read_file(file.path) == text {
       expect process.wait_for_exit(1m) == 0
       expect_right_figures(7)
@@ -790,5 +794,159 @@ test "a checkpoint has all but the last ten seconds' work, whether the run is bu
     expect Checkpoint.decode(scenarios.read_file_bytes("run/checkpoint") else []) is some(saved)
       and saved.decided >= 5
       and saved.offenses == [0, 0, 1]
+  })
+}
+
+fn resume_with(command: Str, input: Str) -> CommandResult {
+  run_command("--resume {command}", input)
+}
+
+// Every file in the run's folder, and how often each calculator has been started.
+fn snapshot() -> (List<(Text, List<u8>?)>, List<Int>) {
+  names = scenarios.main_host().run_function(() => io.list_names("run"))
+  (
+    names.map(name => (name, scenarios.read_file_bytes("run/{name}"))),
+    ["A", "B", "C"].map(name => lives(name)),
+  )
+}
+
+fn expect_refusal(command: Str, input: Str, reason: Str) {
+  before = snapshot()
+  result = resume_with(command, input)
+  expect result.exit_code == 2 and result.stdout == "" and result.stderr.contains(reason)
+  expect snapshot() == before
+}
+
+type Stop = signal | kill | power_cut
+
+// Runs or resumes for a time, with the pipe of cases still open.
+fn run_until(stop: Stop, time: Duration, command: Str, input: Str) {
+  process = start_command("--resume {command}")
+  process.type_text(input)
+  wait(time)
+  match stop {
+    :signal => process.signal(:term)
+    :kill => process.signal(:kill)
+    :power_cut => power_loss()
+  }
+
+  expect process.wait_for_exit(1s) == if stop is :signal { 143 } else { 137 }
+}
+
+// Stops a run with two of its four cases decided, and two votes on the others. Returns its command.
+fn stop_after_two_cases(stop: Stop) -> Text {
+  command = arguments("0", "0", "20000")
+  run_until(stop, 50s, command, "10\n10\n7\n7\n")
+  command
+}
+
+test "a resume keeps the decided cases, forgets the rest and waits for the slowest" with scenarios {
+  stop = each(Stop.all)
+  with_machine(() => {
+    command = stop_after_two_cases(stop)
+    earlier = read_file("run/report.txt") else panic("the run has started")
+    result = resume_with(
+      "--timeout 30s {command.replace("tolerance 1", "tolerance 1.0")}",
+      "10\r\n\r\n10\r10",
+    )
+    expect result.exit_code == 0
+    expect result.stdout.starts_with(
+      "Finished: 3 cases decided\nTolerance: 1\nAccepted: 3 (0 without"
+    )
+    expect read_file("run/report.txt") == "{earlier}Resumed at case 3.\n{result.stdout}"
+    expect read_file("run/journal") == "1 10\n2 10\n3 10\n"
+    expect_right_figures(3)
+  })
+}
+
+test "a resume is refused if a decided case or the terms have changed" with scenarios {
+  with_machine(() => {
+    command = stop_after_two_cases(each(Stop.all))
+    expect_refusal(command, "10\n11\n10\n", "case 2 isn't")
+    expect_refusal(command, "10 \n11\n", "case 1 isn't")
+    expect_refusal(command, "10\n\n", "case 2 was decided, but is missing")
+    expect_refusal(command, "", "case 1 was decided, but is missing")
+    expect_refusal(command.replace("tolerance 1", "tolerance 1.01"), "10\n10\n", "tolerance is 1")
+    expect_refusal("--offenses 4 {command}", "10\n10\n", "--offenses 3")
+    expect_refusal(arguments("0", "1", "20000"), "10\n10\n", "command line of B")
+    expect run_command(command, input: "10\n10\n").exit_code == 2
+    expect resume_with(command, "10\n10\n").exit_code == 0
+    expect_right_figures(2)
+  })
+}
+
+test "a resume is refused just if what it would keep has been changed" (
+  file: RunFile,
+  meddling: Meddling,
+  has_summary: Bool,
+) with scenarios {
+  with_machine(() => {
+    command = arguments("0 1:crash", "0", "20000")
+    run_until(if has_summary { :signal } else { :kill }, 50s, command, "10\n10\n7\n7\n")
+    text = read_file(file.path) else panic("the run has started")
+    meddle(file, meddling)
+
+    now = read_file(file.path) else ""
+    is_intact = if file is :journal {
+      now.starts_with("1 10\n2 10\n")
+    } else {
+      now == text or (now.starts_with(text) and not has_summary)
+    }
+
+    if is_intact {
+      expect resume_with(command, "10\n10\n10\n").exit_code == 0
+      expect_right_figures(3)
+    } else {
+      expect_refusal(command, "10\n10\n10\n", "has been edited or removed")
+    }
+  })
+}
+
+test "a resume is refused unless the folder has a run, with its checkpoint, and nothing else"
+    with scenarios {
+  with_machine(() => {
+    command = stop_after_two_cases(:signal)
+    for name in ["notes.txt", "results.csv"] {
+      write_file("run/{name}", "")
+      expect_refusal(command, "10\n10\n", name)
+      scenarios.remove_file("run/{name}")
+    }
+
+    overwrite("run/checkpoint", "2 cases")
+    expect_refusal(command, "10\n10\n", "checkpoint")
+    scenarios.remove_file("run/checkpoint")
+    expect_refusal(command, "10\n10\n", "no checkpoint")
+  })
+}
+
+test "of two resumes at once, only one goes ahead" with scenarios {
+  with_machine(() => {
+    command = stop_after_two_cases(:kill)
+    codes = simulate(
+      only: [],
+      () => tasks.map([3, 4], n => resume_with(command, "10\n".repeat(n)).exit_code),
+    )
+    expect codes == [0, 2] or codes == [2, 0]
+    expect_right_figures(if codes[0] == 0 { 3 } else { 4 })
+  })
+}
+
+test "offenses carry over, and one that offends in its replay isn't waited for" with scenarios {
+  with_machine(() => {
+    command = arguments("0", "0", "1000 2:+50 none 1:crash")
+    run_until(each(Stop.all), 15s, command, "10\n10\n")
+    result = resume_with(command, "10\n10\n10\n")
+    expect result.exit_code == 0 and result.stdout.ends_with("C: 2 offenses\n")
+    expect incidents()[1..] == ["case 1: C exited with code 9. Offense 2 of 3, so it's restarted."]
+    expect lines_of("run/results.csv")[3] == "3,accepted,30,A B,,30,30,,10"
+  })
+}
+
+test "a calculator that was retired isn't started again" with scenarios {
+  with_machine(() => {
+    command = "--offenses 1 {arguments("0 2:crash", "0", "0")}"
+    run_until(each(Stop.all), 15s, command, "10\n10\n")
+    expect resume_with(command, "10\n10\n10\n").exit_code == 4 and lives("A") == 1
+    expect_right_figures(3)
   })
 }

@@ -133,6 +133,8 @@ pub fn return_to_voting(case_number: Int, who: Calculator) -> Text {
   "case {case_number}: {who.label} has caught up, and votes again."
 }
 
+pub fn resumption(case_number: Int) -> Text { "Resumed at case {case_number}." }
+
 fn answers(ballots: Ballots) -> Text {
   listed = Calculator.all.map(who => "{who.label}: {ballots.of(who)?.text else "no vote"}")
   printf.replace_control_chars(listed.join(", "))

@@ -1,4 +1,5 @@
 // The folder in which one run keeps its files.
+import file_trees
 import io
 import ./checkpoint { Checkpoint }
 import ./refusal { Refusal }
@@ -8,14 +9,21 @@ import ./vote { Calculator }
 pub unique type RunFolder { top: Path, lock: io.Lock, locked: io.Stat }
 
 // Creates the folder if it's missing, and fails unless it's empty.
-pub fn RunFolder.prepare(top: Path) -> RunFolder {
+pub fn RunFolder.prepare(top: Path, is_resume: Bool = false) -> RunFolder {
   io.make_folders(top)
   folder = RunFolder.hold(top)
-  if not io.list_names(top).is_empty() { fail io.error(top, :not_empty) }
+  if is_resume {
+    if not folder.names().is_empty() { fail Refusal.no_checkpoint }
+  } else if not io.list_names(top).is_empty() {
+    fail io.error(top, :not_empty)
+  }
+
   folder
 }
 
-fn RunFolder.hold(top: Path) -> RunFolder {
+pub fn has_run(top: Path) -> Bool { io.stat("{top}/checkpoint") is not none }
+
+pub fn RunFolder.hold(top: Path) -> RunFolder {
   opened = io.Folder.open_to_edit(top)
   lock = opened.lock(0s) catch io.Error { reason: :busy, .. } { fail Refusal.folder_in_use }
   locked = opened.stat() else fail io.error(top, :missing)
@@ -26,6 +34,25 @@ fn RunFolder.hold(top: Path) -> RunFolder {
 fn RunFolder.check_still_held(self) {
   is_held = io.stat(@top) is some(found) and found.is_same_file(@locked)
   if not is_held { fail io.error(@top, :changed) }
+}
+
+// Leaves out the temporary file of a save that was cut short.
+fn RunFolder.names(self) -> List<Text> {
+  io.list_names(@top).filter(name => not file_trees.is_unfinished(name))
+}
+
+// Fails if the folder has anything that a run doesn't put there.
+pub fn RunFolder.check_names(self) {
+  own: [Str] = [
+    "checkpoint", "journal", "results.partial.csv", "report.txt", "A.log", "B.log", "C.log",
+  ]
+  for name in @names() {
+    if not own.has(name) { fail Refusal.stray_file(name) }
+  }
+}
+
+pub fn RunFolder.load(self) -> Checkpoint {
+  Checkpoint.decode(io.read(@checkpoint())) else fail io.error(@checkpoint(), :changed)
 }
 
 // Fails if there's one already, as from a run on another machine that the lock didn't keep out.

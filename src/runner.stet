@@ -56,7 +56,7 @@ pub fn Runner.new(from: Checkpoint, take intake: Intake, take folder: RunFolder)
   plan = from.plan
   journal = Journal.open(folder.journal(), from.decided, from.journal)
   records = Records.open(folder, from.results, from.report)
-  panel = Panel.new(plan.tolerance, plan.max_offenses, from.decided, from.offenses)
+  panel = from.panel()
   Runner {
     plan,
     folder,
@@ -67,6 +67,15 @@ pub fn Runner.new(from: Checkpoint, take intake: Intake, take folder: RunFolder)
     kept_rows: from.decided,
     tally: from.tally,
   }
+}
+
+// Adds lines to the report, and saves a checkpoint that has them.
+pub fn Runner.save_notes(edit self, notes: [Text]) {
+  proved require @has_right_rows()
+  claim if succeeds { @has_right_rows() }
+
+  for note in notes { @records.add_note(note) }
+  @save_checkpoint(:running)
 }
 
 // Runs until every case is decided, no more can be, or the task is canceled. Only the waits notice
@@ -161,7 +170,12 @@ fn Runner.save_checkpoint_if_due(edit self) {
 
 fn Runner.save_checkpoint(edit self, stage: Stage) {
   @records.sync()
-  @folder.save(Checkpoint {
+  @folder.save(@checkpoint(stage))
+  @checkpoint_due = none
+}
+
+fn Runner.checkpoint(self, stage: Stage) -> Checkpoint {
+  Checkpoint {
     plan: @plan,
     stage,
     decided: @panel.decided,
@@ -170,9 +184,7 @@ fn Runner.save_checkpoint(edit self, stage: Stage) {
     journal: @journal.part_read_back,
     results: @records.written_rows,
     report: @records.written_notes,
-  })
-
-  @checkpoint_due = none
+  }
 }
 
 // Ends the report with a summary, and returns that.
@@ -193,8 +205,7 @@ fn Runner.close_records(edit self, ending: Ending) -> Text {
     @records.publish(@folder)
   }
 
-  decided = @panel.decided.with_noun("case", "cases")
-  summary = "{ending.description}: {decided} decided\n{@tally.summary(@panel)}"
+  summary = @checkpoint(:closing(ending)).summary(ending)
   @records.add_note(summary)
   @save_checkpoint(:closed(ending))
   summary
