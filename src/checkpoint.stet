@@ -56,6 +56,21 @@ pub fn Checkpoint.summary(self, ending: Ending) -> Text {
   "{ending.description}: {@decided.with_noun("case", "cases")} decided\n{@tally.summary(@panel())}"
 }
 
+pub data Outcome { ending: Ending, flagged: Size, lost_calculator: Bool, summary: Text }
+
+pub fn Checkpoint.outcome(self, ending: Ending) -> Outcome {
+  claim result.ending == ending and result.flagged == @tally.flagged
+  claim result.lost_calculator
+    == Calculator.all.any(who => @offenses[Int(who)] >= @plan.max_offenses)
+
+  lost_calculator = Calculator.all.any(who => @is_retired(who))
+  Outcome { ending, flagged: @tally.flagged, lost_calculator, summary: @summary(ending) }
+}
+
+fn Checkpoint.is_retired(self, who: Calculator) -> Bool {
+  @offenses[Int(who)] >= @plan.max_offenses
+}
+
 // Says why the run can't be resumed with this plan, or none if it can.
 pub fn Checkpoint.refusal(self, plan: Plan) -> Refusal? {
   claim (result is none)
@@ -81,7 +96,7 @@ pub fn Checkpoint.resumed(self, plan: Plan) -> Checkpoint {
 // A mistyped name would otherwise leave the whole night's run to the other two.
 pub fn Checkpoint.check_programs(self) {
   for who in Calculator.all {
-    if @panel().is_retired(who) { continue }
+    if @is_retired(who) { continue }
     command = @plan.commands[Int(who)]
     command.check_exists() catch e { fail Refusal.not_runnable(command, e) }
   }

@@ -18,9 +18,9 @@ pub fn Checksum.add(edit self, bytes: [u8]) {
 // Fails unless the file that now has this name holds just the bytes that were added.
 pub fn Checksum.check_file(self, path: Path) { @check(path, max_bytes: system.no_limit) }
 
-// Fails unless the file begins with them. If there are none, it may be missing.
-pub fn Checksum.check_start(self, path: Path) {
-  if @size > 0 { @check(path, max_bytes: @size) }
+// Fails unless they're the whole file, or else its start. If that's empty, the file may be missing.
+pub fn Checksum.check_kept(self, path: Path, is_whole: Bool) {
+  if is_whole { @check_file(path) } else if @size > 0 { @check(path, max_bytes: @size) }
 }
 
 fn Checksum.check(self, path: Path, max_bytes: Size) {

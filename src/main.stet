@@ -5,7 +5,7 @@ import exec
 import io
 import sockets
 import tasks
-import ./checkpoint { Checkpoint, Plan }
+import ./checkpoint { Checkpoint, Outcome, Plan }
 import ./checksum { Checksum }
 import ./figure { Tolerance }
 import ./intake { Intake }
@@ -16,7 +16,7 @@ import ./records { Records }
 import ./refusal { Refusal }
 import ./resume
 import ./run_folder { RunFolder }
-import ./runner { Outcome, Runner }
+import ./runner { Runner }
 
 // Calculators get their cases in no other way than from the journal.
 claim never uses children.Children.send except [Processes.feed]
@@ -128,27 +128,27 @@ fn print_summary(summary: Str) {
   }
 }
 
-fn run(options: Options) -> u8 {
-  // 0 means that there's nothing to chase.
-  claim if result == 0 {
-    any Runner.run returned outcome {
-      outcome.ending is :finished and outcome.flagged == 0 and not outcome.lost_calculator
-    }
-  }
+// 0 means that there's nothing to chase, and a flagged case outranks a lost calculator.
+spec fn finished_with(outcome: Outcome, code: u8) -> Bool {
+  outcome.ending is :finished
+    and (code == 0) == (outcome.flagged == 0 and not outcome.lost_calculator)
+    and (code == 1) == (outcome.flagged > 0)
+    and (code == 4) == (outcome.flagged == 0 and outcome.lost_calculator)
+}
 
-  // Only a finished run exits with 0, 1 or 4. A flagged case outranks a lost calculator.
+fn run(options: Options) -> u8 {
+  // Only a run that has finished, now or earlier, exits with 0, 1 or 4.
   claim if result is not 2 | 3 {
-    any Runner.run returned outcome {
-      outcome.ending is :finished
-        and (result == 1) == (outcome.flagged > 0)
-        and (result == 4) == (outcome.flagged == 0 and outcome.lost_calculator)
-    }
+    (any Runner.run returned outcome { finished_with(outcome, result) })
+      or (any resume.repeat_outcome returned outcome { finished_with(outcome, result) })
   }
 
   // Once a run has an outcome, it exits with 3 just if that's unfinished, whoever was retired.
   claim after Runner.run returned outcome {
     result != 2 and (result == 3) == (outcome.ending is not :finished)
   }
+
+  claim after resume.repeat_outcome returned outcome { finished_with(outcome, result) }
 
   // Any other way of printing lets lost output end the program, or choose its exit code.
   claim never uses Console except [io.write_stdout]

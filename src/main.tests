@@ -950,3 +950,75 @@ test "a calculator that was retired isn't started again" with scenarios {
     expect_right_figures(3)
   })
 }
+
+test "resuming a finished run repeats its summary and exit code, and changes nothing"
+    with scenarios {
+  (a, c, exit_code) = each(("0", "0", 0), ("0 2:-1", "0 2:+1", 1), ("0", "0 1:crash", 4))
+  with_machine(() => {
+    command = "--offenses 1 {arguments(a, "0", c)}"
+    first = resume_with(command, "10\n10\n")
+    before = snapshot()
+    expect first.exit_code == exit_code and resume_with(command, "10\r\n10\n\n") == first
+    expect snapshot() == before
+    expect_refusal(command, "10\n10\n10\n", "case 3")
+    expect_refusal(command, "10\n", "case 2")
+
+    for path in ["run/journal", "run/results.csv", "run/report.txt"] {
+      text = read_file(path) else panic("the run has finished")
+      overwrite(path, "{text}3 10\n")
+      expect_refusal(command, "10\n10\n", path)
+      overwrite(path, text)
+    }
+  })
+}
+
+test "whatever fails in a new run or a resume, the next resume finishes it, and counts nothing twice"
+    with scenarios {
+  is_new = each(true, false)
+  with_machine(() => {
+    // The faults include killing a calculator again and again, which would rightly retire it.
+    command = "--offenses 1000 {arguments("0", "0", "1500")}"
+    if not is_new { run_until(:signal, 2s, command, "10\n7\n") }
+    earlier = read_file("run/report.txt") else ""
+    _ = simulate(() => resume_with(command, "10\n10\n10\n"))
+    result = resume_with(command, "10\n10\n10\n")
+    power_loss()
+
+    expect result.exit_code == 0 and result.stdout.contains("Accepted: 3 (")
+    expect_right_figures(3)
+    expect read_file("run/journal") == "1 10\n2 10\n3 10\n"
+    expect read_file("run/report.txt") is some(report)
+      and report.starts_with(earlier)
+      and report.ends_with(result.stdout)
+      and report.count("Finished") == 1
+    for name in ["A", "B", "C"] {
+      offenses = incidents().count(line => line.contains(": {name} ") and line.contains("Offense"))
+      expect result.stdout.contains("{name}: {offenses} offense")
+    }
+
+    expect resume_with(command, "10\n10\n10\n") == result
+  })
+}
+
+test "whatever fails as a run stops, a summary that reached the report is kept, with its rows"
+    with scenarios {
+  with_machine(() => {
+    command = arguments("0", "0", "0")
+    process = start_command(command)
+    process.type_text("10\n10\n")
+    wait(1s)
+    simulate(() => {
+      process.signal(:term)
+      _ = process.wait_for_exit(1h)
+    })
+
+    had_summary = (read_file("run/report.txt") else "").contains("UNFINISHED")
+    expect resume_with(command, "10\n10\n10\n").exit_code == 0
+    expect_right_figures(3)
+    if had_summary {
+      report = lines_of("run/report.txt")
+      expect report[0] == "UNFINISHED, as the run was interrupted: 2 cases decided"
+      expect report[7] == "Resumed at case 3." and report.size == 15
+    }
+  })
+}

@@ -17,6 +17,7 @@ pub type Refusal =
   | other_command(Calculator, CommandLine)
   | case_differs(Int)
   | case_missing(Int)
+  | extra_case(Int)
 
 pub Refusal is Shown {
   fn text(self) -> LogLine {
@@ -32,6 +33,7 @@ pub Refusal is Shown {
       :other_command(who, first) => "can't resume: the command line of {who.label} was {first}"
       :case_differs(number) => "can't resume: case {number} isn't the one that was decided"
       :case_missing(number) => "can't resume: case {number} was decided, but is missing"
+      :extra_case(number) => "can't resume: the run has finished, so case {number} can't be added"
     }
   }
 }

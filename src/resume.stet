@@ -2,56 +2,76 @@
 import io
 import streams
 import system
-import ./checkpoint { Checkpoint, Plan }
+import ./checkpoint { Checkpoint, Outcome, Plan }
 import ./intake { Intake }
+import ./processes { CommandLine }
 import ./protocol
 import ./refusal { Refusal }
 import ./report
 import ./run_folder { RunFolder }
-import ./runner { Outcome, Runner }
+import ./runner { Runner }
 import ./vote { Calculator }
+
+// The run that a folder holds. It's finished once results.csv has its name.
+data Found { checkpoint: Checkpoint, is_finished: Bool }
 
 pub fn resume(plan: Plan, take intake: Intake, take folder: RunFolder) -> Outcome {
   // Nothing is written or started until every check has passed, and nothing is refused after that.
-  claim never uses files except [files.read, carry_on]
-  claim never uses programs except [Checkpoint.check_programs, carry_on]
+  claim never uses files except [files.read, carry_on, add_last_summary]
+  claim never uses programs except [CommandLine.check_exists, carry_on]
+  claim if fails Refusal(_) { carry_on never called and add_last_summary never called }
+
+  // A finished run is left as it is, unless it lacks its summary.
   claim before carry_on(earlier, _, _, _) {
-    last check_resumable returned found and found == earlier
+    last check_resumable returned found and found.checkpoint == earlier and not found.is_finished
   }
 
-  claim if fails Refusal(_) { carry_on never called }
+  claim before add_last_summary(earlier, _) {
+    last check_resumable returned found
+      and found.checkpoint == earlier
+      and earlier.stage is :closing(:finished)
+  }
 
-  earlier = check_resumable(plan, edit intake, folder)
-  carry_on(earlier, plan, intake, folder)
+  found = check_resumable(plan, edit intake, folder)
+  earlier = found.checkpoint
+  if not found.is_finished { return carry_on(earlier, plan, intake, folder) }
+  if earlier.stage is :closing(_) { add_last_summary(earlier, folder) }
+  repeat_outcome(earlier)
 }
 
-// Returns the run's checkpoint, and leaves the intake at the first undecided case.
-fn check_resumable(plan: Plan, edit intake: Intake, folder: RunFolder) -> Checkpoint {
-  earlier = check_folder(folder) catch io.Error(e) {
+// Leaves the intake at the first undecided case.
+fn check_resumable(plan: Plan, edit intake: Intake, folder: RunFolder) -> Found {
+  found = check_folder(folder) catch io.Error(e) {
     fail if e.reason is :changed | :missing { Refusal.edited(e.path) } else { Refusal.unusable(e) }
   }
 
+  earlier = found.checkpoint
   if earlier.refusal(plan) is some(reason) { fail reason }
-  earlier.resumed(plan).check_programs()
+  if not found.is_finished { earlier.resumed(plan).check_programs() }
   skip_decided_cases(edit intake, folder.journal(), earlier.decided)
-  earlier
-}
-
-fn check_folder(folder: RunFolder) -> Checkpoint {
-  earlier = folder.load()
-  folder.check_names()
-  earlier.journal.check_start(folder.journal())
-
-  // A run writes nothing after its summary, so any more than that is someone's edit.
-  if earlier.stage is :closed(_) {
-    earlier.results.check_file(folder.partial_results())
-    earlier.report.check_file(folder.report())
-  } else {
-    earlier.results.check_start(folder.partial_results())
-    earlier.report.check_start(folder.report())
+  if found.is_finished and not intake.next_cases(at_most: 1).is_empty() {
+    fail Refusal.extra_case(earlier.decided + 1)
   }
 
-  earlier
+  found
+}
+
+fn check_folder(folder: RunFolder) -> Found {
+  checkpoint = folder.load()
+  is_finished = match checkpoint.stage {
+    :running => false
+    :closing(ending) => ending is :finished and io.exists(folder.results())
+    :closed(ending) => ending is :finished
+  }
+
+  // A run writes nothing after its summary, so any more than that is someone's edit.
+  is_closed = checkpoint.stage is :closed(_)
+  results = if is_finished { folder.results() } else { folder.partial_results() }
+  checkpoint.journal.check_kept(folder.journal(), is_whole: is_finished)
+  checkpoint.results.check_kept(results, is_whole: is_finished or is_closed)
+  checkpoint.report.check_kept(folder.report(), is_whole: is_closed)
+  folder.check_names(is_finished)
+  Found { checkpoint, is_finished }
 }
 
 // Fails unless the input begins with the journal's first `count` cases.
@@ -90,4 +110,22 @@ fn carry_on(
   var runner = Runner.new(earlier.resumed(plan), intake, folder)
   runner.save_notes(notes)
   runner.run()
+}
+
+// For a run that stopped just after results.csv got its name.
+fn add_last_summary(earlier: Checkpoint, folder: RunFolder) {
+  summary = "{earlier.summary(:finished)}\n"
+  file = earlier.report.open_and_trim(folder.report())
+  file.add(summary)
+  file.sync()
+
+  var closed = Checkpoint { ..earlier, stage: :closed(:finished) }
+  closed.report.add(summary)
+  folder.save(closed)
+}
+
+pub fn repeat_outcome(earlier: Checkpoint) -> Outcome {
+  proved require earlier.stage is :closing(:finished) | :closed(:finished)
+
+  earlier.outcome(:finished)
 }

@@ -42,12 +42,14 @@ fn RunFolder.names(self) -> List<Text> {
 }
 
 // Fails if the folder has anything that a run doesn't put there.
-pub fn RunFolder.check_names(self) {
+pub fn RunFolder.check_names(self, is_finished: Bool) {
   own: [Str] = [
     "checkpoint", "journal", "results.partial.csv", "report.txt", "A.log", "B.log", "C.log",
   ]
   for name in @names() {
-    if not own.has(name) { fail Refusal.stray_file(name) }
+    if not own.has(name) and not (is_finished and name == "results.csv") {
+      fail Refusal.stray_file(name)
+    }
   }
 }
 

@@ -1,6 +1,6 @@
 // The event loop, which joins the input, the journal, the processes and the panel.
 import tasks
-import ./checkpoint { Checkpoint, Plan, Stage }
+import ./checkpoint { Checkpoint, Outcome, Plan, Stage }
 import ./intake { Intake }
 import ./journal { Journal }
 import ./panel { Panel }
@@ -18,8 +18,6 @@ const max_undecided = 10_000
 // How long work may go without a checkpoint. The owner allows ten seconds, and the rest of those
 // are left for the disk.
 const checkpoint_delay = 2s
-
-pub data Outcome { ending: Ending, flagged: Size, lost_calculator: Bool, summary: Text }
 
 pub unique type Runner {
   plan: Plan,
@@ -93,11 +91,11 @@ pub fn Runner.run(take self) -> Outcome {
   }
 
   ending = @decide_cases()
-  summary = tasks.uncanceled(forever, () => @close_records(ending))
+  tasks.uncanceled(forever, () => @close_records(ending))
   if ending is :finished { @let_calculators_exit() }
+  outcome = @checkpoint(:closed(ending)).outcome(ending)
   (take @processes).kill_all()
-  lost_calculator = Calculator.all.any(who => @panel.is_retired(who))
-  Outcome { ending, flagged: @tally.flagged, lost_calculator, summary }
+  outcome
 }
 
 // Whether the run may end in this way.
@@ -187,8 +185,8 @@ fn Runner.checkpoint(self, stage: Stage) -> Checkpoint {
   }
 }
 
-// Ends the report with a summary, and returns that.
-fn Runner.close_records(edit self, ending: Ending) -> Text {
+// Ends the report with a summary.
+fn Runner.close_records(edit self, ending: Ending) {
   proved require @justifies(ending) and @has_right_rows()
 
   // There's only a results.csv once the input has ended, and every case in the journal has its row.
@@ -205,10 +203,8 @@ fn Runner.close_records(edit self, ending: Ending) -> Text {
     @records.publish(@folder)
   }
 
-  summary = @checkpoint(:closing(ending)).summary(ending)
-  @records.add_note(summary)
+  @records.add_note(@checkpoint(:closing(ending)).summary(ending))
   @save_checkpoint(:closed(ending))
-  summary
 }
 
 fn Runner.start_calculators(edit self) {
