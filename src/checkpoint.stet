@@ -7,7 +7,7 @@ import ./figure { Tolerance }
 import ./panel { OffenseLimit, Panel }
 import ./processes { CommandLine }
 import ./refusal { Refusal }
-import ./report { Ending, Tally }
+import ./report { Ending, Replacement, Tally }
 import ./vote { Calculator }
 
 pub data Plan {
@@ -15,6 +15,32 @@ pub data Plan {
   tolerance: Tolerance,
   timeout: Duration,
   max_offenses: OffenseLimit,
+}
+
+// The calculators that have been mended or swapped since the run stopped.
+pub type Replaced { names: List<Calculator> = [] }
+
+pub fn Replaced.nobody() -> Replaced { Replaced {} }
+pub fn Replaced.has(self, who: Calculator) -> Bool { @names.has(who) }
+pub fn Replaced.is_empty(self) -> Bool { @names.is_empty() }
+
+pub Replaced is Shown {
+  fn text(self) -> Text { @names.map(who => who.label).join(",") }
+}
+
+pub Replaced is FromText {
+  misfit = "must be one to three of A, B and C, each at most once, such as B,C"
+
+  fn read(text: Str) -> Replaced? {
+    var names = List<Calculator>()
+    for letter in text.split(',') {
+      who = try Calculator.all.first_where(each => each.label == letter)
+      if names.has(who) { return none }
+      names.push(who)
+    }
+
+    Replaced { names }
+  }
 }
 
 pub type Stage =
@@ -28,6 +54,7 @@ pub data Checkpoint {
   decided: Size = 0,
   tally: Tally = Tally.new(),
   offenses: [Size; 3] = [0; 3],
+  replacements: List<Replacement> = [],
   // The part of each file that's kept. The journal's has only the decided cases.
   journal: Checksum = Checksum.new(),
   results: Checksum = Checksum.new(),
@@ -53,7 +80,10 @@ pub fn Checkpoint.panel(self) -> Panel {
 }
 
 pub fn Checkpoint.summary(self, ending: Ending) -> Text {
-  "{ending.description}: {@decided.with_noun("case", "cases")} decided\n{@tally.summary(@panel())}"
+  headline = "{ending.description}: {@decided.with_noun("case", "cases")} decided"
+  var lines: List<Text> = [headline, @tally.summary(@panel())]
+  for replacement in @replacements { lines.push(replacement.summary()) }
+  lines.join("\n")
 }
 
 pub data Outcome { ending: Ending, flagged: Size, lost_calculator: Bool, summary: Text }
@@ -61,10 +91,19 @@ pub data Outcome { ending: Ending, flagged: Size, lost_calculator: Bool, summary
 pub fn Checkpoint.outcome(self, ending: Ending) -> Outcome {
   claim result.ending == ending and result.flagged == @tally.flagged
   claim result.lost_calculator
-    == Calculator.all.any(who => @offenses[Int(who)] >= @plan.max_offenses)
+    == (Calculator.all.any(who => @offenses[Int(who)] >= @plan.max_offenses)
+      or @replacements.any(earlier => earlier.was_retired))
 
-  lost_calculator = Calculator.all.any(who => @is_retired(who))
-  Outcome { ending, flagged: @tally.flagged, lost_calculator, summary: @summary(ending) }
+  Outcome {
+    ending,
+    flagged: @tally.flagged,
+    lost_calculator: @lost_calculator(),
+    summary: @summary(ending),
+  }
+}
+
+fn Checkpoint.lost_calculator(self) -> Bool {
+  Calculator.all.any(who => @is_retired(who)) or @replacements.any(earlier => earlier.was_retired)
 }
 
 fn Checkpoint.is_retired(self, who: Calculator) -> Bool {
@@ -72,25 +111,63 @@ fn Checkpoint.is_retired(self, who: Calculator) -> Bool {
 }
 
 // Says why the run can't be resumed with this plan, or none if it can.
-pub fn Checkpoint.refusal(self, plan: Plan) -> Refusal? {
+pub fn Checkpoint.refusal(self, plan: Plan, replaced: Replaced) -> Refusal? {
   claim (result is none)
     == (plan.tolerance.value() == @plan.tolerance.value()
       and plan.max_offenses == @plan.max_offenses
-      and every who in Calculator.all { plan.commands[Int(who)] == @plan.commands[Int(who)] })
+      and every who in Calculator.all {
+        replaced.has(who) or plan.commands[Int(who)] == @plan.commands[Int(who)]
+      })
 
   if not plan.tolerance.has_same_value(@plan.tolerance) { return :other_tolerance(@plan.tolerance) }
   if plan.max_offenses != @plan.max_offenses { return :other_offense_limit(@plan.max_offenses) }
   for who in Calculator.all {
     command = @plan.commands[Int(who)]
-    if plan.commands[Int(who)] != command { return :other_command(who, command) }
+    if plan.commands[Int(who)] != command and not replaced.has(who) {
+      return :other_command(who, command)
+    }
   }
 
   none
 }
 
 // Where a resume with this plan begins. The tolerance stays as it was first written.
-pub fn Checkpoint.resumed(self, plan: Plan) -> Checkpoint {
-  Checkpoint { ..self, plan: Plan { ..plan, tolerance: @plan.tolerance }, stage: :running }
+pub fn Checkpoint.resumed(self, plan: Plan, replaced: Replaced) -> Checkpoint {
+  claim result.decided == @decided and result.tally == @tally
+  claim result.journal == @journal and result.results == @results and result.report == @report
+  claim every who in Calculator.all {
+    result.offenses[Int(who)] == if replaced.has(who) { 0 } else { @offenses[Int(who)] }
+  }
+
+  // Replacing a calculator never hides that one was lost.
+  claim if plan.max_offenses == @plan.max_offenses {
+    result.lost_calculator() == @lost_calculator()
+  }
+
+  var next = Checkpoint {
+    ..self,
+    plan: Plan { ..plan, tolerance: @plan.tolerance },
+    stage: :running,
+  }
+
+  for who in Calculator.all {
+    if replaced.has(who) { next.replace(who) }
+  }
+
+  next
+}
+
+fn Checkpoint.replace(edit self, who: Calculator) {
+  claim @lost_calculator() == old @lost_calculator()
+
+  @replacements.push(Replacement {
+    who,
+    case_number: @decided + 1,
+    offenses: @offenses[Int(who)],
+    was_retired: @is_retired(who),
+  })
+
+  @offenses[Int(who)] = 0
 }
 
 // A mistyped name would otherwise leave the whole night's run to the other two.

@@ -24,3 +24,26 @@ test "a checkpoint reads back as it was, unless any of it is changed or cut off"
     expect Checkpoint.decode(concat([saved[..at], [saved[at] ^ 1], saved[at + 1..]])) is none
   }
 }
+
+test "--replace takes one to three different letters" {
+  expect Replaced.read(each("", "D", "b", "B,B", "B,", "BC", "B, C", "A,B,C,A")) is none
+  expect Replaced.read("C,A") is some(replaced)
+    and Calculator.all.map(who => replaced.has(who)) == [true, false, true]
+}
+
+test "replacements are listed oldest first, and then in the order A, B, C" {
+  var checkpoint = Checkpoint { plan: plan(["a", "b", "c"]), decided: 2, offenses: [0, 1, 3] }
+  for letters in ["C,B", "B,A"] {
+    replaced = Replaced.read(letters) else panic("they're valid")
+    checkpoint = checkpoint.resumed(plan(["x", "y", "z"], tolerance: "1e-2"), replaced)
+  }
+
+  expect checkpoint.summary(:finished).lines()[1] == "Tolerance: 0.010"
+  expect checkpoint.summary(:finished).lines()[6..] == [
+    "C: 0 offenses",
+    "Earlier B, replaced at case 3: 1 offense",
+    "Earlier C, replaced at case 3: 3 offenses, retired",
+    "Earlier A, replaced at case 3: 0 offenses",
+    "Earlier B, replaced at case 3: 0 offenses",
+  ]
+}

@@ -1,11 +1,11 @@
-// three-vote --tolerance AMOUNT --out FOLDER [--cases FILE] A B C
+// three-vote --tolerance AMOUNT --out FOLDER [--cases FILE] [--resume [--replace LETTERS]] A B C
 import children
 import cli
 import exec
 import io
 import sockets
 import tasks
-import ./checkpoint { Checkpoint, Outcome, Plan }
+import ./checkpoint { Checkpoint, Outcome, Plan, Replaced }
 import ./checksum { Checksum }
 import ./figure { Tolerance }
 import ./intake { Intake }
@@ -69,12 +69,13 @@ data Options {
   a: CommandLine,
   b: CommandLine,
   c: CommandLine,
-  tolerance: Tolerance,        // the largest difference at which two figures agree
-  out: cli.File,               // a new or empty folder for the run's files
-  cases: cli.File?,            // the cases, one to a line, if they aren't on standard input
-  timeout: Timeout = 1m,       // how long to wait for each answer
+  tolerance: Tolerance,  // the largest difference at which two figures agree
+  out: cli.File,  // a new or empty folder for the run's files
+  cases: cli.File?,  // the cases, one to a line, if they aren't on standard input
+  timeout: Timeout = 1m,  // how long to wait for each answer
   offenses: OffenseLimit = 3,  // retire a calculator when it has offended this many times
-  resume: Bool,                // carry on the run in the --out folder, if there is one
+  resume: Bool,  // carry on the run in the --out folder, if there is one
+  replace: Replaced?,  // with --resume, the calculators that were mended or swapped, as in B,C
 }
 
 type Timeout = Duration where it > 0s, "must be more than 0s"
@@ -86,6 +87,7 @@ Options is cli.Cli {
   tolerance as "--tolerance AMOUNT"
   out as "--out FOLDER"
   cases as "--cases FILE"
+  replace as "--replace LETTERS"
 }
 
 // Until the run has begun, a file that can't be used is a reason not to start.
@@ -104,9 +106,11 @@ fn start_or_resume(options: Options) -> Outcome {
 
   if options.resume and or_refuse(() => run_folder.has_run(out)) {
     intake = or_refuse(() => Intake.open(cases))
-    return resume.resume(plan, intake, or_refuse(() => RunFolder.hold(out)))
+    replaced = options.replace else Replaced.nobody()
+    return resume.resume(plan, replaced, intake, or_refuse(() => RunFolder.hold(out)))
   }
 
+  if options.replace is not none { fail Refusal.nothing_to_replace }
   or_refuse(() => prepare(plan, cases, out, is_resume: options.resume)).run()
 }
 

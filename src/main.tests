@@ -868,7 +868,7 @@ test "a resume is refused if a decided case or the terms have changed" with scen
     expect_refusal(command, "", "case 1 was decided, but is missing")
     expect_refusal(command.replace("tolerance 1", "tolerance 1.01"), "10\n10\n", "tolerance is 1")
     expect_refusal("--offenses 4 {command}", "10\n10\n", "--offenses 3")
-    expect_refusal(arguments("0", "1", "20000"), "10\n10\n", "command line of B")
+    expect_refusal(arguments("0", "1", "20000"), "10\n10\n", "B isn't in --replace")
     expect run_command(command, input: "10\n10\n").exit_code == 2
     expect resume_with(command, "10\n10\n").exit_code == 0
     expect_right_figures(2)
@@ -1020,5 +1020,42 @@ test "whatever fails as a run stops, a summary that reached the report is kept, 
       expect report[0] == "UNFINISHED, as the run was interrupted: 2 cases decided"
       expect report[7] == "Resumed at case 3." and report.size == 15
     }
+  })
+}
+
+test "a replacement starts afresh, but its predecessor's votes and retirement stay" with scenarios {
+  with_machine(() => {
+    input = "10\n".repeat(3)
+    broken = "--offenses 1 {arguments("0", "0 2:crash", "0 2:crash")}"
+    mended = "--offenses 1 {arguments("0", "1000", "0 2:crash")}"
+    stuck = resume_with(broken, input)
+    expect stuck.exit_code == 3 and resume_with(broken, input) == stuck
+    expect_refusal("--replace A,C {mended}", input, "B isn't in --replace")
+    expect_refusal("--replace B,B {mended}", input, "--replace")
+
+    // It's saved at once, so the next resume needn't name it again.
+    run_until(each(Stop.all), 500ms, "--replace B {mended}", input)
+    result = resume_with(mended, input)
+    expect result.exit_code == 4
+    expect result.stdout.lines()[5..] == [
+      "B: 0 offenses",
+      "C: 1 offense, retired",
+      "Earlier B, replaced at case 2: 1 offense, retired",
+    ]
+    expect lines_of("run/results.csv")[1..3]
+      == ["1,accepted,10,A B C,,10,10,10,10", "2,accepted,20,A B,,20,20,,10"]
+  })
+}
+
+test "--replace is refused unless an unfinished run is being resumed" with scenarios {
+  with_machine(() => {
+    command = "--replace A {arguments("0", "0", "20000")}"
+    expect resume_with(command, "10\n").exit_code == 2
+    expect not scenarios.main_host().run_function(() => io.exists("run"))
+
+    _ = stop_after_two_cases(:signal)
+    expect run_command(command, input: "10\n10\n").exit_code == 2
+    expect resume_with(command, "10\n10\n").exit_code == 0
+    expect_refusal(command, "10\n10\n", "an unfinished run")
   })
 }

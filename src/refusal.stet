@@ -18,6 +18,7 @@ pub type Refusal =
   | case_differs(Int)
   | case_missing(Int)
   | extra_case(Int)
+  | nothing_to_replace
 
 pub Refusal is Shown {
   fn text(self) -> LogLine {
@@ -30,10 +31,12 @@ pub Refusal is Shown {
       :edited(path) => "can't resume: {path} has been edited or removed"
       :other_tolerance(first) => "can't resume: the run's tolerance is {first}"
       :other_offense_limit(first) => "can't resume: the run has --offenses {first}"
-      :other_command(who, first) => "can't resume: the command line of {who.label} was {first}"
+      :other_command(who, first) =>
+        "can't resume: {who.label} isn't in --replace, and its command line was {first}"
       :case_differs(number) => "can't resume: case {number} isn't the one that was decided"
       :case_missing(number) => "can't resume: case {number} was decided, but is missing"
       :extra_case(number) => "can't resume: the run has finished, so case {number} can't be added"
+      :nothing_to_replace => "--replace needs --resume, and an unfinished run in the folder"
     }
   }
 }

@@ -184,9 +184,19 @@ pub fn Tally.summary(self, panel: Panel) -> Text {
     "Flagged: {@flagged}",
   ]
   for who in Calculator.all {
-    standing = if panel.is_retired(who) { ", retired" } else { "" }
-    lines.push("{who.label}: {panel.offenses(who).with_noun("offense", "offenses")}{standing}")
+    lines.push("{who.label}: {standing(panel.offenses(who), panel.is_retired(who))}")
   }
 
   lines.join("\n")
+}
+
+fn standing(offenses: Size, is_retired: Bool) -> Text {
+  "{offenses.with_noun("offense", "offenses")}{if is_retired { ", retired" } else { "" }}"
+}
+
+// A calculator as it was when it was replaced. The case is the first that was undecided.
+pub data Replacement { who: Calculator, case_number: Int, offenses: Size, was_retired: Bool }
+
+pub fn Replacement.summary(self) -> Text {
+  "Earlier {@who.label}, replaced at case {@case_number}: {standing(@offenses, @was_retired)}"
 }

@@ -2,7 +2,7 @@
 import io
 import streams
 import system
-import ./checkpoint { Checkpoint, Outcome, Plan }
+import ./checkpoint { Checkpoint, Outcome, Plan, Replaced }
 import ./intake { Intake }
 import ./processes { CommandLine }
 import ./protocol
@@ -15,7 +15,12 @@ import ./vote { Calculator }
 // The run that a folder holds. It's finished once results.csv has its name.
 data Found { checkpoint: Checkpoint, is_finished: Bool }
 
-pub fn resume(plan: Plan, take intake: Intake, take folder: RunFolder) -> Outcome {
+pub fn resume(
+  plan: Plan,
+  replaced: Replaced,
+  take intake: Intake,
+  take folder: RunFolder,
+) -> Outcome {
   // Nothing is written or started until every check has passed, and nothing is refused after that.
   claim never uses files except [files.read, carry_on, add_last_summary]
   claim never uses programs except [CommandLine.check_exists, carry_on]
@@ -32,22 +37,31 @@ pub fn resume(plan: Plan, take intake: Intake, take folder: RunFolder) -> Outcom
       and earlier.stage is :closing(:finished)
   }
 
-  found = check_resumable(plan, edit intake, folder)
+  found = check_resumable(plan, replaced, edit intake, folder)
   earlier = found.checkpoint
-  if not found.is_finished { return carry_on(earlier, plan, intake, folder) }
+  if not found.is_finished {
+    return carry_on(earlier, earlier.resumed(plan, replaced), intake, folder)
+  }
+
   if earlier.stage is :closing(_) { add_last_summary(earlier, folder) }
   repeat_outcome(earlier)
 }
 
 // Leaves the intake at the first undecided case.
-fn check_resumable(plan: Plan, edit intake: Intake, folder: RunFolder) -> Found {
+fn check_resumable(
+  plan: Plan,
+  replaced: Replaced,
+  edit intake: Intake,
+  folder: RunFolder,
+) -> Found {
   found = check_folder(folder) catch io.Error(e) {
     fail if e.reason is :changed | :missing { Refusal.edited(e.path) } else { Refusal.unusable(e) }
   }
 
   earlier = found.checkpoint
-  if earlier.refusal(plan) is some(reason) { fail reason }
-  if not found.is_finished { earlier.resumed(plan).check_programs() }
+  if found.is_finished and not replaced.is_empty() { fail Refusal.nothing_to_replace }
+  if earlier.refusal(plan, replaced) is some(reason) { fail reason }
+  if not found.is_finished { earlier.resumed(plan, replaced).check_programs() }
   skip_decided_cases(edit intake, folder.journal(), earlier.decided)
   if found.is_finished and not intake.next_cases(at_most: 1).is_empty() {
     fail Refusal.extra_case(earlier.decided + 1)
@@ -93,7 +107,7 @@ fn skip_decided_cases(edit intake: Intake, journal: Path, count: Size) {
 
 fn carry_on(
   earlier: Checkpoint,
-  plan: Plan,
+  resumed: Checkpoint,
   take intake: Intake,
   take folder: RunFolder,
 ) -> Outcome {
@@ -107,7 +121,7 @@ fn carry_on(
   }
 
   notes.push(report.resumption(earlier.decided + 1))
-  var runner = Runner.new(earlier.resumed(plan), intake, folder)
+  var runner = Runner.new(resumed, intake, folder)
   runner.save_notes(notes)
   runner.run()
 }

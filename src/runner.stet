@@ -7,7 +7,7 @@ import ./panel { Panel }
 import ./processes { Event, Processes }
 import ./protocol { Answer }
 import ./records { Records }
-import ./report { Ending, Fault, Tally }
+import ./report { Ending, Fault, Replacement, Tally }
 import ./run_folder { RunFolder }
 import ./vote { Calculator }
 
@@ -30,6 +30,7 @@ pub unique type Runner {
   // How many cases were decided before this runner began.
   kept_rows: Size,
   tally: Tally,
+  replacements: List<Replacement>,
   // Those that haven't voted since their last offense.
   replaying: Set<Calculator> = Set(),
   // How long each calculator's next answer has been waited for.
@@ -64,6 +65,7 @@ pub fn Runner.new(from: Checkpoint, take intake: Intake, take folder: RunFolder)
     panel,
     kept_rows: from.decided,
     tally: from.tally,
+    replacements: from.replacements,
   }
 }
 
@@ -82,11 +84,13 @@ pub fn Runner.run(take self) -> Outcome {
   proved require @has_right_rows()
   claim if succeeds and result.ending is :finished { Records.publish returned _ }
 
-  // The outcome tells of any calculator that had used up its offenses when the report was closed.
+  // The outcome tells of any calculator that had used up its offenses when it was replaced, or
+  // when the report was closed.
   claim if succeeds {
     any Runner.close_records(runner, _) returned _ {
       result.lost_calculator
-        == Calculator.all.any(who => runner.panel.offenses(who) >= runner.plan.max_offenses)
+        == (Calculator.all.any(who => runner.panel.offenses(who) >= runner.plan.max_offenses)
+          or runner.replacements.any(earlier => earlier.was_retired))
     }
   }
 
@@ -179,6 +183,7 @@ fn Runner.checkpoint(self, stage: Stage) -> Checkpoint {
     decided: @panel.decided,
     tally: @tally,
     offenses: [@panel.offenses(:a), @panel.offenses(:b), @panel.offenses(:c)],
+    replacements: @replacements,
     journal: @journal.part_read_back,
     results: @records.written_rows,
     report: @records.written_notes,
