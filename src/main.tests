@@ -31,6 +31,7 @@ fn running_total() {
     match if number == mishap_case { mishap else "" } else { "" } {
       "" => {}
       "crash" => fail io.error("core", :invalid)
+      "term" => fail io.error("shutdown", :canceled)
       "stall" => _ = tasks.sleep(24h)
       "skip" => return
       "repeat" => io.write_stdout("{number} {total + 1}\n")
@@ -52,7 +53,10 @@ fn running_total() {
 }
 
 fn calculator_main(_name: Str) -> u8 {
-  running_total() catch _ { return 9 }
+  running_total() catch e {
+    return if e.path == "shutdown" { 143 } else { 9 }
+  }
+
   0
 }
 
@@ -147,6 +151,7 @@ test "a dissenter is restarted and replayed, and then votes again" with scenario
 
 table Mishap | deed: Str {
   crash      | "exited with code 9"
+  term       | "exited with code 143"
   skip       | `wrote "4 40", which isn't an answer to this case`
   chatter    | `wrote "warning: low memory", which isn't an answer to this case`
   flood      | "wrote a line that's too long to be an answer"
@@ -1057,5 +1062,14 @@ test "--replace is refused unless an unfinished run is being resumed" with scena
     expect run_command(command, input: "10\n10\n").exit_code == 2
     expect resume_with(command, "10\n10\n").exit_code == 0
     expect_refusal(command, "10\n10\n", "an unfinished run")
+  })
+}
+
+test "a shutdown that reaches the calculators before the runner is nobody's offense"
+    with scenarios {
+  with_machine(() => {
+    command = "--offenses 1 {arguments("1000 2:term", "1000 2:term", "1000 2:term")}"
+    run_until(:signal, 2200ms, command, "10\n10\n")
+    expect resume_with(command, "10\n10\n").exit_code == 0 and incidents() == []
   })
 }

@@ -15,6 +15,9 @@ const max_queued_bytes = 128 << 10
 // The mode of any new file, before the umask takes its share.
 const new_file_mode = 0o666
 
+// A shutdown signals every process, and may reach a calculator this much sooner than the runner.
+const shutdown_lag = 250ms
+
 // A program and its arguments, quoted as in a shell, though no shell runs it.
 pub type CommandLine { words: List<Text> } where words.size > 0
 
@@ -38,7 +41,18 @@ pub fn CommandLine.check_exists(self) { exec.check_exists(@command()) }
 
 pub type Event = line(List<u8>) | line_too_long | ended(exec.ExitStatus)
 
-type State = stopped | running | dying
+type State =
+  | stopped
+  | running
+  | dying
+  // It has ended, perhaps in a shutdown.
+  | signaled(status: exec.ExitStatus, report_at: MonotonicTime)
+
+// Whether SIGHUP, SIGINT or SIGTERM ended it. A shell reports those as 128 plus the signal's
+// number.
+fn may_be_shutdown(status: exec.ExitStatus) -> Bool {
+  status is :killed(1 | 2 | 15) | :exited(129 | 130 | 143)
+}
 
 // One life of a calculator. A restart replaces all of this, so nothing carries over.
 unique type Process {
@@ -104,6 +118,10 @@ pub fn Processes.start(edit self, who: Calculator, command_line: CommandLine, lo
 
 // There are no more events from this process, even for lines that it has already written.
 pub fn Processes.kill(edit self, who: Calculator) {
+  if @current[Int(who)].state is :signaled(_, _) {
+    @current[Int(who)] = Process { state: :stopped }
+  }
+
   if not @is_running(who) { return }
   @children.stop(who)
   @current[Int(who)] = Process { state: :dying }
@@ -133,14 +151,23 @@ pub fn Processes.feed(edit self, journal: Journal, is_complete: Bool) {
 }
 
 // Waits until there may be an event, or room for more input. A cancel loses nothing.
-pub fn Processes.wait(edit self) { @children.wait() }
+pub fn Processes.wait(edit self) {
+  var limit: Duration = forever
+  for process in @current {
+    if process.state is :signaled(_, report_at) {
+      limit = min(limit, max(report_at - Clock.monotonic(), 0s))
+    }
+  }
+
+  tasks.limit_waits(limit, () => @children.wait())
+}
 
 // Returns the next thing that `wait` found. A last line with no line ending is never returned, as
 // it may be a figure that a crash cut short.
 pub fn Processes.next(edit self) -> (Calculator, Event)? {
   loop {
     for who in Calculator.all {
-      event = @current[Int(who)].next_line() else continue
+      event = @current[Int(who)].next_event() else continue
       return (who, event)
     }
 
@@ -151,13 +178,20 @@ pub fn Processes.next(edit self) -> (Calculator, Event)? {
       :exited(who, result) => {
         was_killed = not @is_running(who)
         @current[Int(who)] = Process { state: :stopped }
-        if not was_killed { return (who, :ended(result.status)) }
+        if was_killed { continue }
+        if not may_be_shutdown(result.status) { return (who, :ended(result.status)) }
+        @current[Int(who)].state = :signaled(result.status, Clock.monotonic() + shutdown_lag)
       }
     }
   }
 }
 
-fn Process.next_line(edit self) -> Event? {
+fn Process.next_event(edit self) -> Event? {
+  if @state is :signaled(status, report_at) and Clock.monotonic() >= report_at {
+    @state = :stopped
+    return :ended(status)
+  }
+
   edit lines = @lines else {
     @unread.clear()
     return none
