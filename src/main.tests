@@ -1073,3 +1073,34 @@ test "a shutdown that reaches the calculators before the runner is nobody's offe
     expect resume_with(command, "10\n10\n").exit_code == 0 and incidents() == []
   })
 }
+
+type Amounts = List<u8> where it.size <= 4
+type Sittings = List<(Amounts, Tenths, Stop)> where it.size <= 4
+
+test "however often it's stopped and its later cases are changed, a run ends as if unbroken" (
+  sittings: Sittings,
+) with scenarios {
+  with_machine(() => {
+    command = arguments("0", "300", "700")
+    var cases = List<Text>(), kept_rows = ""
+    for (amounts, tenths, stop) in sittings {
+      cases.append(amounts.map(amount => Text("{amount}")))
+      run_until(stop, 100ms * tenths + 50ms, command, "{cases.join("\n")}\n")
+
+      // The actuary changes every case that has no row.
+      rows = read_file("run/results.partial.csv") else ""
+      expect rows.starts_with(kept_rows)
+      if stop is :signal { kept_rows = rows }
+      cases.truncate(max(rows.count("\n") - 1, 0))
+    }
+
+    cases.push("5")
+    expect resume_with(command, cases.join("\n")).exit_code == 0 and incidents() == []
+    expect run_command(command.replace("out run", "out unbroken"), cases.join("\n")).exit_code == 0
+    for name in ["journal", "results.csv"] {
+      expect read_file("run/{name}") == read_file("unbroken/{name}")
+    }
+
+    expect lines_of("run/report.txt").ends_with(lines_of("unbroken/report.txt"))
+  })
+}
