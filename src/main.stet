@@ -45,6 +45,8 @@ claim never uses files except [
   exec.start,
 ]
 
+claim never uses Checksum.open_and_trim except [prepare, resume.resume]
+
 // The only file that's ever replaced is the checkpoint.
 claim never uses io.save except [RunFolder.save]
 
@@ -96,6 +98,20 @@ fn or_refuse<T>(prepare: fn() -> T fails io.Error | Refusal) -> T {
 }
 
 fn start_or_resume(options: Options) -> Outcome {
+  // Without --resume, files are only opened for writing in a folder that was found empty.
+  claim if not options.resume { resume.resume never called }
+
+  // The outcome is passed on as it is.
+  claim if succeeds {
+    (any Runner.run returned outcome { outcome == result })
+      or (any resume.repeat_outcome returned outcome { outcome == result })
+  }
+
+  claim after Runner.run returned outcome { succeeds and outcome == result }
+  claim after resume.repeat_outcome returned outcome {
+    succeeds and outcome == result and outcome.ending is :finished
+  }
+
   (cases, out) = (options.cases?.path(), options.out.path())
   plan = Plan {
     commands: [options.a, options.b, options.c],
@@ -115,6 +131,9 @@ fn start_or_resume(options: Options) -> Outcome {
 }
 
 fn prepare(plan: Plan, cases: Path?, out: Path, is_resume: Bool) -> Runner {
+  claim before RunFolder.save_first(_, _) { RunFolder.prepare returned _ }
+  claim before Runner.new(_, _, _) { RunFolder.save_first returned _ }
+
   beginning = Checkpoint { plan }
   beginning.check_programs()
   intake = Intake.open(cases)

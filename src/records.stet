@@ -89,6 +89,14 @@ pub fn Records.flush(edit self) {
 }
 
 pub fn Records.sync(edit self) {
+  claim if succeeds {
+    Records.flush returned _
+      and after Records.flush returned _ {
+        (any io.File.sync(file) returned _ { file.name == @results_file.name })
+          and any io.File.sync(file) returned _ { file.name == @report_file.name }
+      }
+  }
+
   @flush()
   @report_file.sync()
   @results_file.sync()

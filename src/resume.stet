@@ -37,6 +37,17 @@ pub fn resume(
       and earlier.stage is :closing(:finished)
   }
 
+  // The outcome is passed on as it is.
+  claim if succeeds {
+    (any Runner.run returned outcome { outcome == result })
+      or (any repeat_outcome returned outcome { outcome == result })
+  }
+
+  claim after Runner.run returned outcome { succeeds and outcome == result }
+  claim after repeat_outcome returned outcome {
+    succeeds and outcome == result and outcome.ending is :finished
+  }
+
   found = check_resumable(plan, replaced, edit intake, folder)
   earlier = found.checkpoint
   if not found.is_finished {
@@ -54,6 +65,12 @@ fn check_resumable(
   edit intake: Intake,
   folder: RunFolder,
 ) -> Found {
+  claim if succeeds {
+    result.checkpoint.refusal(plan, replaced) is none
+      and (replaced.is_empty() or not result.is_finished)
+      and any skip_decided_cases(_, _, count) returned _ { count == result.checkpoint.decided }
+  }
+
   found = check_folder(folder) catch io.Error(e) {
     fail if e.reason is :changed | :missing { Refusal.edited(e.path) } else { Refusal.unusable(e) }
   }

@@ -52,6 +52,9 @@ pub unique type Runner {
 pub fn Runner.new(from: Checkpoint, take intake: Intake, take folder: RunFolder) -> Runner {
   claim if succeeds { result.has_right_rows() }
 
+  // Nothing is lost or counted again: its first checkpoint would be the one that it began with.
+  claim if succeeds { identical(result.checkpoint(from.stage), from) }
+
   plan = from.plan
   journal = Journal.open(folder.journal(), from.decided, from.journal)
   records = Records.open(folder, from.results, from.report)
@@ -171,6 +174,11 @@ fn Runner.save_checkpoint_if_due(edit self) {
 }
 
 fn Runner.save_checkpoint(edit self, stage: Stage) {
+  // A checkpoint counts the cases that are decided, and is only saved once their rows are on disk.
+  claim before RunFolder.save(_, saved) {
+    saved.decided == old @panel.decided and Records.sync returned _
+  }
+
   @records.sync()
   @folder.save(@checkpoint(stage))
   @checkpoint_due = none
