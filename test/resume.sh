@@ -1,0 +1,201 @@
+#!/bin/sh
+# Tests --resume and --replace in the built program, $PROGRAM. It runs in an empty folder.
+set -eu
+
+fail() { echo "$*"; exit 1; }
+has_rows() { [ -f run/results.partial.csv ] && [ "$(wc -l < run/results.partial.csv)" -gt "$1" ]; }
+snapshot() { stat -c '%n %i %y' run run/*; cksum run/*; }
+
+eventually() {
+  for _ in $(seq 300); do
+    if "$@"; then return; fi
+    sleep 0.1
+  done
+  fail "gave up waiting for: $*"
+}
+
+expect_exit() {
+  expected=$1
+  shift
+  code=0
+  "$@" || code=$?
+  [ "$code" = "$expected" ] || fail "$*: expected exit code $expected, but got $code" >&2
+}
+
+# check CODE INPUT ARGUMENTS...: the summary to expect is on standard input.
+check() {
+  wanted=$1 input=$2
+  shift 2
+  printf "$input" | expect_exit "$wanted" "$PROGRAM" --out run "$@" > summary
+  diff - summary
+}
+
+# check_refused REASON INPUT ARGUMENTS...
+check_refused() {
+  reason=$1 input=$2 before=$(snapshot) code=0
+  shift 2
+  printf "$input" | "$PROGRAM" --out run "$@" > summary 2> errors || code=$?
+  [ $code = 2 ] && [ ! -s summary ] && grep -q "$reason" errors || fail "$*: $code, $(cat errors)"
+  [ "$(snapshot)" = "$before" ] || fail "$*: a refused resume changed the folder"
+}
+
+cat > crash.sh <<'END'
+while read -r number amount; do
+  if [ "$number" = 3 ]; then exit 1; fi
+  echo "$number $amount"
+done
+END
+
+check 3 '10\n20\n30\n40\n' --tolerance 0.01 --resume cat 'sh crash.sh' 'sh crash.sh' <<'END'
+UNFINISHED, as two calculators were retired: 2 cases decided
+Tolerance: 0.01
+Accepted: 2 (0 without a third vote)
+Flagged: 0
+A: 0 offenses
+B: 3 offenses, retired
+C: 3 offenses, retired
+END
+
+check_refused 'case 2' '10\n21\n30\n40\n' --tolerance 0.01 --resume --replace B,C cat cat cat
+
+check_refused 'tolerance' '10\n20\n30\n40\n' --tolerance 0.02 --resume --replace B,C cat cat cat
+
+check 4 '10\r\n\r\n20\r30\n40\n50\n' \
+  --tolerance 0.010 --resume --replace B --timeout 5s cat cat 'sh crash.sh' <<'END'
+Finished: 5 cases decided
+Tolerance: 0.01
+Accepted: 5 (3 without a third vote)
+Flagged: 0
+A: 0 offenses
+B: 0 offenses
+C: 3 offenses, retired
+Earlier B, replaced at case 3: 3 offenses, retired
+END
+
+check 4 '10\n20\n30\n40\n50\n' --tolerance 0.01 --resume cat cat 'sh crash.sh' <<'END'
+Finished: 5 cases decided
+Tolerance: 0.01
+Accepted: 5 (3 without a third vote)
+Flagged: 0
+A: 0 offenses
+B: 0 offenses
+C: 3 offenses, retired
+Earlier B, replaced at case 3: 3 offenses, retired
+END
+
+check_refused 'case 6' '10\n20\n30\n40\n50\n60\n' --tolerance 0.01 --resume cat cat 'sh crash.sh'
+
+rm -r run
+cat > known.sh <<'END'
+for figure in 10 NaN 40 80; do
+  read -r number amount || exit 0
+  echo "$number $figure"
+done
+END
+
+cat > total.sh <<'END'
+total=0
+while read -r number amount; do
+  sleep "$1"
+  case "$amount" in
+    unknown) echo "$number NaN" ;;
+    *[!0-9]*) exit 1 ;;
+    *) total=$((total + amount)); echo "$number $total" ;;
+  esac
+done
+END
+
+check 3 '10\nunknown\n3O\n40\n' \
+  --tolerance 0.01 --offenses 1 'sh known.sh' 'sh total.sh 0' 'sh total.sh 0.2' <<'END'
+UNFINISHED, as two calculators were retired: 2 cases decided
+Tolerance: 0.01
+Accepted: 1 (0 without a third vote)
+Flagged: 1
+A: 0 offenses
+B: 1 offense, retired
+C: 1 offense, retired
+END
+
+check 1 '10\nunknown\n30\n40\n' \
+  --tolerance 0.01 --resume --offenses 1 --replace C,B 'sh known.sh' 'sh total.sh 0' 'sh total.sh 0.2' <<'END'
+Finished: 4 cases decided
+Tolerance: 0.01
+Accepted: 3 (0 without a third vote)
+Flagged: 1
+A: 0 offenses
+B: 0 offenses
+C: 0 offenses
+Earlier B, replaced at case 3: 1 offense, retired
+Earlier C, replaced at case 3: 1 offense, retired
+END
+
+# A finished run needs none of its programs, and an unfinished one doesn't need a retired one's.
+rm -r run
+ln -s "$(command -v sh)" gone
+printf '10\n' | expect_exit 3 "$PROGRAM" --tolerance 0 --out run cat false './gone -c :' > summary
+rm gone
+for replace in '--replace B' ''; do
+  printf '10\n' | expect_exit 4 "$PROGRAM" --tolerance 0 --out run --resume $replace cat cat './gone -c :'
+done > summary
+
+# The rest use three calculators that note their process ids, and are retired at their first offense.
+echo 'echo $$ > "$1.pid"; echo started >&2; exec cat' > echo.sh
+set -- --tolerance 0 --offenses 1 --resume 'sh echo.sh a' 'sh echo.sh b' 'sh echo.sh c'
+mkfifo pipe
+
+# Starts a run that decides two cases, and then waits for more on descriptor 3.
+start_run() {
+  rm -r run
+  "$PROGRAM" --out run "$@" < pipe > stopped &
+  runner=$!
+  exec 3> pipe
+  printf '10\n20\n' >&3
+  eventually has_rows 2
+}
+
+finish_run() {
+  exec 3>&-
+  printf '10\n20\n30\n' | expect_exit 0 "$PROGRAM" --out run "$@" > summary
+  { cat stopped; echo 'Resumed at case 3.'; cat summary; } | diff - run/report.txt
+  printf 'started\nstarted\n' | diff - run/A.log
+}
+
+start_run "$@"
+check_refused 'another run' '10\n20\n' "$@"
+sleep 10  # Older work than this has to outlast a SIGKILL.
+kill -KILL $(cat ?.pid) $runner
+expect_exit 137 wait $runner
+finish_run "$@"
+
+# A shutdown reaches the calculators first.
+start_run "$@"
+kill -TERM $(cat ?.pid) $runner
+expect_exit 143 wait $runner
+
+# Input that can't be read, or a signal while the cases are compared, changes nothing.
+before=$(snapshot)
+expect_exit 3 "$PROGRAM" --out run "$@" <&-
+expect_exit 3 "$PROGRAM" --out run "$@" 0> write-only
+expect_exit 124 timeout 1 "$PROGRAM" --out run "$@" < pipe
+[ "$(snapshot)" = "$before" ] || fail "a resume that didn't get its cases changed the folder"
+finish_run "$@"
+
+rm -r run
+expect_exit 3 "$PROGRAM" --out run "$@" <&-
+echo 10 | expect_exit 0 "$PROGRAM" --out run "$@" > summary
+
+# A write fails partway through a row of a long run. A later resume has many cases to compare.
+rm -r run
+seq 300000 > cases
+(trap '' XFSZ; ulimit -f 1000; expect_exit 3 "$PROGRAM" --out run "$@" < cases)
+"$PROGRAM" --out run "$@" < pipe > stopped &
+runner=$!
+exec 3> pipe
+head -200001 cases >&3
+eventually has_rows 200001
+kill -TERM $runner
+expect_exit 143 wait $runner
+exec 3>&-
+for out in run unbroken; do "$PROGRAM" --out $out "$@" < cases > $out.summary; done
+grep -qx 'Resumed at case 200002.' run/report.txt
+for file in /journal /results.csv .summary; do cmp run$file unbroken$file; done
