@@ -65,7 +65,12 @@ unique type Process {
 }
 
 // Dropping this kills every calculator.
-pub unique type Processes { children: children.Children<Calculator>, current: [Process; 3] }
+pub unique type Processes {
+  children: children.Children<Calculator>,
+  current: [Process; 3],
+  // When SIGKILL last ended a calculator that the runner hadn't killed.
+  last_sigkill: MonotonicTime? = none,
+}
 
 pub fn Processes.new() -> Processes {
   Processes {
@@ -179,6 +184,7 @@ pub fn Processes.next(edit self) -> (Calculator, Event)? {
         was_killed = not @is_running(who)
         @current[Int(who)] = Process { state: :stopped }
         if was_killed { continue }
+        if result.status is :killed(9) { @last_sigkill = Clock.monotonic() }
         if not may_be_shutdown(result.status) { return (who, :ended(result.status)) }
         @current[Int(who)].state = :signaled(result.status, Clock.monotonic() + shutdown_lag)
       }
@@ -203,6 +209,14 @@ fn Process.next_event(edit self) -> Event? {
   }
 
   if has_line { :line(lines.line()) } else { none }
+}
+
+// Whoever has just killed a calculator may be about to kill the runner. This gives them time to,
+// before that's saved as an offense.
+pub fn Processes.wait_out_sigkill(self) {
+  if @last_sigkill is some(time) and Clock.monotonic() < time + shutdown_lag {
+    _ = tasks.sleep(shutdown_lag)
+  }
 }
 
 // Waits until they've all ended or the task is canceled, and discards what they write.

@@ -179,6 +179,7 @@ fn Runner.save_checkpoint(edit self, stage: Stage) {
     saved.decided == old @panel.decided and Records.sync returned _
   }
 
+  @processes.wait_out_sigkill()
   @records.sync()
   @folder.save(@checkpoint(stage))
   @checkpoint_due = none

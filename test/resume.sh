@@ -199,3 +199,11 @@ exec 3>&-
 for out in run unbroken; do "$PROGRAM" --out $out "$@" < cases > $out.summary; done
 grep -qx 'Resumed at case 200002.' run/report.txt
 for file in /journal /results.csv .summary; do cmp run$file unbroken$file; done
+
+# Whoever kills two calculators has a quarter of a second to kill the runner, before that's saved.
+rm -r run
+killed='sh -c "kill -KILL \$\$"'
+start=$(date +%s%3N)
+echo 10 | expect_exit 3 "$PROGRAM" --tolerance 0 --offenses 1 --out run cat "$killed" "$killed" > summary
+[ $(($(date +%s%3N) - start)) -ge 250 ] || fail "a SIGKILL was saved as an offense at once"
+grep -q 'B was killed by signal 9' run/report.txt
