@@ -71,16 +71,20 @@ data Options {
   a: CommandLine,
   b: CommandLine,
   c: CommandLine,
-  tolerance: Tolerance,  // the largest difference at which two figures agree
-  out: cli.File,  // a new or empty folder for the run's files
-  cases: cli.File?,  // the cases, one to a line, if they aren't on standard input
-  timeout: Timeout = 1m,  // how long to wait for each answer
+  tolerance: Tolerance,        // the largest difference at which two figures agree
+  out: cli.File,               // the folder for the run's files, new or empty unless resuming
+  cases: cli.File?,            // the cases, one to a line, if they aren't on standard input
+  timeout: Timeout = 1m,       // how long to wait for each answer
   offenses: OffenseLimit = 3,  // retire a calculator when it has offended this many times
-  resume: Bool,  // carry on the run in the --out folder, if there is one
-  replace: Replaced?,  // with --resume, the calculators that were mended or swapped, as in B,C
+  resume: Bool,                // carry on the run in the --out folder, if there is one
+  // with --resume, the calculators that were mended or swapped, as in B,C
+  replace: ReplaceOption = [],
 }
 
 type Timeout = Duration where it > 0s, "must be more than 0s"
+
+// It's a list, since otherwise a second --replace would silently undo the first.
+type ReplaceOption = List<Replaced> where it.size <= 1, "can only be given once, as in B,C"
 
 Options is cli.Cli {
   a as "A"
@@ -122,11 +126,11 @@ fn start_or_resume(options: Options) -> Outcome {
 
   if options.resume and or_refuse(() => run_folder.has_run(out)) {
     intake = or_refuse(() => Intake.open(cases))
-    replaced = options.replace else Replaced.nobody()
+    replaced = options.replace.first() else Replaced.nobody()
     return resume.resume(plan, replaced, intake, or_refuse(() => RunFolder.hold(out)))
   }
 
-  if options.replace is not none { fail Refusal.nothing_to_replace }
+  if not options.replace.is_empty() { fail Refusal.nothing_to_replace }
   or_refuse(() => prepare(plan, cases, out, is_resume: options.resume)).run()
 }
 

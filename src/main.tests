@@ -1036,7 +1036,8 @@ test "a replacement starts afresh, but its predecessor's votes and retirement st
     stuck = resume_with(broken, input)
     expect stuck.exit_code == 3 and resume_with(broken, input) == stuck
     expect_refusal("--replace A,C {mended}", input, "B isn't in --replace")
-    expect_refusal("--replace B,B {mended}", input, "--replace")
+    expect_refusal("--replace B,B {mended}", input, "at most once")
+    expect_refusal("--replace C --replace B {mended}", input, "only be given once")
 
     // It's saved at once, so the next resume needn't name it again.
     run_until(each(Stop.all), 500ms, "--replace B {mended}", input)
