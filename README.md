@@ -23,16 +23,18 @@ in a shell, though no shell runs it.
 | Option | Meaning |
 |-|-|
 | `--tolerance AMOUNT` | The largest difference at which two figures agree. Required |
-| `--out FOLDER` | A new or empty folder for the run's files. Required |
+| `--out FOLDER` | The folder for the run's files, which has to be new or empty unless you resume. Required |
 | `--cases FILE` | The cases, one to a line, which ends at LF, CR LF or CR. The file mustn't change during the run. Without it, they're read from standard input |
 | `--timeout TIME` | How long to wait for each answer, including the time to start up. 60s by default |
 | `--offenses N` | Retire a calculator at this many offenses. 3 by default |
+| `--resume` | Carry on the run in the `--out` folder, or start one if that's missing or empty |
+| `--replace B,C` | With `--resume`, the calculators that you've mended or swapped |
 
 | Exit code | Meaning |
 |-|-|
 | 0 | The run finished, no case was flagged and no calculator was retired |
 | 1 | It finished, and some cases were flagged, whoever was retired |
-| 2 | It couldn't start |
+| 2 | It couldn't start, or a resume was refused |
 | 3 | It couldn't finish, whoever was retired |
 | 4 | It finished with nothing flagged, but a calculator was retired |
 
@@ -40,6 +42,30 @@ If the summary can't be printed, a line on standard error says so, and the exit 
 
 The cases have no end marker, so input that was cut short looks complete. That goes for a file that was
 only partly copied, and for a pipe whose writer died. Check the count of cases in the summary.
+
+## Resuming a run
+
+However a run stopped, add `--resume` to its command, and give it the cases again from the first. The
+decided ones have to be the same, but you can correct, remove or add later ones. After a stop that wrote
+a summary, every row is kept. After any other, up to ten seconds' work may be done again.
+
+Offenses and retirements carry over. Each calculator that isn't retired is replayed from case 1, and the
+first undecided case waits for it, unless it offends. The report gains a line such as "Resumed at case
+3.", and the new summary and the exit code cover the whole run. Resuming a finished run just repeats
+those two.
+
+A calculator that's named in `--replace` may have a new command line, and starts with no offenses. If its
+predecessor was retired, that still counts toward exit code 4. The summary then ends with a line such as:
+
+    Earlier B, replaced at case 3: 3 offenses, retired
+
+A resume is refused, and changes nothing, if:
+
+- a decided case differs or is missing, or a finished run is given an extra one
+- the tolerance or `--offenses` has another value, or a calculator that isn't replaced has another command line
+- what would be kept of the run's files has been edited or removed
+- another run is using the folder, or it holds anything other than a run with a checkpoint
+- `--replace` has an unknown or repeated letter, or there's no unfinished run to resume
 
 ## What a calculator does
 
@@ -58,9 +84,10 @@ offense. It should flush its output after each answer.
 | results.csv | A row for each case: `accepted` or `flagged`, the figure, who agreed (the first of them gave the figure), who dissented, each vote, and the case. It's results.partial.csv until every case has its row |
 | report.txt | A line for each flagged case, offense and return to voting, and then a summary, which is also printed |
 | journal | Exactly what each calculator was sent, so `your-calculator < run/journal` repeats its run |
+| checkpoint | How far the run has got, for `--resume` |
 | A.log, B.log, C.log | What each calculator wrote to standard error |
 
-Don't edit the first three until the run has ended, or it can't finish. NOTES.md has the finer rules.
+Don't edit the first four until the run has finished, or it can't. NOTES.md has the finer rules.
 
 ## What's proved
 
@@ -74,8 +101,8 @@ Don't edit the first three until the run has ended, or it can't finish. NOTES.md
   with it.
 - A replayed answer never adds or replaces a vote. Cases are decided in order, once each, and never
   on one vote. Deciding a case leaves all but a dissenter with their place and their later votes.
-- A calculator is only left out of a vote if it's replaying or retired. One that's replaying doesn't
-  hold up two that agree, but two that disagree wait for it. Once it has caught up, its answer
+- A calculator is only left out of a vote if it's retired, or replaying after an offense. Such a replay
+  doesn't hold up two that agree, but two that disagree wait for it. Once it has caught up, its answer
   counts. A retired one casts no more votes.
 
 Splitting a calculator's output into lines, and crediting each to that calculator, are only tested.
@@ -86,24 +113,38 @@ fits on an answer's line, and whose last digit is within 400 places of the point
 
 **The results** (src/report.stet, src/records.stet, src/runner.stet, src/main.stet):
 
-- Each decided case gets one row, in order and under its own number, with each vote in its
+- Each case gets one row as it's decided, in order and under its own number, with each vote in its
   calculator's column. An accepted row's figure is the text that the first of those who agreed gave.
   A flagged row has no figure and no dissenter.
 - results.csv only gets its name once the input has ended, every case in the journal has its row,
-  and the rows have been synced. A run only exits with 0, 1 or 4 after that.
+  and the rows have been synced. A run only exits with 0, 1 or 4 after that, or if its checkpoint says
+  that an earlier one got to the end.
 - Cases are only journaled, and a run only finishes, after a check that the file of cases hasn't
   changed. The journal and the results are checked too, before results.csv gets its name.
 - A run only stops for lack of votes when two calculators are retired and a case is undecided.
-- The runner has no way to open an existing file for writing, other than for a calculator's log.
+- The only file that's ever replaced is the checkpoint. Others are only cut as a run starts or resumes.
 
 These follow a row as far as the calls that write it. That the file then has those rows and nothing
 else is checked on every run, by a checksum. That those checks notice a change is only tested. So are
 the files' names and permissions, the `input` column, report.txt, and refusing a used folder.
 
 **The exit code** (src/main.stet, src/runner.stet). A finished run exits with 1 if its count of flagged
-cases isn't zero. Otherwise it exits with 4 if any calculator was retired, and with 0 if none was. An
-unfinished one never exits with any of those. That the count matches the flagged rows is only tested.
+cases isn't zero. Otherwise it exits with 4 if any calculator was retired, even one that was then
+replaced, and with 0 if none was. An unfinished one never exits with any of those. That the count matches the flagged rows is only tested.
 So is that the code reaches the scheduler when the summary can't be printed.
+
+**Resuming** (src/resume.stet, src/checkpoint.stet, src/runner.stet, src/panel.stet):
+
+- Once a resume has found a checkpoint and locked its folder, it writes nothing and starts no calculator
+  until its checks have passed, and is never refused after that.
+- The check of the options passes just if the tolerance has the same value, `--offenses` is the same, and
+  so is the command line of each calculator that isn't replaced.
+- A resume begins with the checkpoint's counts and offenses, except that a replacement has no offenses.
+  Its rows are numbered on from there. Every calculator starts at case 1, has no votes and is waited for.
+- While cases are being decided, a checkpoint is only saved after the rows and the report are synced.
+
+The rest is only tested: that the kept rows and cases are just those that the checkpoint counts, noticing
+a changed case or file, the lock, the ten seconds, the report's lines, and that a stop is nobody's offense.
 
 **The cases** (src/intake.stet, src/runner.stet). No case that's journaled has a CR or an LF in it. That
 the cases are the input's lines, whatever their endings and however a pipe splits them, is only tested.
@@ -124,7 +165,8 @@ Noticing a stall or a crash, and really killing and restarting a process, are on
 are ever read and undecided, and each has at most one vote from each calculator. Once a row has been
 added, under 100 KB of results and report are waiting to be written. The limits on an answer's line
 and on a calculator's queued input are only tested, and so is reading the input a piece at a time. The
-total was measured by hand. It was 13 MB for 15 million cases that end in CR. With one calculator held
+total was measured by hand. It was 13 MB for 15 million cases that end in CR, and for a resume that
+compared 15 million. With one calculator held
 up, it was 14 MB for 3 million short cases, 7 MB for 5,000 cases of 100 KB, and 187 MB when every
 answer had 4,000 digits.
 
