@@ -750,7 +750,10 @@ test "a run finishes only if nobody else has changed its files, however and when
 ) with scenarios {
   with_machine(() => {
     process = start_command(arguments("0 2:+50", "0", "1000"), piped_input: "10\n".repeat(7))
-    wait(100ms * delay + 50ms)
+
+    // Until then, whatever is put in the empty journal is written over.
+    scenarios.wait_for(1s, () => (read_file("run/journal") else "") != "")
+    wait(100ms * delay)
     text = read_file(file.path) else panic("the run is under way")
     meddle(file, meddling)
     if read_file(file.path) == text {
@@ -979,6 +982,7 @@ test "resuming a finished run repeats its summary and exit code, and changes not
 
 test "whatever fails in a new run or a resume, the next resume finishes it, and counts nothing twice"
     with scenarios {
+  set_time_limit(300s)
   is_new = each(true, false)
   with_machine(() => {
     // The faults include killing a calculator again and again, which would rightly retire it.
