@@ -1,8 +1,8 @@
-import arrays
+fn command(text: Str) -> CommandLine { CommandLine.read(text) else panic("it's valid") }
 
 fn plan(commands: [Str; 3], tolerance: Str = "0.010") -> Plan {
   Plan {
-    commands: arrays.map(commands, text => CommandLine.read(text) else panic("it's valid")),
+    commands: [command(commands[0]), command(commands[1]), command(commands[2])],
     tolerance: Tolerance.read(tolerance) else panic("that's a number"),
     timeout: 1m,
     max_offenses: 3,
