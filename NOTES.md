@@ -1,10 +1,13 @@
 # Notes
 
 ## Open questions about the spec
-- **May a run's folder hold other files too?** A resume is refused if it does, even for a copy of the
-  results or an editor's backup, and names the file. Move that away, and resume again.
-- **Is a line added to the end of the results or the report an edit?** After a stop that wrote a summary
-  it is, and the resume is refused. After any other it's dropped, like the run's own unsaved work.
+- **Do replayed answers count toward `--forgive`?** They don't. Otherwise a calculator that always crashes
+  on some case would be forgiven in each replay, and never retired, against rule 6.
+- **What if a calculator gives its N answers, and then crashes before the others have got that far?** It isn't
+  yet known whether one of them is a dissent. So it's killed, but the offense is only counted and reported,
+  and the calculator restarted, once they've earned its forgiveness or one has dissented. The same goes for
+  a stall or a stray line. If the run stops first, the offense is counted before the summary, with nothing
+  forgiven. A stop that writes no summary drops it.
 
 ## Rules that must always hold
 1. Every accepted figure is one that a calculator really gave and another agreed with, for that
@@ -30,6 +33,9 @@
 12. However often a run is stopped and resumed, each case ends with exactly one row, in order, whose
     votes were given for that case after the same earlier cases.
 13. A refused resume changes nothing, and two runs never write one folder at once.
+14. A forgiven offense never counts toward retirement.
+15. The summary counts each offense in the report exactly once, forgiven or not.
+16. A run that's never given `--forgive` forgives nothing, and counts each offense at once.
 
 ## Other rules
 - A retirement gives exit code 4 even if it came at the last case, and every figure had three votes.
@@ -62,8 +68,10 @@
   answer those cases again after its replay.
 - A replayed answer's figure isn't compared with anything. A crash, a stall or a stray line during a
   replay is an offense, so a calculator that always crashes on some case is soon retired.
-- A calculator's offenses add up over the whole run, through every resume, and are never forgiven. That
+- A calculator's offenses add up over the whole run, through every resume, until they're forgiven. That
   includes one at an undecided case that's then corrected or removed.
+- An answer counts toward `--forgive` when its case is decided. A vote that was cast before an offense is no
+  part of the row after it, so a retired calculator is never forgiven.
 - Two that agree don't wait for a replay, so one that's no faster than they are may never catch up. The
   summary says how many figures were accepted without a third vote.
 - Time only counts toward a stall while the calculator has a case to answer, and the runner is waiting.
@@ -90,6 +98,10 @@
 - Work is saved two seconds after it's done. A resume drops the rows, report lines and offenses that came
   after the last save.
 - A resume also needs the file `checkpoint`, and is refused if that has been changed or removed.
+- A resume is refused if the folder has a stray file, even a copy of the results or an editor's backup, and
+  names the file. Move that away, and resume again.
+- A line that's added to the results or the report after a summary is an edit, so a resume is refused. After
+  a stop that wrote no summary it's dropped, like the run's own unsaved work.
 - A run is finished once results.csv has its name. If it stopped before its summary, a resume adds that.
 - A resume that's given only the decided cases finishes the run, even if two calculators are retired.
 - A resume that's interrupted, or can't read its cases, before it has compared all the decided ones changes
