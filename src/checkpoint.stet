@@ -76,7 +76,7 @@ pub fn Checkpoint.decode(saved: [u8]) -> Checkpoint? {
 }
 
 pub fn Checkpoint.panel(self) -> Panel {
-  Panel.new(@plan.tolerance, @plan.max_offenses, @decided, @offenses)
+  Panel.new(@plan.tolerance, @plan.max_offenses, decided: @decided, offenses: @offenses)
 }
 
 pub fn Checkpoint.summary(self, ending: Ending) -> Text {

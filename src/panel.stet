@@ -9,7 +9,13 @@ type Seat {
   answered: Size = 0,
   // Its answers to the next undecided cases. It may be well ahead of the others.
   votes: Deque<Answer> = Deque(),
+  // How many of those, from the first, it cast before its last offense.
+  votes_before_offense: Size = 0,
+  // How many of the votes that it has cast since then are on cases that are now decided.
+  streak: Size = 0,
+  // Each offense is in one of these counts, and only the first leads to retirement.
   offenses: Size = 0,
+  forgiven: Size = 0,
   // Whether it's waited for even while it replays, as it is after a resume until it offends.
   is_awaited: Bool = false,
   // Everything that it has ever said.
@@ -23,15 +29,19 @@ fn Seat.spend_vote(edit self) {
   claim @votes.size == max(old @votes.size - 1, 0)
   claim every at in 0..@votes.size { @votes[at] == (old @votes)[at + 1] }
 
-  @votes.pop_front()
+  if @votes.pop_front() is none { return }
+  if @votes_before_offense > 0 { @votes_before_offense -= 1 } else { @streak += 1 }
 }
 
 pub type OffenseLimit = Int where it >= 1
+pub type StreakLength = Int where it >= 1
 
 pub type Panel {
   pub readonly tolerance: Tolerance,
-  // A calculator is retired when it has offended this many times.
+  // A calculator is retired when it has this many offenses that aren't forgiven.
   pub readonly max_offenses: OffenseLimit,
+  // The streak that earns forgiveness, if any does.
+  pub readonly forgive_after: StreakLength?,
   pub readonly posed: Size = 0,
   pub readonly decided: Size = 0,
   seats: [Seat; 3] = [Seat {}, Seat {}, Seat {}],
@@ -43,12 +53,21 @@ pub type Panel {
     every at in 0..seat.votes.size { seat.votes[at].case_number == @decided + 1 + at }
   }
 
-  // No case is reopened, and no offense is forgiven, so a retirement is for good.
+  // No case is reopened, no offense is forgotten, and a retirement is for good.
   claim every method {
     @decided >= old @decided
       and @max_offenses == old @max_offenses
       and @tolerance == old @tolerance
-      and every at in 0..3 { @seats[at].offenses >= (old @seats)[at].offenses }
+      and @forgive_after == old @forgive_after
+      and every at in 0..3 {
+        spec was = (old @seats)[at]
+        spec now = @seats[at]
+        now.offenses + now.forgiven >= was.offenses + was.forgiven
+          and now.forgiven >= was.forgiven
+          and if was.offenses >= @max_offenses or @forgive_after is none {
+            now.forgiven == was.forgiven
+          }
+      }
   }
 
 pub data Ruling { case_number: Size, ballots: Ballots, verdict: Verdict }
@@ -56,12 +75,14 @@ pub data Ruling { case_number: Size, ballots: Ballots, verdict: Verdict }
 // What became of an answer. It's `out_of_turn` if it isn't for the calculator's next case.
 pub type Heard = voted | replayed | out_of_turn
 
-// A run that's resumed begins with some cases decided, and some offenses counted.
+// A run that's resumed begins with some cases decided, and some offenses counted or forgiven.
 pub fn Panel.new(
   tolerance: Tolerance,
   max_offenses: OffenseLimit,
+  forgive_after: StreakLength? = none,
   decided: Size = 0,
   offenses: [Size; 3] = [0; 3],
+  forgiven: [Size; 3] = [0; 3],
 ) -> Panel {
   claim result.decided == decided and result.posed == decided
 
@@ -74,16 +95,17 @@ pub fn Panel.new(
   }
 
   seats = [
-    Seat { offenses: offenses[0], is_awaited: true },
-    Seat { offenses: offenses[1], is_awaited: true },
-    Seat { offenses: offenses[2], is_awaited: true },
+    Seat { offenses: offenses[0], forgiven: forgiven[0], is_awaited: true },
+    Seat { offenses: offenses[1], forgiven: forgiven[1], is_awaited: true },
+    Seat { offenses: offenses[2], forgiven: forgiven[2], is_awaited: true },
   ]
-  Panel { tolerance, max_offenses, posed: decided, decided, seats }
+  Panel { tolerance, max_offenses, forgive_after, posed: decided, decided, seats }
 }
 
 fn Panel.seat(self, who: Calculator) -> read Seat { @seats[Int(who)] }
 
 pub fn Panel.offenses(self, who: Calculator) -> Size { @seat(who).offenses }
+pub fn Panel.forgiven(self, who: Calculator) -> Size { @seat(who).forgiven }
 pub fn Panel.is_retired(self, who: Calculator) -> Bool { @offenses(who) >= @max_offenses }
 
 // The case that the calculator has to answer next, even if that's only a replay.
@@ -153,7 +175,7 @@ pub fn Panel.hear(edit self, who: Calculator, take answer: Answer) -> Heard {
 }
 
 // Counts an offense. The calculator starts again from the first case, unless this retires it. The
-// votes that it has cast still stand.
+// votes that it has cast still stand, but are no part of its next streak.
 pub fn Panel.punish(edit self, who: Calculator) {
   claim @next_case(who) == 1 and @decided == old @decided
   claim every each in Calculator.all {
@@ -167,6 +189,17 @@ pub fn Panel.punish(edit self, who: Calculator) {
   seat.answered = 0
   seat.is_awaited = false
   seat.offenses += 1
+  seat.streak = 0
+  seat.votes_before_offense = seat.votes.size
+}
+
+// Forgives the calculator's offenses if its streak is long enough, and returns how many it forgave.
+pub fn Panel.forgive_if_earned(edit self, who: Calculator) -> Size {
+  needed = @forgive_after else return 0
+  edit seat = @seats[Int(who)]
+  if seat.streak < needed { return 0 }
+  seat.forgiven += seat.offenses
+  replace(edit seat.offenses, 0)
 }
 
 // Decides the next case, unless that has to wait for an answer. A dissenter is punished.
@@ -280,10 +313,9 @@ pub fn Panel.next_ruling(edit self) -> Ruling? {
 
   @close_case()
   if verdict.dissenter() is some(who) {
-    @punish(who)
-
     // Its later answers came from the same bad state, so they're dropped uncounted.
     @seats[Int(who)].votes.clear()
+    @punish(who)
   }
 
   Ruling { case_number: @decided, ballots, verdict }

@@ -1,5 +1,6 @@
-fn panel_with_cases(count: Size) -> Panel {
-  var panel = Panel.new(Tolerance.read("1") else panic("that's a number"), max_offenses: 2)
+fn panel_with_cases(count: Size, forgive_after: StreakLength? = none) -> Panel {
+  tolerance = Tolerance.read("1") else panic("that's a number")
+  var panel = Panel.new(tolerance, max_offenses: 2, forgive_after)
   panel.pose(count)
   panel
 }
@@ -104,7 +105,7 @@ test "one calculator can't decide anything alone" {
 // Two of its three cases were decided before the resume.
 fn resumed_panel(offenses: [Size; 3]) -> Panel {
   tolerance = Tolerance.read("1") else panic("that's a number")
-  var panel = Panel.new(tolerance, max_offenses: 2, decided: 2, offenses)
+  var panel = Panel.new(tolerance, max_offenses: 2, decided: 2, offenses: offenses)
   panel.pose(1)
   for who in [Calculator.a, :b] { panel.say(who, "77 77 30") }
   panel
@@ -124,6 +125,58 @@ test "but not for one that was retired, or that offends meanwhile" {
   panel = resumed_panel([0, 0, 0])
   panel.punish(:c)
   expect panel.rulings() == ["3: 30 30 -"]
+}
+
+// Has A and B give these answers, and lists the cases at which C is then forgiven.
+fn Panel.forgivings_after(edit self, answers: Str) -> List<Int> {
+  for who in [Calculator.a, :b] { @say(who, answers) }
+  var numbers = List<Int>()
+  while @next_ruling() is some(ruling) {
+    if @forgive_if_earned(:c) > 0 { numbers.push(ruling.case_number) }
+  }
+
+  numbers
+}
+
+test "a streak earns forgiveness, even if it has a flagged case" {
+  var panel = panel_with_cases(5, forgive_after: 2)
+  panel.punish(:c)
+  answers = "10 {each("20", "NaN")} 30 40 50"
+  panel.say(:c, answers)
+  expect panel.forgivings_after(answers) == [2]
+
+  panel.punish(:c)
+  expect panel.offenses(:c) == 1 and panel.forgiven(:c) == 1 and not panel.is_retired(:c)
+}
+
+test "a dissent doesn't complete a streak" {
+  var panel = panel_with_cases(2, forgive_after: 2)
+  panel.punish(:c)
+  panel.say(:c, "10 99")
+  expect panel.forgivings_after("10 20") == [] and panel.is_retired(:c)
+}
+
+test "a streak starts again after a dissent, without the answers that are dropped or replayed" {
+  var panel = panel_with_cases(6, forgive_after: 2)
+  panel.say(:c, "10 99 30 40 50 60")
+  expect panel.forgivings_after("10 20 30 40") == []
+  panel.say(:c, "10 20 30 40 50 60")
+  expect panel.forgivings_after("50 60") == [6]
+}
+
+test "votes from before a crash don't earn its forgiveness" {
+  var panel = panel_with_cases(5, forgive_after: 2)
+  panel.say(:c, "10 20 30")
+  panel.punish(:c)
+  panel.say(:c, "10 20 30 40 50")
+  expect panel.forgivings_after("10 20 30 40 50") == [5]
+}
+
+test "nor do they undo a retirement" {
+  var panel = panel_with_cases(3, forgive_after: 1)
+  panel.say(:c, "10 20 30")
+  for _ in 0..2 { panel.punish(:c) }
+  expect panel.forgivings_after("10 20 30") == [] and panel.is_retired(:c)
 }
 
 type SmallFigure = Int where 0 <= it <= 3
