@@ -4,7 +4,7 @@ import bytes { Bytes }
 import crc
 import ./checksum { Checksum }
 import ./figure { Tolerance }
-import ./panel { OffenseLimit, Panel }
+import ./panel { OffenseLimit, Panel, StreakLength }
 import ./processes { CommandLine }
 import ./refusal { Refusal }
 import ./report { Ending, Replacement, Tally }
@@ -15,6 +15,7 @@ pub data Plan {
   tolerance: Tolerance,
   timeout: Duration,
   max_offenses: OffenseLimit,
+  forgive_after: StreakLength? = none,
 }
 
 // The calculators that have been mended or swapped since the run stopped.
@@ -53,7 +54,9 @@ pub data Checkpoint {
   stage: Stage = :running,
   decided: Size = 0,
   tally: Tally = Tally.new(),
+  // Each offense is in just one of these counts.
   offenses: [Size; 3] = [0; 3],
+  forgiven: [Size; 3] = [0; 3],
   replacements: List<Replacement> = [],
   // The part of each file that's kept. The journal's has only the decided cases.
   journal: Checksum = Checksum.new(),
@@ -76,7 +79,9 @@ pub fn Checkpoint.decode(saved: [u8]) -> Checkpoint? {
 }
 
 pub fn Checkpoint.panel(self) -> Panel {
-  Panel.new(@plan.tolerance, @plan.max_offenses, decided: @decided, offenses: @offenses)
+  Panel.new(
+    @plan.tolerance, @plan.max_offenses, @plan.forgive_after, @decided, @offenses, @forgiven,
+  )
 }
 
 pub fn Checkpoint.summary(self, ending: Ending) -> Text {
@@ -164,10 +169,12 @@ fn Checkpoint.replace(edit self, who: Calculator) {
     who,
     case_number: @decided + 1,
     offenses: @offenses[Int(who)],
+    forgiven: @forgiven[Int(who)],
     was_retired: @is_retired(who),
   })
 
   @offenses[Int(who)] = 0
+  @forgiven[Int(who)] = 0
 }
 
 // A mistyped name would otherwise leave the whole night's run to the other two.

@@ -1,3 +1,5 @@
+import codec
+
 fn command(text: Str) -> CommandLine { CommandLine.read(text) else panic("it's valid") }
 
 fn plan(commands: [Str; 3], tolerance: Str = "0.010") -> Plan {
@@ -46,4 +48,32 @@ test "replacements are listed oldest first, and then in the order A, B, C" {
     "Earlier A, replaced at case 3: 0 offenses",
     "Earlier B, replaced at case 3: 0 offenses",
   ]
+}
+
+test "forgiven offenses outlast a resume, and stay with a calculator that's replaced" {
+  same_plan = plan(["a", "b", "c"])
+  stopped = Checkpoint { plan: same_plan, offenses: [2, 0, 3], forgiven: [4, 1, 2] }
+  resumed = stopped.resumed(same_plan, Replaced.read("B,C") else panic("they're valid"))
+  expect resumed.summary(:finished).lines()[4..] == [
+    "A: 6 offenses, 4 forgiven",
+    "B: 0 offenses",
+    "C: 0 offenses",
+    "Earlier B, replaced at case 1: 1 offense, 1 forgiven",
+    "Earlier C, replaced at case 1: 5 offenses, 2 forgiven, retired",
+  ]
+}
+
+test "a checkpoint that was written before there was --forgive still reads" {
+  saved = """
+    EZePDol3EhwYuiZQLcxG2XCZfWWK/57BK7vAcoahBHsA91i+h2WKwOnKAgEDgv0l/PobSvW6oBhNgv0l/Pob0vqFAxn5
+    AwGEfhRDGzpeeIEbAIeTA2NDY2F0RWZhbHNlRWZhbHNlRDAuMDEDg4Aq6UDd8wEBAEMAAwOC/SX8+htfmWvgBQ==
+    """
+  checkpoint = Checkpoint.decode(codec.from_base64(saved) else panic("that's base64"))
+  expect checkpoint is some(earlier)
+    and earlier.summary(:no_quorum).lines()[4..] == [
+      "A: 0 offenses",
+      "B: 3 offenses, retired",
+      "C: 3 offenses, retired",
+      "Earlier B, replaced at case 2: 3 offenses, retired",
+    ]
 }

@@ -184,19 +184,30 @@ pub fn Tally.summary(self, panel: Panel) -> Text {
     "Flagged: {@flagged}",
   ]
   for who in Calculator.all {
-    lines.push("{who.label}: {standing(panel.offenses(who), panel.is_retired(who))}")
+    record = standing(panel.offenses(who), panel.forgiven(who), panel.is_retired(who))
+    lines.push("{who.label}: {record}")
   }
 
   lines.join("\n")
 }
 
-fn standing(offenses: Size, is_retired: Bool) -> Text {
-  "{offenses.with_noun("offense", "offenses")}{if is_retired { ", retired" } else { "" }}"
+fn standing(unforgiven: Size, forgiven: Size, is_retired: Bool) -> Text {
+  var text: Text = (unforgiven + forgiven).with_noun("offense", "offenses")
+  if forgiven > 0 { text.add(", {forgiven} forgiven") }
+  if is_retired { text.add(", retired") }
+  text
 }
 
-// A calculator as it was when it was replaced. The case is the first that was undecided.
-pub data Replacement { who: Calculator, case_number: Int, offenses: Size, was_retired: Bool }
+// A calculator as it was when it was replaced.
+pub data Replacement {
+  who: Calculator,
+  case_number: Int,  // The first that was undecided.
+  offenses: Size,    // Those that weren't forgiven.
+  forgiven: Size = 0,
+  was_retired: Bool,
+}
 
 pub fn Replacement.summary(self) -> Text {
-  "Earlier {@who.label}, replaced at case {@case_number}: {standing(@offenses, @was_retired)}"
+  record = standing(@offenses, @forgiven, @was_retired)
+  "Earlier {@who.label}, replaced at case {@case_number}: {record}"
 }

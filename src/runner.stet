@@ -192,6 +192,7 @@ fn Runner.checkpoint(self, stage: Stage) -> Checkpoint {
     decided: @panel.decided,
     tally: @tally,
     offenses: [@panel.offenses(:a), @panel.offenses(:b), @panel.offenses(:c)],
+    forgiven: [@panel.forgiven(:a), @panel.forgiven(:b), @panel.forgiven(:c)],
     replacements: @replacements,
     journal: @journal.part_read_back,
     results: @records.written_rows,
