@@ -10,7 +10,7 @@ import ./checksum { Checksum }
 import ./figure { Tolerance }
 import ./intake { Intake }
 import ./journal { Journal }
-import ./panel { OffenseLimit }
+import ./panel { OffenseLimit, StreakLength }
 import ./processes { CommandLine, Processes }
 import ./records { Records }
 import ./refusal { Refusal }
@@ -76,6 +76,7 @@ data Options {
   cases: cli.File?,            // the cases, one to a line, if they aren't on standard input
   timeout: Timeout = 1m,       // how long to wait for each answer
   offenses: OffenseLimit = 3,  // retire a calculator when it has offended this many times
+  forgive: StreakLength?,      // forgive its offenses after this many cases in a row without one
   resume: Bool,                // carry on the run in the --out folder, if there is one
   // with --resume, the calculators that were mended or swapped, as in B,C
   replace: ReplaceOption = [],
@@ -122,6 +123,7 @@ fn start_or_resume(options: Options) -> Outcome {
     tolerance: options.tolerance,
     timeout: options.timeout,
     max_offenses: options.offenses,
+    forgive_after: options.forgive,
   }
 
   if options.resume and or_refuse(() => run_folder.has_run(out)) {

@@ -1109,3 +1109,65 @@ test "however often it's stopped and its later cases are changed, a run ends as 
     expect lines_of("run/report.txt").ends_with(lines_of("unbroken/report.txt"))
   })
 }
+
+test "--forgive takes only a whole number of at least 1" with scenarios {
+  value = each("0", "-1", "1.5", "1e3", "two", "''")
+  with_machine(() => {
+    result = run_command("--forgive {value} {arguments("0", "0", "0")}", input: "10\n")
+    expect result.exit_code == 2 and result.stderr.contains("--forgive")
+    expect read_file("run/checkpoint") is none
+  })
+}
+
+test "the report tells of each forgiveness, and then counts offenses from one again"
+    with scenarios {
+  with_machine(() => {
+    command = "--forgive 2 {arguments("1000", "1000", "0 1:+50 3:+50 7:+50")}"
+    result = run_command(command, input: "10\n".repeat(12))
+    expect result.exit_code == 0
+    expect result.stdout.ends_with("A: 0 offenses\nB: 0 offenses\nC: 3 offenses, 3 forgiven\n")
+    expect incidents() == [
+      "case 1: C dissented (A: 10, B: 10, C: 60). Offense 1 of 3, so it's restarted.",
+      "case 2: C has caught up, and votes again.",
+      "case 3: C dissented (A: 30, B: 30, C: 80). Offense 2 of 3, so it's restarted.",
+      "case 4: C has caught up, and votes again.",
+      "case 5: C is forgiven 2 offenses.",
+      "case 7: C dissented (A: 70, B: 70, C: 120). Offense 1 of 3, so it's restarted.",
+      "case 8: C has caught up, and votes again.",
+      "case 9: C is forgiven 1 offense.",
+    ]
+  })
+}
+
+test "one that always crashes on a case is retired, however well it replays" with scenarios {
+  pace = each(0, 3000)
+  with_machine(() => {
+    command = "--forgive 1 {arguments("1000", "1000", "{pace}{" 4:crash".repeat(9)}")}"
+    result = run_command(command, input: "10\n".repeat(40))
+    expect result.exit_code == 4 and result.stdout.ends_with("C: 3 offenses, retired\n")
+    expect lives("C") == 3
+  })
+}
+
+test "a resume keeps what was forgiven, and starts each streak again under its own --forgive"
+    with scenarios {
+  (option, forgiven) = each(("", 1), ("--forgive 2", 1), ("--forgive 1", 2))
+  with_machine(() => {
+    command = "--offenses 2 {arguments("1000", "1000", "0 1:+50 4:+50")}"
+    run_until(each(Stop.all), 20s, "--forgive 2 {command}", "10\n".repeat(5))
+    result = resume_with("{option} {command}", "10\n".repeat(6))
+    expect result.exit_code == 0 and result.stdout.ends_with("C: 2 offenses, {forgiven} forgiven\n")
+    expect resume_with(command, "10\n".repeat(6)) == result
+  })
+}
+
+test "--forgive may be added on a resume, but brings nobody out of retirement" with scenarios {
+  with_machine(() => {
+    command = "--offenses 2 {arguments("0 1:crash 1:crash", "1000", "0 1:crash")}"
+    run_until(:signal, 20s, command, "10\n")
+    result = resume_with("--forgive 2 {command}", "10\n".repeat(4))
+    expect result.exit_code == 4 and incidents().last() == "case 3: C is forgiven 1 offense."
+    expect result.stdout.lines()[4..]
+      == ["A: 2 offenses, retired", "B: 0 offenses", "C: 1 offense, 1 forgiven"]
+  })
+}

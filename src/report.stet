@@ -133,6 +133,10 @@ pub fn return_to_voting(case_number: Int, who: Calculator) -> Text {
   "case {case_number}: {who.label} has caught up, and votes again."
 }
 
+pub fn forgiveness(case_number: Int, who: Calculator, count: Size) -> Text {
+  "case {case_number}: {who.label} is forgiven {count.with_noun("offense", "offenses")}."
+}
+
 pub fn resumption(case_number: Int) -> Text { "Resumed at case {case_number}." }
 
 fn answers(ballots: Ballots) -> Text {

@@ -373,9 +373,17 @@ fn Runner.record_rulings(edit self) {
     proof report.row_is_sound(row, ruling, @panel.tolerance)
     @records.add_row(row)
     if ruling.verdict.dissenter() is some(who) { @kill_offender(who) }
+    for who in Calculator.all { @forgive_if_earned(who) }
   }
 
   @records.flush()
+}
+
+fn Runner.forgive_if_earned(edit self, who: Calculator) {
+  count = @panel.forgive_if_earned(who)
+  if count > 0 {
+    @records.add_note(report.forgiveness(@panel.decided, who, count))
+  }
 }
 
 // A calculator may have files of its own to finish once its input ends, so it gets one more timeout
