@@ -24,7 +24,7 @@ claim never uses children.Children.send except [Processes.feed]
 // Cases reach the journal in just one place.
 claim never uses Journal.append except [Runner.journal_new_cases]
 
-// A calculator is only killed for an offense that has been counted, or as the run ends.
+// A calculator is only killed for an offense, or as the run ends.
 claim never uses children.Children.stop except [Runner.kill_offender, Runner.let_calculators_exit]
 
 // A run only cuts its files back to a checkpoint, and adds to them. The calculators' logs are never

@@ -1171,3 +1171,123 @@ test "--forgive may be added on a resume, but brings nobody out of retirement" w
       == ["A: 2 offenses, retired", "B: 0 offenses", "C: 1 offense, 1 forgiven"]
   })
 }
+
+// The report's lines on offenses and their forgiveness.
+fn judgments() -> List<Text> {
+  incidents().filter(line => not line.contains("has caught up") and not line.contains("flagged"))
+}
+
+test "a streak that came before an offense earns forgiveness, however far behind the others are"
+    with scenarios {
+  (pace, mishap) = (each(0, 400, 900), each(Mishap.all))
+  with_machine(() => {
+    calculators = arguments("1000", "1000", "{pace} 1:crash 3:{mishap.name}")
+    result = run_command("--offenses 2 --forgive 2 {calculators}", input: "10\n".repeat(8))
+    expect result.exit_code == 0 and lives("C") == 3
+    expect judgments()[1..3] == [
+      "case 2: C is forgiven 1 offense.",
+      "case 3: C {mishap.deed}. Offense 1 of 2, so it's restarted.",
+    ]
+  })
+}
+
+test "but not if one of its answers turns out to be a dissent" with scenarios {
+  with_machine(() => {
+    // C's second life is wrong at case 2, and then crashes on case 4, which isn't a number.
+    process = start_command("--forgive 3 {arguments("1000", "1000", "0 1:crash 2:+50")}")
+    process.type_text("10\n10\n10\nten\n")
+    wait(2500ms)
+    expect judgments()[1..] == [
+      "case 2: C dissented (A: 20, B: 20, C: 70). Offense 2 of 3, so it's restarted.",
+      "case 4: C exited with code 9. Offense 3 of 3, so it's retired.",
+    ]
+  })
+}
+
+test "an offense that's still pending when the run stops is counted, once" with scenarios {
+  with_machine(() => {
+    command = "--forgive 3 {arguments("1000", "1000", "0 1:crash 4:crash")}"
+    run_until(:signal, 2500ms, command, "10\n".repeat(4))
+    expect judgments()[1..] == ["case 4: C exited with code 9. Offense 2 of 3, so it's restarted."]
+    expect lines_of("run/report.txt").last() == "C: 2 offenses"
+    expect resume_with(command, "10\n".repeat(4)).stdout.ends_with("C: 2 offenses\n")
+  })
+}
+
+// Works out a calculator's line of the summary from the report, and checks the report's counts.
+fn standing_by_report(name: Str) -> Text {
+  var total = 0, forgiven = 0
+  for line in judgments().filter(text => text.contains(": {name} ")) {
+    count = total - forgiven
+    if line.contains("is forgiven") {
+      expect 0 < count < 3 and line.contains("is forgiven {count} offense")
+      forgiven = total
+    } else {
+      expect line.contains(if count < 3 { "Offense {count + 1} of 3" } else { "already retired" })
+      total += 1
+    }
+  }
+
+  var parts: List<Text> = ["{name}: {total.with_noun("offense", "offenses")}"]
+  if forgiven > 0 { parts.push("{forgiven} forgiven") }
+  if total - forgiven >= 3 { parts.push("retired") }
+  parts.join(", ")
+}
+
+type ShortStreak = Int where 1 <= it <= 3
+
+test "however all three misbehave, and wherever a run is resumed, the summary matches the report" (
+  paces: [Pace; 3],
+  troubles: [Troubles; 3],
+  streaks: [ShortStreak; 2],
+  has_summary: Bool,
+  delay: Tenths,
+) with scenarios {
+  with_machine(() => {
+    command = arguments(
+      behavior(paces[0], troubles[0], drift: 100),
+      behavior(paces[1], troubles[1], drift: 200),
+      behavior(paces[2], troubles[2], drift: 300),
+    )
+    process = start_command("--forgive {streaks[0]} {command}")
+    process.type_text("10\n".repeat(6))
+    wait(1s * delay + 50ms)
+    if has_summary { process.signal(:term) } else { power_loss() }
+
+    // It has already stopped by itself if two were retired.
+    expect process.wait_for_exit(1s) == (if has_summary { 143 } else { 137 })
+      or process.stdout().count(", retired") >= 2
+
+    result = resume_with("--forgive {streaks[1]} {command}", "10\n".repeat(8))
+    for at, name in ["A", "B", "C"] {
+      expect result.stdout.lines()[4 + at] == standing_by_report(name)
+    }
+  })
+}
+
+type Crashes = List<CaseNumber> where it.size <= 6
+
+test "a fast calculator's crashes are forgiven as a plain model says" (
+  crashes: Crashes,
+  needed: ShortStreak,
+) with scenarios {
+  // Each life gives new answers up to its crash, and the last gets to the end of the six cases.
+  var answered = 0, total = 0, forgiven = 0
+  for life in 0..=crashes.size {
+    end: Int = crashes.get(life) else 7
+    if end - 1 - answered >= needed { forgiven = total }
+    answered = max(answered, end - 1)
+    if end <= 6 { total += 1 }
+    if total - forgiven == 3 { break }
+  }
+
+  with_machine(() => {
+    mishaps = crashes.map(number => "{number}:crash").join(" ")
+    command = "--forgive {needed} {arguments("1000", "1000", "0 {mishaps}")}"
+    result = run_command(command, input: "10\n".repeat(6))
+    expect result.exit_code == if total - forgiven == 3 { 4 } else { 0 }
+    expect result.stdout.contains("C: {total} offense")
+    expect result.stdout.contains("forgiven") == (forgiven > 0)
+    if forgiven > 0 { expect result.stdout.contains(", {forgiven} forgiven") }
+  })
+}

@@ -193,6 +193,14 @@ pub fn Panel.punish(edit self, who: Calculator) {
   seat.votes_before_offense = seat.votes.size
 }
 
+// Whether the votes that it has already cast will earn it forgiveness, unless one is a dissent.
+pub fn Panel.may_have_earned_forgiveness(self, who: Calculator) -> Bool {
+  seat = @seat(who)
+  @forgive_after is some(needed)
+    and seat.offenses > 0
+    and needed <= seat.streak + seat.votes.size - seat.votes_before_offense
+}
+
 // Forgives the calculator's offenses if its streak is long enough, and returns how many it forgave.
 pub fn Panel.forgive_if_earned(edit self, who: Calculator) -> Size {
   needed = @forgive_after else return 0

@@ -19,6 +19,8 @@ const max_undecided = 10_000
 // are left for the disk.
 const checkpoint_delay = 2s
 
+data Offense { case_number: Int, fault: Fault }
+
 pub unique type Runner {
   plan: Plan,
   folder: RunFolder,
@@ -33,6 +35,9 @@ pub unique type Runner {
   replacements: List<Replacement>,
   // Those that haven't voted since their last offense.
   replaying: Set<Calculator> = Set(),
+  // A calculator that's ahead of the others may offend before it's known whether it had earned
+  // forgiveness. Until that's known, its offense waits here uncounted, and it isn't restarted.
+  pending_offenses: [Offense?; 3] = [none, none, none],
   // How long each calculator's next answer has been waited for.
   waited: [Duration; 3] = [0s; 3],
   // This is none while the last checkpoint covers all the work.
@@ -98,6 +103,9 @@ pub fn Runner.run(take self) -> Outcome {
   }
 
   ending = @decide_cases()
+
+  // No more votes will be judged, so no offense has anything to wait for.
+  for who in Calculator.all { @count_pending_offense(who) }
   tasks.uncanceled(forever, () => @close_records(ending))
   if ending is :finished { @let_calculators_exit() }
   outcome = @checkpoint(:closed(ending)).outcome(ending)
@@ -224,6 +232,7 @@ fn Runner.close_records(edit self, ending: Ending) {
 
 fn Runner.start_calculators(edit self) {
   for who in Calculator.all {
+    if @pending_offenses[Int(who)] is not none { continue }
     if @processes.is_stopped(who) and not @panel.is_retired(who) and not @has_answered_all(who) {
       @processes.start(who, @plan.commands[Int(who)], @folder.log(who))
     }
@@ -324,14 +333,29 @@ fn Runner.punish_stalls(edit self) {
   }
 }
 
-fn Runner.punish(edit self, who: Calculator, fault: Fault) {
+fn Runner.punish(edit self, who: Calculator, take fault: Fault) {
   // Whatever the offense, the next life starts with a whole timeout.
   claim @waited[Int(who)] == 0s and not @processes.is_running(who)
 
-  case_number = @panel.next_case(who)
-  @panel.punish(who)
-  @records.add_note(report.offense(case_number, who, fault, @panel))
+  @pending_offenses[Int(who)] = Offense { case_number: @panel.next_case(who), fault }
+  @settle_offenses(who)
   @kill_offender(who)
+}
+
+// Forgiveness comes first, as it was earned before any offense that's pending.
+fn Runner.settle_offenses(edit self, who: Calculator) {
+  count = @panel.forgive_if_earned(who)
+  if count > 0 {
+    @records.add_note(report.forgiveness(@panel.decided, who, count))
+  }
+
+  if not @panel.may_have_earned_forgiveness(who) { @count_pending_offense(who) }
+}
+
+fn Runner.count_pending_offense(edit self, who: Calculator) {
+  offense = @pending_offenses[Int(who)].take() else return
+  @panel.punish(who)
+  @records.add_note(report.offense(offense.case_number, who, offense.fault, @panel))
 }
 
 // Once it's gone, `start_calculators` starts it again, unless it's retired.
@@ -373,17 +397,10 @@ fn Runner.record_rulings(edit self) {
     proof report.row_is_sound(row, ruling, @panel.tolerance)
     @records.add_row(row)
     if ruling.verdict.dissenter() is some(who) { @kill_offender(who) }
-    for who in Calculator.all { @forgive_if_earned(who) }
+    for who in Calculator.all { @settle_offenses(who) }
   }
 
   @records.flush()
-}
-
-fn Runner.forgive_if_earned(edit self, who: Calculator) {
-  count = @panel.forgive_if_earned(who)
-  if count > 0 {
-    @records.add_note(report.forgiveness(@panel.decided, who, count))
-  }
 }
 
 // A calculator may have files of its own to finish once its input ends, so it gets one more timeout
