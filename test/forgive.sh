@@ -1,0 +1,144 @@
+#!/bin/sh
+# Tests --forgive in the built program, $PROGRAM. It runs in an empty folder.
+set -eu
+
+fail() { echo "$*"; exit 1; }
+
+# check CODE INPUT ARGUMENTS...: the summary to expect is on standard input.
+check() {
+  wanted=$1 input=$2 code=0
+  shift 2
+  printf "$input" | "$PROGRAM" --tolerance 0.01 --out run "$@" > summary 2> errors || code=$?
+  [ "$code" = "$wanted" ] || fail "$*: expected exit code $wanted, but got $code. $(cat errors)"
+  diff - summary
+}
+
+cat > slow.sh <<'END'
+while read -r number amount; do
+  sleep 0.4
+  echo "$number $amount"
+done
+END
+
+cat > wrong.sh <<'END'
+while read -r number amount; do
+  for bad in "$@"; do
+    if [ "$number" = "$bad" ]; then amount=99; fi
+  done
+  echo "$number $amount"
+done
+END
+
+check 0 '10\n20\n30\n40\n50\n60\n' --offenses 2 --forgive 2 'sh slow.sh' 'sh slow.sh' 'sh wrong.sh 1 4' <<'END'
+Finished: 6 cases decided
+Tolerance: 0.01
+Accepted: 6 (0 without a third vote)
+Flagged: 0
+A: 0 offenses
+B: 0 offenses
+C: 2 offenses, 2 forgiven
+END
+
+rm -rf run
+check 4 '10\n20\n30\n40\n50\n60\n' --offenses 2 'sh slow.sh' 'sh slow.sh' 'sh wrong.sh 1 4' <<'END'
+Finished: 6 cases decided
+Tolerance: 0.01
+Accepted: 6 (2 without a third vote)
+Flagged: 0
+A: 0 offenses
+B: 0 offenses
+C: 2 offenses, retired
+END
+
+rm -rf run
+check 4 '10\n20\n30\n40\n' --offenses 2 --forgive 3 'sh slow.sh' 'sh slow.sh' 'sh wrong.sh 1 2' <<'END'
+Finished: 4 cases decided
+Tolerance: 0.01
+Accepted: 4 (2 without a third vote)
+Flagged: 0
+A: 0 offenses
+B: 0 offenses
+C: 2 offenses, retired
+END
+
+rm -rf run
+check 1 '10\nNaN\n30\n40\n' --offenses 2 --forgive 2 'sh slow.sh' 'sh slow.sh' 'sh wrong.sh 1 4' <<'END'
+Finished: 4 cases decided
+Tolerance: 0.01
+Accepted: 3 (0 without a third vote)
+Flagged: 1
+A: 0 offenses
+B: 0 offenses
+C: 2 offenses, 1 forgiven
+END
+
+rm -rf run
+check 0 '10\n20\n30\n40\n50\n60\n70\n' --forgive 5 'sh slow.sh' 'sh slow.sh' 'sh wrong.sh 1 2' <<'END'
+Finished: 7 cases decided
+Tolerance: 0.01
+Accepted: 7 (0 without a third vote)
+Flagged: 0
+A: 0 offenses
+B: 0 offenses
+C: 2 offenses, 2 forgiven
+END
+
+rm -rf run
+check 2 '10\n' --forgive 0 cat cat cat < /dev/null
+grep -q -e --forgive errors
+
+cat > once.sh <<'END'
+if [ -e started ]; then exit 1; fi
+: > started
+while read -r number amount; do
+  sleep 0.4
+  if [ "$number" = 5 ]; then exit 1; fi
+  echo "$number $amount"
+done
+END
+
+cat > twice.sh <<'END'
+echo life >> lives
+if [ "$(wc -l < lives)" -gt 2 ]; then exit 1; fi
+exec sh wrong.sh 1 4
+END
+
+rm -rf run
+check 3 '10\n20\n30\n40\n50\n' --offenses 2 --forgive 2 'sh slow.sh' 'sh once.sh' 'sh twice.sh' <<'END'
+UNFINISHED, as two calculators were retired: 4 cases decided
+Tolerance: 0.01
+Accepted: 4 (0 without a third vote)
+Flagged: 0
+A: 0 offenses
+B: 2 offenses, retired
+C: 3 offenses, 1 forgiven, retired
+END
+
+check 4 '10\n20\n30\n40\n50\n' --offenses 2 --resume --replace B,C 'sh slow.sh' cat cat <<'END'
+Finished: 5 cases decided
+Tolerance: 0.01
+Accepted: 5 (0 without a third vote)
+Flagged: 0
+A: 0 offenses
+B: 0 offenses
+C: 0 offenses
+Earlier B, replaced at case 5: 2 offenses, retired
+Earlier C, replaced at case 5: 3 offenses, 1 forgiven, retired
+END
+
+# In a long run, C crashes once every 5,000 cases, at first while it's far ahead of A. The others
+# reject the cases that C crashes on, so that those wait for C's replay.
+cat > flaky.sh <<'END'
+echo life >> flaky.lives
+exec sed -u "$(($(wc -l < flaky.lives) * 5000))q"
+END
+
+cat > rejects.sh <<'END'
+exec sed -u '/^[0-9]*[05]001 /s/ .*/ NaN/'
+END
+
+code=0
+seq 49000 | "$PROGRAM" --tolerance 0 --out long --offenses 2 --forgive 1000 \
+  "sh -c 'sleep 1; exec sh rejects.sh'" 'sh rejects.sh' 'sh flaky.sh' > summary || code=$?
+[ $code = 1 ] && grep -qx 'C: 9 offenses, 9 forgiven' summary || fail "$code: $(cat summary)"
+grep -qx 'case 46000: C is forgiven 1 offense.' long/report.txt
