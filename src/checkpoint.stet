@@ -139,9 +139,11 @@ pub fn Checkpoint.refusal(self, plan: Plan, replaced: Replaced) -> Refusal? {
 // Where a resume with this plan begins. The tolerance stays as it was first written.
 pub fn Checkpoint.resumed(self, plan: Plan, replaced: Replaced) -> Checkpoint {
   claim result.decided == @decided and result.tally == @tally
+  claim result.plan.forgive_after == plan.forgive_after
   claim result.journal == @journal and result.results == @results and result.report == @report
   claim every who in Calculator.all {
     result.offenses[Int(who)] == if replaced.has(who) { 0 } else { @offenses[Int(who)] }
+      and result.forgiven[Int(who)] == if replaced.has(who) { 0 } else { @forgiven[Int(who)] }
   }
 
   // Replacing a calculator never hides that one was lost.

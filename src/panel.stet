@@ -23,9 +23,14 @@ type Seat {
 }
   claim every at in 0..@votes.size { @said.has(@votes[at]) }
 
+// Whether its vote on the next case was cast since its last offense.
+spec fn Seat.has_fresh_vote(self) -> Bool { @votes.size > 0 and @votes_before_offense == 0 }
+
 fn Seat.spend_vote(edit self) {
   claim @answered == old @answered and @offenses == old @offenses
-  claim @is_awaited == old @is_awaited
+  claim @is_awaited == old @is_awaited and @forgiven == old @forgiven
+  claim @streak == old @streak + Int(old @has_fresh_vote())
+  claim @votes_before_offense == max(old @votes_before_offense - Int(old @votes.size > 0), 0)
   claim @votes.size == max(old @votes.size - 1, 0)
   claim every at in 0..@votes.size { @votes[at] == (old @votes)[at + 1] }
 
@@ -51,6 +56,13 @@ pub type Panel {
   // Each calculator has at most one vote on a case, and none on a case that's decided.
   claim every seat in @seats {
     every at in 0..seat.votes.size { seat.votes[at].case_number == @decided + 1 + at }
+  }
+
+  // A retired calculator has no streak, and no votes that could start one.
+  claim every seat in @seats {
+    if seat.offenses >= @max_offenses {
+      seat.streak == 0 and seat.votes_before_offense >= seat.votes.size
+    }
   }
 
   // No case is reopened, no offense is forgotten, and a retirement is for good.
@@ -86,9 +98,11 @@ pub fn Panel.new(
 ) -> Panel {
   claim result.decided == decided and result.posed == decided
 
-  // Each keeps its offenses, starts from case 1 with no votes, and is waited for.
+  // Each keeps its offenses, starts from case 1 with no votes or streak, and is waited for.
   claim every who in Calculator.all {
     result.offenses(who) == offenses[Int(who)]
+      and result.forgiven(who) == forgiven[Int(who)]
+      and result.seat(who).streak == 0
       and result.next_case(who) == 1
       and result.seat(who).votes.size == 0
       and result.seat(who).is_awaited
@@ -145,6 +159,10 @@ pub fn Panel.hear(edit self, who: Calculator, take answer: Answer) -> Heard {
     if other != who { identical(@seat(other), old @seat(other)) }
   }
 
+  // No answer adds to a streak before its case is decided, so a replayed one never does.
+  claim @seat(who).streak == before.streak
+  claim @seat(who).votes_before_offense == before.votes_before_offense
+
   // No vote is ever replaced, and an answer to a case that's decided or voted on adds none.
   claim every at in 0..before.votes.size { @seat(who).votes.get(at) == before.votes[at] }
   claim if old answer.case_number <= @decided + before.votes.size {
@@ -178,6 +196,12 @@ pub fn Panel.hear(edit self, who: Calculator, take answer: Answer) -> Heard {
 // votes that it has cast still stand, but are no part of its next streak.
 pub fn Panel.punish(edit self, who: Calculator) {
   claim @next_case(who) == 1 and @decided == old @decided
+  claim @seat(who).streak == 0 and @seat(who).votes_before_offense == @seat(who).votes.size
+  claim @forgiven(who) == old @forgiven(who)
+  claim every other in Calculator.all {
+    if other != who { identical(@seat(other), old @seat(other)) }
+  }
+
   claim every each in Calculator.all {
     @offenses(each) == old @offenses(each) + if each == who { 1 } else { 0 }
       and @seat(each).votes == old @seat(each).votes
@@ -203,6 +227,18 @@ pub fn Panel.may_have_earned_forgiveness(self, who: Calculator) -> Bool {
 
 // Forgives the calculator's offenses if its streak is long enough, and returns how many it forgave.
 pub fn Panel.forgive_if_earned(edit self, who: Calculator) -> Size {
+  spec before = old @seat(who)
+  spec is_earned = (old @forgive_after) is some(length) and before.streak >= length
+  claim result == if is_earned { before.offenses } else { 0 }
+
+  // They move from one count to the other, and nothing else changes.
+  claim @offenses(who) == before.offenses - result and @forgiven(who) == before.forgiven + result
+  claim identical(@seat(who), Seat { ..before, offenses: @offenses(who), forgiven: @forgiven(who) })
+  claim @decided == old @decided
+  claim every other in Calculator.all {
+    if other != who { identical(@seat(other), old @seat(other)) }
+  }
+
   needed = @forgive_after else return 0
   edit seat = @seats[Int(who)]
   if seat.streak < needed { return 0 }
@@ -242,6 +278,21 @@ pub fn Panel.next_ruling(edit self) -> Ruling? {
           and now.is_awaited == was.is_awaited
           and now.votes.size == max(was.votes.size - 1, 0)
           and every at in 0..now.votes.size { now.votes[at] == was.votes[at + 1] }
+      }
+    }
+  }
+
+  // A dissent ends a streak. Any other vote adds to it, even on a flagged case, unless it was cast
+  // before an offense.
+  claim every who in Calculator.all {
+    spec was = (old @seats)[Int(who)]
+    spec now = @seats[Int(who)]
+    if result is some(ruling) {
+      if ruling.verdict.dissenter() == who {
+        now.streak == 0 and now.votes_before_offense == 0
+      } else {
+        now.streak == was.streak + Int(was.has_fresh_vote())
+          and now.votes_before_offense == max(was.votes_before_offense - Int(was.votes.size > 0), 0)
       }
     }
   }
@@ -321,9 +372,11 @@ pub fn Panel.next_ruling(edit self) -> Ruling? {
 
   @close_case()
   if verdict.dissenter() is some(who) {
+    @punish(who)
+
     // Its later answers came from the same bad state, so they're dropped uncounted.
     @seats[Int(who)].votes.clear()
-    @punish(who)
+    @seats[Int(who)].votes_before_offense = 0
   }
 
   Ruling { case_number: @decided, ballots, verdict }
@@ -348,6 +401,9 @@ fn Panel.close_case(edit self) {
     spec now = @seats[Int(who)]
     now.answered == was.answered
       and now.is_awaited == was.is_awaited
+      and now.forgiven == was.forgiven
+      and now.streak == was.streak + Int(was.has_fresh_vote())
+      and now.votes_before_offense == max(was.votes_before_offense - Int(was.votes.size > 0), 0)
       and now.votes.size == max(was.votes.size - 1, 0)
       and every at in 0..now.votes.size { now.votes[at] == was.votes[at + 1] }
   }

@@ -49,6 +49,7 @@ pub unique type Runner {
   claim @panel.posed - @panel.decided < 15_000  // That leaves room for the intake's next batch.
 
   claim @panel.tolerance == @plan.tolerance and @panel.max_offenses == @plan.max_offenses
+  claim @panel.forgive_after == @plan.forgive_after
 
   // Every case on disk is put to the vote, and no other is.
   claim @panel.posed == @journal.case_count
@@ -336,6 +337,11 @@ fn Runner.punish_stalls(edit self) {
 fn Runner.punish(edit self, who: Calculator, take fault: Fault) {
   // Whatever the offense, the next life starts with a whole timeout.
   claim @waited[Int(who)] == 0s and not @processes.is_running(who)
+
+  // Without --forgive, it's always counted at once.
+  claim if @plan.forgive_after is none {
+    @panel.offenses(who) == old @panel.offenses(who) + 1 and @pending_offenses[Int(who)] is none
+  }
 
   @pending_offenses[Int(who)] = Offense { case_number: @panel.next_case(who), fault }
   @settle_offenses(who)
