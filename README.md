@@ -27,6 +27,7 @@ in a shell, though no shell runs it.
 | `--cases FILE` | The cases, one to a line, which ends at LF, CR LF or CR. The file mustn't change during the run. Without it, they're read from standard input |
 | `--timeout TIME` | How long to wait for each answer, including the time to start up. 60s by default |
 | `--offenses N` | Retire a calculator at this many offenses. 3 by default |
+| `--forgive N` | Forgive a calculator's offenses once it has answered this many cases in a row without one. By default, none is forgiven |
 | `--resume` | Carry on the run in the `--out` folder, or start one if that's missing or empty |
 | `--replace B,C` | With `--resume`, the calculators that you've mended or swapped |
 
@@ -43,6 +44,17 @@ If the summary can't be printed, a line on standard error says so, and the exit 
 The cases have no end marker, so input that was cut short looks complete. That goes for a file that was
 only partly copied, and for a pipe whose writer died. Check the count of cases in the summary.
 
+## Forgiving a calculator
+
+With `--forgive N`, mishaps that are far apart don't retire a sound calculator. Once it has answered N
+cases in a row without offending, its count toward `--offenses` goes back to zero, and the report says:
+
+    case 900: C is forgiven 2 offenses.
+
+An answer counts when its case is decided, even if that's flagged. A replayed answer doesn't, nor does a
+dissent or an answer that's dropped with it. Any offense starts the row again, and a retirement is for good.
+The summary still counts every offense, as in "C: 3 offenses, 1 forgiven".
+
 ## Resuming a run
 
 However a run stopped, add `--resume` to its command, and give it the cases again from the first. The
@@ -53,6 +65,9 @@ Offenses and retirements carry over. Each calculator that isn't retired is repla
 first undecided case waits for it, unless it offends. The report gains a line such as "Resumed at case
 3.", and the new summary and the exit code cover the whole run. Resuming a finished run just repeats
 those two.
+
+What was forgiven stays forgiven, but each row of answers starts again from nothing. `--timeout` and
+`--forgive` may differ, be added or be left out.
 
 A calculator that's named in `--replace` may have a new command line, and starts with no offenses. If its
 predecessor was retired, that still counts toward exit code 4. The summary then ends with a line such as:
@@ -107,6 +122,18 @@ Don't edit the first four until the run has finished, or it can't. NOTES.md has 
 
 Splitting a calculator's output into lines, and crediting each to that calculator, are only tested.
 
+**Forgiveness** (src/panel.stet, src/runner.stet):
+
+- A calculator's row of answers grows by one as each case that it voted on is decided, unless it dissented
+  or cast that vote before an offense that has been counted. Replay adds nothing, and counting an offense
+  ends the row.
+- When a calculator is considered for forgiveness, all of its offenses are forgiven if its row is long enough,
+  and none otherwise. Those that are forgiven leave the count that retires it, and none is lost.
+- A retired calculator is never forgiven. Without `--forgive` nobody is, and each offense is counted at once.
+
+That each is considered after every case is only tested. So are reading the option, holding back an offense
+until the answers before it have been judged, the report's lines, and that the summary matches them.
+
 **The figures** (src/figure.stet, src/protocol.stet). Two answers agree exactly when the numbers that
 their digits spell are no further apart than the tolerance as you wrote it. That's for any number that
 fits on an answer's line, and whose last digit is within 400 places of the point.
@@ -139,8 +166,9 @@ So is that the code reaches the scheduler when the summary can't be printed.
   until its checks have passed, and is never refused after that.
 - The check of the options passes just if the tolerance has the same value, `--offenses` is the same, and
   so is the command line of each calculator that isn't replaced.
-- A resume begins with the checkpoint's counts and offenses, except that a replacement has no offenses.
-  Its rows are numbered on from there. Every calculator starts at case 1, has no votes and is waited for.
+- A resume begins with the checkpoint's counts and offenses, forgiven or not, except that a replacement has
+  no offenses. Its rows are numbered on from there. Every calculator starts at case 1, has no votes and no
+  answers toward forgiveness, and is waited for.
 - While cases are being decided, a checkpoint is only saved after the rows and the report are synced.
 
 The rest is only tested: that the kept rows and cases are just those that the checkpoint counts, noticing
