@@ -84,7 +84,7 @@
   retired. No case is ever skipped, so one that always crashes two calculators ends the run.
 - A run also stops at SIGINT, SIGTERM or SIGHUP, and then ends by that signal. A shutdown may reach the
   calculators first, so one that's ended by such a signal only offends if the run is still going a quarter
-  of a second later. After SIGKILL it's restarted at once, but no work is saved for that long.
+  of a second later. After SIGKILL it offends at once, but no work is saved for that long.
 - A folder given as the cases, by `--cases` or as standard input, is refused with exit code 2 before
   anything is written.
 - If the cases can't be read or the folder can't be written, the run stops with no summary, and the last

@@ -55,6 +55,9 @@ An answer counts when its case is decided, even if that's flagged. A replayed an
 dissent or an answer that's dropped with it. Any offense starts the row again, and a retirement is for good.
 The summary still counts every offense, as in "C: 3 offenses, 1 forgiven".
 
+A calculator that's ahead of the others may give its N answers, and then crash before those cases are
+decided. That offense and the restart then wait until it's known whether it had earned forgiveness.
+
 ## Resuming a run
 
 However a run stopped, add `--resume` to its command, and give it the cases again from the first. The
@@ -97,7 +100,7 @@ offense. It should flush its output after each answer.
 | File | What it has |
 |-|-|
 | results.csv | A row for each case: `accepted` or `flagged`, the figure, who agreed (the first of them gave the figure), who dissented, each vote, and the case. It's results.partial.csv until every case has its row |
-| report.txt | A line for each flagged case, offense and return to voting, and then a summary, which is also printed |
+| report.txt | A line for each flagged case, offense, forgiveness and return to voting, and then a summary, which is also printed |
 | journal | Exactly what each calculator was sent, so `your-calculator < run/journal` repeats its run |
 | checkpoint | How far the run has got, for `--resume` |
 | A.log, B.log, C.log | What each calculator wrote to standard error |
