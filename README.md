@@ -118,24 +118,24 @@ Don't edit the first four until the run has finished, or it can't. NOTES.md has 
   when no two agree. An answer only counts as dissent if the other two agree, and neither agrees
   with it.
 - A replayed answer never adds or replaces a vote. Cases are decided in order, once each, and never
-  on one vote. Deciding a case leaves all but a dissenter with their place and their later votes.
+  on one vote. Deciding a case drops nobody's answers to later ones, except a dissenter's.
 - A calculator is only left out of a vote if it's retired, or replaying after an offense. Such a replay
   doesn't hold up two that agree, but two that disagree wait for it. Once it has caught up, its answer
   counts. A retired one casts no more votes.
 
-Splitting a calculator's output into lines, and crediting each to that calculator, are only tested.
+Splitting a calculator's output into lines, and crediting each to that calculator, are only tested. It isn't
+proved that a replay ever catches up, however fast the calculator is.
 
 **Forgiveness** (src/panel.stet, src/runner.stet):
 
-- A calculator's row of answers grows by one as each case that it voted on is decided, unless it dissented
-  or cast that vote before an offense that has been counted. Replay adds nothing, and counting an offense
-  ends the row.
-- When a calculator is considered for forgiveness, all of its offenses are forgiven if its row is long enough,
-  and none otherwise. Those that are forgiven leave the count that retires it, and none is lost.
+- A vote counts toward a calculator's N answers in a row when its case is decided. A dissent doesn't count,
+  nor does a replayed answer. Once an offense is counted, the row starts again, without any earlier vote.
+- When a calculator is checked for forgiveness, all of its offenses are forgiven if it has N in a row, and
+  none otherwise. Forgiven offenses no longer count toward retirement, but stay in its total.
 - A retired calculator is never forgiven. Without `--forgive` nobody is, and each offense is counted at once.
 
-That each is considered after every case is only tested. So are reading the option, holding back an offense
-until the answers before it have been judged, the report's lines, and that the summary matches them.
+That each calculator is checked after every case is only tested. So are reading the option, holding back an
+offense until the answers before it have been judged, the report's lines, and that the summary matches them.
 
 **The figures** (src/figure.stet, src/protocol.stet). Two answers agree exactly when the numbers that
 their digits spell are no further apart than the tolerance as you wrote it. That's for any number that
@@ -154,14 +154,15 @@ fits on an answer's line, and whose last digit is within 400 places of the point
 - A run only stops for lack of votes when two calculators are retired and a case is undecided.
 - The only file that's ever replaced is the checkpoint. Others are only cut as a run starts or resumes.
 
-These follow a row as far as the calls that write it. That the file then has those rows and nothing
-else is checked on every run, by a checksum. That those checks notice a change is only tested. So are
-the files' names and permissions, the `input` column, report.txt, and refusing a used folder.
+These proofs stop where a row is written to the file. That the file then has those rows and nothing else
+is checked by a checksum before a run finishes. That the checks of the files notice a change is only tested.
+So are the files' names and permissions, the `input` column, report.txt, and refusing a used folder.
 
 **The exit code** (src/main.stet, src/runner.stet). A finished run exits with 1 if its count of flagged
 cases isn't zero. Otherwise it exits with 4 if any calculator was retired, even one that was then
-replaced, and with 0 if none was. An unfinished one never exits with any of those. That the count matches the flagged rows is only tested.
-So is that the code reaches the scheduler when the summary can't be printed.
+replaced, and with 0 if none was. An unfinished one never exits with any of those. That the count matches
+the flagged rows is only tested. So is getting the same code when the summary can't be printed, or when
+a finished run is resumed.
 
 **Resuming** (src/resume.stet, src/checkpoint.stet, src/runner.stet, src/panel.stet):
 
@@ -169,13 +170,18 @@ So is that the code reaches the scheduler when the summary can't be printed.
   until its checks have passed, and is never refused after that.
 - The check of the options passes just if the tolerance has the same value, `--offenses` is the same, and
   so is the command line of each calculator that isn't replaced.
-- A resume begins with the checkpoint's counts and offenses, forgiven or not, except that a replacement has
-  no offenses. Its rows are numbered on from there. Every calculator starts at case 1, has no votes and no
-  answers toward forgiveness, and is waited for.
+- The starting point that's worked out from a checkpoint keeps its counts and offenses, forgiven or not,
+  except that a replacement has no offenses. Every calculator starts at case 1, has no votes and no answers
+  toward forgiveness, and is waited for.
 - While cases are being decided, a checkpoint is only saved after the rows and the report are synced.
 
-The rest is only tested: that the kept rows and cases are just those that the checkpoint counts, noticing
-a changed case or file, the lock, the ten seconds, the report's lines, and that a stop is nobody's offense.
+That the right counts are saved in the checkpoint, and that the resume really begins from that starting point,
+are only tested. So after a resume, the rules above on retirement, forgiveness and the exit code rest on tests
+for what came before it.
+
+These are only tested too: that the kept rows and cases are just those that the checkpoint counts, noticing
+a changed case or file, the lock, losing at most ten seconds' work, the report's lines, and that a stop is
+nobody's offense.
 
 **The cases** (src/intake.stet, src/runner.stet). No case that's journaled has a CR or an LF in it. That
 the cases are the input's lines, whatever their endings and however a pipe splits them, is only tested.
@@ -183,14 +189,15 @@ So is refusing a folder given as the cases.
 
 **The journal** (src/journal.stet, src/processes.stet). Cases are numbered and added at its end, and
 only count once they've been written and then synced. A calculator is only sent bytes that were read
-back from the part that counts. That each life gets all of them, in order, and that the file's name
-survives a power cut, are only tested.
+back from the part that counts. That it gets all of them, in order, each time it's started, is only
+tested. So is that the file's name survives a power cut.
 
-**Timeouts** (src/runner.stet). When an offender is killed, its wait goes back to zero, and the others
-are left alone. Waiting adds nothing to it while it isn't running, or has no case to answer. A pause
-of the runner adds at most a tenth of the timeout, or 1 ms if that's more. Once the input has ended
-and a calculator has answered it all, nothing that it then writes, nor its exit, is an offense.
-Noticing a stall or a crash, and really killing and restarting a process, are only tested.
+**Timeouts** (src/runner.stet). Killing an offender gives it a whole new timeout, and leaves the others
+alone. None of a calculator's timeout is used up while it isn't running, or has no case to answer. A pause
+of the runner uses at most a tenth of it, or 1 ms if that's more. Once the input has ended and a
+calculator has answered it all, nothing that it then writes, nor its exit, is an offense. That each
+answer starts a new timeout is only tested. So are noticing a stall or a crash, and really killing and
+restarting a process.
 
 **Memory** (src/runner.stet, src/records.stet). However slow a calculator is, fewer than 20,000 cases
 are ever read and undecided, and each has at most one vote from each calculator. Once a row has been
