@@ -78,3 +78,80 @@ README.md or NOTES.md names each of these, and each could hurt a user.
    two were retired. Correcting the case doesn't bring them back, so `--replace` is needed, and the run can
    never exit with 0.
 5. **A case such as `=1+1` is copied into results.csv as it is,** and a spreadsheet may run it.
+
+## 2027-01-07, a second review, at 66d864b
+
+I found three more bugs. The code hasn't changed since the review above, so its bugs and gaps still stand.
+
+### What I tried
+These all went as they should:
+- Resuming a folder from before `--forgive` (2c41ea7) that had an offense and a replacement, and one that had
+  been moved and linked to. Checkpoints with extreme tolerances and limits, and a command line of 100 KB.
+- 20,000 cases of quotes, commas, NULs and odd Unicode, read back by a CSV parser. 642 votes near the tolerance
+  in five spellings, against exact arithmetic. Answers of 4,096 and 4,097 bytes. 600 MB of cases at `--timeout 300ms`.
+- Cases from a terminal and a socket, closed standard streams, and `--out` as a link, as `.` and as `../new/folder`.
+  A `chmod`, `ln`, `mv` or `rm` of the cases mid-run, and a copy named results.csv that's put in the folder.
+- Shutdowns that also reach the runner's helper processes, and the environment that a calculator gets.
+  12,000 restarts, which leaked no memory or descriptors.
+
+### Bug 3: if a header line was read first, a file of cases that changes mid-run gives a finished run of mixed cases
+The shell skips the file's header, and the file is then saved over during the run:
+
+    (echo amount; seq 100000 299999) > cases; (echo new amounts; seq 700000 899999) > newer
+    (sleep 0.5; cp newer cases) &
+    { read header; tmp/main --tolerance 0 --out run 'sh -c "sleep 1; cat"' cat cat; } < cases
+
+**Right answer:** "UNFINISHED, as the file of cases changed", with exit code 3, as it gives without `read header`.
+Rule 7 in NOTES.md says that a run whose cases were changed under it is unfinished, and README.md that a run only
+finishes after a check of that file. Neither makes an exception for this.
+
+**What it did:** "Finished: 200,001 cases decided", with exit code 0 and no warning, in 3 tries of 3. The first
+21,650 rows are from the old file, and the last 178,350 from the new. Between them is an accepted case, `1249`,
+that's in neither. With `seq 10 > cases` as the change, it finished with exit code 0 after 16,187 of 200,000 cases.
+
+### Bug 4: a calculator whose answers go through `tee` or a filter loses its last ones, and is blamed for that
+Put this in logged.sh. Its first line is the usual way for a bash script to keep a copy of its output.
+
+    exec > >(tee -a answers.log)
+    while read n a; do echo $n $a; done
+
+Then run:
+
+    seq 5 > cases
+    tmp/main --tolerance 0 --out run --cases cases cat cat 'bash logged.sh'
+
+**Right answer:** three votes on each case, no offenses and exit code 0. It does all that README.md asks of a
+calculator, and `bash logged.sh < run/journal | wc -l` gives 5. NOTES.md only has what a calculator started killed
+if it's an offender.
+
+**What it did:** "case 1: C exited with code 0" three times, then "C: 3 offenses, retired" and exit code 4, in 10
+tries of 10. With that script as all three calculators, 8 runs of 10 ended unfinished, with no case decided.
+
+With `tee` I only saw it in runs of up to 50 cases, but a slower filter shows it in long ones too. I used
+`exec cat > >(python3 round.py)`, where round.py rounds each figure and flushes it. As C, it lost about the last
+5,900 of 100,000 votes, and got an offense. As B and C, both were retired, and the run ended unfinished at about
+case 94,100, even after a resume with `--replace B,C`. `sh -c "cat | python3 round.py"` had no offenses.
+
+### Bug 5: a calculator that stalls or crashes on case 1 holds up the other two until it's retired
+Here C hangs as it starts, as it might while it waits for a license:
+
+    seq 5 > cases
+    tmp/main --tolerance 0 --out run --cases cases --timeout 1s --offenses 10 cat cat 'sleep 60'
+
+**Right answer:** A and B agree, so they carry on after C's first timeout, and finish in about a second. SPEC.md has
+an offender restarted "while the other two carry on", and rule 6 says that it doesn't stop them. That's what
+happens if C hangs on case 2, as `sh -c "head -n 1; sleep 60"` does: the run takes 1 s, and C has 1 offense.
+
+**What it did:** it decided nothing for ten timeouts, until C was retired, and took 10 s. With `--timeout 30m`,
+that would be five hours of the night, or an hour and a half with the default `--offenses`. A resume at case 1
+waits as long, though README.md says that it waits for a calculator "unless it offends". With
+`--offenses 1000000`, so that nobody is retired, and `false` as C, no case had been decided when I stopped it
+after ten minutes and 360,901 offenses.
+
+### Also for the owner to decide
+These follow on from the five above. Neither breaks a written rule.
+
+6. **One short outage can retire a sound calculator,** since restarts come with no pause. C exited whenever a
+   license was missing, which it was for a tenth of a second. That used up all three of its offenses.
+7. **The example's awk calculator is retired if the cases come from a slow pipe,** where awk is mawk, which waits
+   for a whole block of input. README.md tells a calculator to flush its output, but not to act on each line as it comes.
