@@ -22,7 +22,7 @@
 6. One calculator that dissents, crashes or stalls doesn't stop the other two. It votes again once
    it has caught up, and a repeat offender is retired for good.
 7. An unfinished run never looks finished, and a new run never overwrites an earlier one. A run whose
-   cases or records were changed under it is unfinished.
+   records or file of cases were changed under it never finishes, however that file was given.
 8. A restarted calculator gets a whole timeout for its first answer, whatever its offense was.
 9. Memory doesn't grow with the number of cases, kept or new, however much slower one calculator is, and
    whichever line endings the cases have.
@@ -52,6 +52,7 @@
 - A run is unfinished if the size or time of its file of cases changes, even by `touch`. It stops at
   once, unless it has read the whole file, and then it first decides what it read. Renaming another
   file over it does no harm. For cases that are still being written, use a pipe.
+- A file on standard input is valued from wherever the shell has read to, as after `read header`.
 - No more cases are sent while 10,000 are undecided, so the others can't get far ahead of a slow one.
 - The accepted figure is that of the first calculator, in the order A, B, C, among those that agreed.
   It's copied as written. No cell of results.csv is escaped for a spreadsheet, which may run one such

@@ -9,12 +9,17 @@ const max_batch = 5000
 // skipped like any blank one.
 const line_endings = ascii_set("\r\n")
 
-// An open file, and its size and time when it was opened.
-type Source { file: io.File, at_start: io.Stat }
+// What the cases are read from, and its size and time at the start. Standard input has no `file`,
+// even if it's redirected from one, once it has been partly read or if it's also open for writing.
+type Source { file: io.File? = none, at_start: io.Stat }
+
+fn Source.stat(self) -> io.Stat? {
+  if @file is some(file) { file.stat() } else { stat_stdin() }
+}
 
 pub unique type Intake {
   reader: io.Reader,
-  source: Source? = none,  // Standard input only has one if it's redirected from a file.
+  source: Source?,
   // What has been read of the next line.
   partial_line: List<u8> = [],
   is_at_first_line: Bool = true,
@@ -30,30 +35,28 @@ pub unique type Intake {
 
 // Reads standard input if there's no path.
 pub fn Intake.open(path: Path?) -> Intake {
-  if path is none and stdin_is_folder() {
-    fail io.Error { path: "standard input", reason: :is_folder }
-  }
-
   opened = if path is some(name) { io.open(name) } else { io.open_stdin() }
-  file = take opened else return Intake { reader: io.stdin() }
+  file = take opened else return Intake.open_stream()
   at_start = file.stat()
   if at_start.kind is :folder { fail file.error(:is_folder) }
   Intake { reader: file.reader(), source: Source { file, at_start } }
 }
 
 // `open_stdin` takes a folder for a stream, and a trial read could wait, or use up a pipe's cases.
-// If the system won't say, the run goes ahead, and its first read finds any fault.
-fn stdin_is_folder() -> Bool {
-  found = io.stat("/dev/stdin") catch _ { return false }
-  found?.kind is some(:folder)
+// If the system won't say what it is, the run goes ahead, and its first read finds any fault.
+fn Intake.open_stream() -> Intake {
+  found = stat_stdin() catch _ { none }
+  if found?.kind is some(:folder) { fail io.Error { path: "standard input", reason: :is_folder } }
+  Intake { reader: io.stdin(), source: found.map(at_start => Source { at_start }) }
 }
+
+// This name leads to the open file itself, even after that's renamed or removed.
+fn stat_stdin() -> io.Stat? { io.stat("/dev/stdin") }
 
 // Whether the cases come from a file that has been written to since it was opened. What was read
 // of it may then be cut short, or a mix of two versions.
 pub fn Intake.has_changed(self) -> Bool {
-  @source is some(source)
-    and source.at_start.kind is :file
-    and source.file.stat() != source.at_start
+  @source is some(source) and source.at_start.kind is :file and source.stat() != source.at_start
 }
 
 // Waits for more cases, or for the end of the input. A cancel loses nothing, and a failure is kept
