@@ -1204,13 +1204,16 @@ test "but not if one of its answers turns out to be a dissent" with scenarios {
   })
 }
 
-test "an offense that's still pending when the run stops is counted, once" with scenarios {
+test "an offense that's still waiting on forgiveness when the run stops is dropped" with scenarios {
   with_machine(() => {
-    command = "--forgive 3 {arguments("1000", "1000", "0 1:crash 4:crash")}"
-    run_until(:signal, 2500ms, command, "10\n".repeat(4))
-    expect judgments()[1..] == ["case 4: C exited with code 9. Offense 2 of 3, so it's restarted."]
-    expect lines_of("run/report.txt").last() == "C: 2 offenses"
-    expect resume_with(command, "10\n".repeat(4)).stdout.ends_with("C: 2 offenses\n")
+    command = "--offenses 2 --forgive 10 {arguments("300", "300", "0 1:crash 20:crash")}"
+    run_until(:signal, 1300ms, command, "10\n".repeat(30))
+    expect judgments() == ["case 1: C exited with code 9. Offense 1 of 2, so it's restarted."]
+    expect lines_of("run/report.txt").last() == "C: 1 offense" and lives("C") == 2
+
+    result = resume_with(command, "10\n".repeat(30))
+    expect result.exit_code == 0 and result.stdout.contains("Accepted: 30 (0 without")
+    expect result.stdout.ends_with("C: 1 offense, 1 forgiven\n")
   })
 }
 
