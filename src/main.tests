@@ -1294,3 +1294,34 @@ test "a fast calculator's crashes are forgiven as a plain model says" (
     if forgiven > 0 { expect result.stdout.contains(", {forgiven} forgiven") }
   })
 }
+
+type Halt = signal | changed_cases | two_retired
+
+test "wherever and however a run stops, it has only the offenses that it would have had by then" (
+  crashes: Crashes,
+  needed: ShortStreak,
+  halt: Halt,
+  last_case: CaseNumber,
+) with scenarios {
+  with_machine(() => {
+    write_file("cases", "10\n".repeat(6))
+    c = "0 {crashes.map(number => "{number}:crash").join(" ")}"
+    options = "--cases cases --forgive {needed}"
+    _ = run_command("{options} {arguments("3000", "3000", c)}")
+    unbroken = judgments()
+    scenarios.main_host().run_function(() => io.rename("run", "unbroken"))
+    for name in ["A", "B", "C"] { scenarios.remove_file("{name}.lives") }
+
+    others = if halt is :two_retired { "3000{" {last_case}:crash".repeat(3)}" } else { "3000" }
+    process = start_command("{options} {arguments(others, others, c)}")
+    wait(3s * last_case - 1s)
+    match halt {
+      :signal => process.signal(:term)
+      :changed_cases => overwrite("cases", "")
+      :two_retired => {}
+    }
+
+    expect process.wait_for_exit(2m) == if halt is :signal { 143 } else { 3 }
+    expect unbroken.starts_with(judgments().filter(line => line.contains(": C ")))
+  })
+}
