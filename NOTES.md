@@ -1,13 +1,7 @@
 # Notes
 
 ## Open questions about the spec
-- **Do replayed answers count toward `--forgive`?** They don't. Otherwise a calculator that always crashes
-  on some case would be forgiven in each replay, and never retired, against rule 6.
-- **What if a calculator gives its N answers, and then crashes before the others have got that far?** It isn't
-  yet known whether one of them is a dissent. So it's killed, but the offense is only counted and reported,
-  and the calculator restarted, once they've earned its forgiveness or one has dissented. The same goes for
-  a stall or a stray line. If the run stops first, the offense is counted before the summary, with nothing
-  forgiven. A stop that writes no summary drops it.
+None.
 
 ## Rules that must always hold
 1. Every accepted figure is one that a calculator really gave and another agreed with, for that
@@ -36,6 +30,7 @@
 14. A forgiven offense never counts toward retirement.
 15. The summary counts each offense in the report exactly once, forgiven or not.
 16. A run that's never given `--forgive` forgives nothing, and counts each offense at once.
+17. Stopping a run never adds an offense.
 
 ## Other rules
 - A retirement gives exit code 4 even if it came at the last case, and every figure had three votes.
@@ -73,6 +68,8 @@
   includes one at an undecided case that's then corrected or removed.
 - An answer counts toward `--forgive` when its case is decided. A vote that was cast before an offense is no
   part of the row after it, so a retired calculator is never forgiven.
+- A stall or a stray line waits on forgiveness just as a crash does. The calculator is killed at once, and the
+  wait ends when its answers have earned forgiveness or one has dissented.
 - Two that agree don't wait for a replay, so one that's no faster than they are may never catch up. The
   summary says how many figures were accepted without a third vote.
 - Time only counts toward a stall while the calculator has a case to answer, and the runner is waiting.

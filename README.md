@@ -56,7 +56,8 @@ dissent or an answer that's dropped with it. Any offense starts the row again, a
 The summary still counts every offense, as in "C: 3 offenses, 1 forgiven".
 
 A calculator that's ahead of the others may give its N answers, and then crash before those cases are
-decided. That offense and the restart then wait until it's known whether it had earned forgiveness.
+decided. That offense and the restart then wait until it's known whether it had earned forgiveness. If the
+run stops first, for any reason, the offense is dropped with the undecided answers, and isn't reported.
 
 ## Resuming a run
 

@@ -103,10 +103,8 @@ pub fn Runner.run(take self) -> Outcome {
     }
   }
 
+  // An offense that's still pending after this is dropped, with the undecided answers.
   ending = @decide_cases()
-
-  // No more votes will be judged, so no offense has anything to wait for.
-  for who in Calculator.all { @count_pending_offense(who) }
   tasks.uncanceled(forever, () => @close_records(ending))
   if ending is :finished { @let_calculators_exit() }
   outcome = @checkpoint(:closed(ending)).outcome(ending)
@@ -355,10 +353,7 @@ fn Runner.settle_offenses(edit self, who: Calculator) {
     @records.add_note(report.forgiveness(@panel.decided, who, count))
   }
 
-  if not @panel.may_have_earned_forgiveness(who) { @count_pending_offense(who) }
-}
-
-fn Runner.count_pending_offense(edit self, who: Calculator) {
+  if @panel.may_have_earned_forgiveness(who) { return }
   offense = @pending_offenses[Int(who)].take() else return
   @panel.punish(who)
   @records.add_note(report.offense(offense.case_number, who, offense.fault, @panel))
