@@ -11,6 +11,8 @@ import server/scenarios {
   write_file,
 }
 
+type Exit { code: u8 }
+
 // A calculator with state. A case is a number, and its answer is the total so far. The arguments
 // are its own name, its milliseconds for each case, and then mishaps such as "3:crash". A mishap
 // happens in one life only, unless it's listed again.
@@ -31,7 +33,10 @@ fn running_total() {
     match if number == mishap_case { mishap else "" } else { "" } {
       "" => {}
       "crash" => fail io.error("core", :invalid)
-      "term" => fail io.error("shutdown", :canceled)
+      "term" => fail Exit { code: 143 }
+      exit if exit.strip_prefix("exit=") is some(code) => fail Exit {
+        code: u8(code.to_int() else panic("the code is a number")),
+      }
       "stall" => _ = tasks.sleep(24h)
       "skip" => return
       "repeat" => io.write_stdout("{number} {total + 1}\n")
@@ -54,7 +59,7 @@ fn running_total() {
 
 fn calculator_main(_name: Str) -> u8 {
   running_total() catch e {
-    return if e.path == "shutdown" { 143 } else { 9 }
+    return if e is Exit(exit) { exit.code } else { 9 }
   }
 
   0
@@ -832,6 +837,10 @@ fn run_until(stop: Stop, time: Duration, command: Str, input: Str) {
   process = start_command("--resume {command}")
   process.type_text(input)
   wait(time)
+  stop_run(process, stop)
+}
+
+fn stop_run(process: scenarios.HostProcess, stop: Stop) {
   match stop {
     :signal => process.signal(:term)
     :kill => process.signal(:kill)
@@ -1076,6 +1085,35 @@ test "a shutdown that reaches the calculators before the runner is nobody's offe
     command = "--offenses 1 {arguments("1000 2:term", "1000 2:term", "1000 2:term")}"
     run_until(:signal, 2200ms, command, "10\n10\n")
     expect resume_with(command, "10\n10\n").exit_code == 0 and incidents() == []
+  })
+}
+
+type Lag = Int where 0 <= it <= 240
+type LastAct = exit(u8) | chatter | flood
+
+test "however a shutdown ends any of the calculators, it costs no offense and no vote" (
+  acts: [LastAct?; 3],
+  is_first_case: Bool,
+  lag: Lag,
+  stop: Stop,
+) with scenarios {
+  number = if is_first_case { 1 } else { 2 }
+  behaviors = acts.map(act => match act {
+    some(:exit(code)) => Text("1000 {number}:exit={code}")
+    some(other) => "1000 {number}:{other}"
+    none => "1000"
+  })
+
+  with_machine(() => {
+    command = "--offenses {each(1, 3)} {arguments(behaviors[0], behaviors[1], behaviors[2])}"
+    process = start_command(command, piped_input: "10\n".repeat(3))
+    while lives("A") == 0 { wait(1ms) }
+    wait(1s * number + 1ms * lag)
+    stop_run(process, stop)
+
+    result = resume_with(command, "10\n".repeat(3))
+    expect result.exit_code == 0 and incidents() == []
+    expect result.stdout.contains("Accepted: 3 (0 without")
   })
 }
 

@@ -42,3 +42,6 @@ check() {
 
 seq 6 > cases
 check TERM 'exit 0'
+check TERM 'echo goodbye; exit 1'
+check TERM 'kill -USR1 $$'
+check KILL :
