@@ -29,7 +29,7 @@ None.
 13. A refused resume changes nothing, and two runs never write one folder at once.
 14. A forgiven offense never counts toward retirement.
 15. The summary counts each offense in the report exactly once, forgiven or not.
-16. A run that's never given `--forgive` forgives nothing, and counts each offense at once.
+16. A run that's never given `--forgive` forgives nothing, and no offense waits on forgiveness.
 17. Stopping a run never adds an offense.
 
 ## Other rules
@@ -81,8 +81,9 @@ None.
 - A run stops unfinished at the first case that can't get two votes, because two calculators are
   retired. No case is ever skipped, so one that always crashes two calculators ends the run.
 - A run also stops at SIGINT, SIGTERM or SIGHUP, and then ends by that signal. A shutdown may reach the
-  calculators first, so one that's ended by such a signal only offends if the run is still going a quarter
-  of a second later. After SIGKILL it offends at once, but no work is saved for that long.
+  calculators first, so an exit of any kind, or a stray line, only counts if the run hasn't been interrupted a
+  quarter of a second later. Cases that were waiting for that calculator wait that long, and so does the summary.
+  A dissent or a stall counts at once.
 - A folder given as the cases, by `--cases` or as standard input, is refused with exit code 2 before
   anything is written.
 - If the cases can't be read or the folder can't be written, the run stops with no summary, and the last

@@ -15,9 +15,6 @@ const max_queued_bytes = 128 << 10
 // The mode of any new file, before the umask takes its share.
 const new_file_mode = 0o666
 
-// A shutdown signals every process, and may reach a calculator this much sooner than the runner.
-const shutdown_lag = 250ms
-
 // A program and its arguments, quoted as in a shell, though no shell runs it.
 pub type CommandLine { words: List<Text> } where words.size > 0
 
@@ -41,18 +38,7 @@ pub fn CommandLine.check_exists(self) { exec.check_exists(@command()) }
 
 pub type Event = line(List<u8>) | line_too_long | ended(exec.ExitStatus)
 
-type State =
-  | stopped
-  | running
-  | dying
-  // It has ended, perhaps in a shutdown.
-  | signaled(status: exec.ExitStatus, report_at: MonotonicTime)
-
-// Whether SIGHUP, SIGINT or SIGTERM ended it. A shell reports those as 128 plus the signal's
-// number.
-fn may_be_shutdown(status: exec.ExitStatus) -> Bool {
-  status is :killed(1 | 2 | 15) | :exited(129 | 130 | 143)
-}
+type State = stopped | running | dying
 
 // One life of a calculator. A restart replaces all of this, so nothing carries over.
 unique type Process {
@@ -65,12 +51,7 @@ unique type Process {
 }
 
 // Dropping this kills every calculator.
-pub unique type Processes {
-  children: children.Children<Calculator>,
-  current: [Process; 3],
-  // When SIGKILL last ended a calculator that the runner hadn't killed.
-  last_sigkill: MonotonicTime? = none,
-}
+pub unique type Processes { children: children.Children<Calculator>, current: [Process; 3] }
 
 pub fn Processes.new() -> Processes {
   Processes {
@@ -123,10 +104,6 @@ pub fn Processes.start(edit self, who: Calculator, command_line: CommandLine, lo
 
 // There are no more events from this process, even for lines that it has already written.
 pub fn Processes.kill(edit self, who: Calculator) {
-  if @current[Int(who)].state is :signaled(_, _) {
-    @current[Int(who)] = Process { state: :stopped }
-  }
-
   if not @is_running(who) { return }
   @children.stop(who)
   @current[Int(who)] = Process { state: :dying }
@@ -156,16 +133,7 @@ pub fn Processes.feed(edit self, journal: Journal, is_complete: Bool) {
 }
 
 // Waits until there may be an event, or room for more input. A cancel loses nothing.
-pub fn Processes.wait(edit self) {
-  var limit: Duration = forever
-  for process in @current {
-    if process.state is :signaled(_, report_at) {
-      limit = min(limit, max(report_at - Clock.monotonic(), 0s))
-    }
-  }
-
-  tasks.limit_waits(limit, () => @children.wait())
-}
+pub fn Processes.wait(edit self) { @children.wait() }
 
 // Returns the next thing that `wait` found. A last line with no line ending is never returned, as
 // it may be a figure that a crash cut short.
@@ -183,21 +151,13 @@ pub fn Processes.next(edit self) -> (Calculator, Event)? {
       :exited(who, result) => {
         was_killed = not @is_running(who)
         @current[Int(who)] = Process { state: :stopped }
-        if was_killed { continue }
-        if result.status is :killed(9) { @last_sigkill = Clock.monotonic() }
-        if not may_be_shutdown(result.status) { return (who, :ended(result.status)) }
-        @current[Int(who)].state = :signaled(result.status, Clock.monotonic() + shutdown_lag)
+        if not was_killed { return (who, :ended(result.status)) }
       }
     }
   }
 }
 
 fn Process.next_event(edit self) -> Event? {
-  if @state is :signaled(status, report_at) and Clock.monotonic() >= report_at {
-    @state = :stopped
-    return :ended(status)
-  }
-
   edit lines = @lines else {
     @unread.clear()
     return none
@@ -209,14 +169,6 @@ fn Process.next_event(edit self) -> Event? {
   }
 
   if has_line { :line(lines.line()) } else { none }
-}
-
-// Whoever has just killed a calculator may be about to kill the runner. This gives them time to,
-// before that's saved as an offense.
-pub fn Processes.wait_out_sigkill(self) {
-  if @last_sigkill is some(time) and Clock.monotonic() < time + shutdown_lag {
-    _ = tasks.sleep(shutdown_lag)
-  }
 }
 
 // Waits until they've all ended or the task is canceled, and discards what they write.

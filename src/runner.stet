@@ -19,7 +19,11 @@ const max_undecided = 10_000
 // are left for the disk.
 const checkpoint_delay = 2s
 
-data Offense { case_number: Int, fault: Fault }
+// A shutdown signals every process, and may reach a calculator this much sooner than the runner.
+const shutdown_lag = 250ms
+
+// It only counts if the run hasn't been interrupted by `counts_from`.
+data Offense { case_number: Int, fault: Fault, counts_from: MonotonicTime }
 
 pub unique type Runner {
   plan: Plan,
@@ -35,9 +39,11 @@ pub unique type Runner {
   replacements: List<Replacement>,
   // Those that haven't voted since their last offense.
   replaying: Set<Calculator> = Set(),
-  // A calculator that's ahead of the others may offend before it's known whether it had earned
-  // forgiveness. Until that's known, its offense waits here uncounted, and it isn't restarted.
+  // An offense waits here uncounted until it's known that no shutdown caused it, and whether the
+  // calculator had earned forgiveness before it. Meanwhile the calculator isn't restarted.
   pending_offenses: [Offense?; 3] = [none, none, none],
+  // The last time at which the run was seen not to have been interrupted.
+  uninterrupted_at: MonotonicTime,
   // How long each calculator's next answer has been waited for.
   waited: [Duration; 3] = [0s; 3],
   // This is none while the last checkpoint covers all the work.
@@ -75,6 +81,7 @@ pub fn Runner.new(from: Checkpoint, take intake: Intake, take folder: RunFolder)
     kept_rows: from.decided,
     tally: from.tally,
     replacements: from.replacements,
+    uninterrupted_at: Clock.monotonic(),
   }
 }
 
@@ -103,8 +110,8 @@ pub fn Runner.run(take self) -> Outcome {
     }
   }
 
-  // An offense that's still pending after this is dropped, with the undecided answers.
   ending = @decide_cases()
+  @settle_last_offenses()
   tasks.uncanceled(forever, () => @close_records(ending))
   if ending is :finished { @let_calculators_exit() }
   outcome = @checkpoint(:closed(ending)).outcome(ending)
@@ -127,6 +134,7 @@ fn Runner.decide_cases(edit self) -> Ending {
   claim if succeeds { @justifies(result) and @has_right_rows() }
 
   while not tasks.is_canceled() {
+    @uninterrupted_at = Clock.monotonic()
     if tasks.uncanceled(forever, () => @step()) is some(ending) { return ending }
     @wait()
   }
@@ -152,6 +160,7 @@ fn Runner.step(edit self) -> Ending? {
   if not @intake.has_ended and @intake.has_changed() { return :cases_changed }
   @intake.check_reads()
 
+  for who in Calculator.all { @settle_offenses(who) }
   while @processes.next() is some((who, event)) { @handle(who, event) }
   @punish_stalls()
   @record_rulings()
@@ -186,7 +195,6 @@ fn Runner.save_checkpoint(edit self, stage: Stage) {
     saved.decided == old @panel.decided and Records.sync returned _
   }
 
-  @processes.wait_out_sigkill()
   @records.sync()
   @folder.save(@checkpoint(stage))
   @checkpoint_due = none
@@ -268,10 +276,18 @@ fn Runner.wait(edit self) {
   // spent in short waits, and none counts for more than its limit.
   limit = if time_left is some(left) { min(left, max(@plan.timeout / 10, 1ms)) } else { forever }
   start = Clock.monotonic()
-  until_checkpoint = if @checkpoint_due is some(due) { max(due - start, 0s) } else { forever }
-  tasks.limit_waits(min(limit, until_checkpoint), () => @wait_for_event())
+  until_due = if @next_due() is some(due) { max(due - start, 0s) } else { forever }
+  tasks.limit_waits(min(limit, until_due), () => @wait_for_event())
   elapsed = min(Clock.monotonic() - start, limit)
   for who in debtors { @waited[Int(who)] += elapsed }
+}
+
+// When there will next be a checkpoint to save, or an offense that may count.
+fn Runner.next_due(self) -> MonotonicTime? {
+  var times = @pending_offenses.filter_map(offense => offense?.counts_from)
+  times.retain(time => time > @uninterrupted_at)
+  if @checkpoint_due is some(due) { times.push(due) }
+  times.min()
 }
 
 fn Runner.wait_for_event(edit self) {
@@ -336,12 +352,14 @@ fn Runner.punish(edit self, who: Calculator, take fault: Fault) {
   // Whatever the offense, the next life starts with a whole timeout.
   claim @waited[Int(who)] == 0s and not @processes.is_running(who)
 
-  // Without --forgive, it's always counted at once.
-  claim if @plan.forgive_after is none {
-    @panel.offenses(who) == old @panel.offenses(who) + 1 and @pending_offenses[Int(who)] is none
+  // A shutdown may end a calculator in any way, and have it write anything as it goes.
+  counts_from = if fault is :stalled(_) {
+    @uninterrupted_at
+  } else {
+    Clock.monotonic() + shutdown_lag
   }
 
-  @pending_offenses[Int(who)] = Offense { case_number: @panel.next_case(who), fault }
+  @pending_offenses[Int(who)] = Offense { case_number: @panel.next_case(who), fault, counts_from }
   @settle_offenses(who)
   @kill_offender(who)
 }
@@ -354,9 +372,20 @@ fn Runner.settle_offenses(edit self, who: Calculator) {
   }
 
   if @panel.may_have_earned_forgiveness(who) { return }
-  offense = @pending_offenses[Int(who)].take() else return
+  offense = @pending_offenses[Int(who)] else return
+  if offense.counts_from > @uninterrupted_at { return }
+  @pending_offenses[Int(who)] = none
   @panel.punish(who)
   @records.add_note(report.offense(offense.case_number, who, offense.fault, @panel))
+}
+
+// Gives a shutdown its time to reach the runner. If it does, the pending offenses are dropped, as
+// is any that's still waiting on votes that will now never be judged.
+fn Runner.settle_last_offenses(edit self) {
+  latest = @pending_offenses.filter_map(offense => offense?.counts_from).max() else return
+  if tasks.sleep(max(latest - Clock.monotonic(), 0s)) is not :woke { return }
+  @uninterrupted_at = latest
+  for who in Calculator.all { @settle_offenses(who) }
 }
 
 // Once it's gone, `start_calculators` starts it again, unless it's retired.
