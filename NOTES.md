@@ -84,6 +84,7 @@ None.
   calculators first, so an exit of any kind, or a stray line, only counts if the run hasn't been interrupted a
   quarter of a second later. Cases that were waiting for that calculator wait that long, and so does the summary.
   A dissent or a stall counts at once.
+- The restart waits for that quarter of a second too, unless the calculator had answered nothing.
 - A folder given as the cases, by `--cases` or as standard input, is refused with exit code 2 before
   anything is written.
 - If the cases can't be read or the folder can't be written, the run stops with no summary, and the last

@@ -416,6 +416,16 @@ test "a calculator gets as many lives as --offenses says" with scenarios {
   })
 }
 
+test "one that always fails at once is soon retired, though each offense waits for a shutdown"
+    with scenarios {
+  mishap = each(Mishap.all)
+  with_machine(() => {
+    command = "--timeout 2s --offenses 12 {arguments("0", "0", "0{" 1:{mishap.name}".repeat(13)}")}"
+    process = start_command(command, piped_input: "10\n10\n")
+    expect process.wait_for_exit(2s) == 4 and lives("C") == 12 and incidents().size == 12
+  })
+}
+
 test "a run exits with 4 if any calculator was retired, even at the last case" with scenarios {
   (offender, limit) = (each(0..3), each(1, 2))
   mishap = each("1:crash", "2:stall", "3:+50")

@@ -38,7 +38,11 @@ pub fn CommandLine.check_exists(self) { exec.check_exists(@command()) }
 
 pub type Event = line(List<u8>) | line_too_long | ended(exec.ExitStatus)
 
-type State = stopped | running | dying
+type State =
+  | stopped
+  | running
+  | dying
+  | ended(exec.ExitStatus)  // That's reported once all of its lines have been.
 
 // One life of a calculator. A restart replaces all of this, so nothing carries over.
 unique type Process {
@@ -46,6 +50,8 @@ unique type Process {
   fed_bytes: Size = 0,
   can_be_fed: Bool = true,
   unread: List<u8> = [],
+  // While a line is put off, nothing that came after it is read or reported.
+  line_put_off: List<u8>? = none,
   // Its output can't be read past a line that's too long, so then this is none.
   lines: streams.LineReader? = streams.LineReader.new_fail_fast(max_answer_bytes),
 }
@@ -104,9 +110,27 @@ pub fn Processes.start(edit self, who: Calculator, command_line: CommandLine, lo
 
 // There are no more events from this process, even for lines that it has already written.
 pub fn Processes.kill(edit self, who: Calculator) {
+  if @current[Int(who)].state is :ended(_) { @current[Int(who)] = Process { state: :stopped } }
   if not @is_running(who) { return }
   @children.stop(who)
   @current[Int(who)] = Process { state: :dying }
+}
+
+// Hands back the line that `next` has just returned. The process has no more events until that's
+// taken up.
+pub fn Processes.put_off(edit self, who: Calculator, line: [u8]) {
+  @current[Int(who)].line_put_off = copy line
+  @children.pause(who, :output, true)
+}
+
+pub fn Processes.is_put_off(self, who: Calculator) -> Bool {
+  @current[Int(who)].line_put_off is not none
+}
+
+pub fn Processes.take_up(edit self, who: Calculator) -> List<u8>? {
+  line = try @current[Int(who)].line_put_off.take()
+  @children.pause(who, :output, false)
+  line
 }
 
 // Sends each calculator as much more of the journal as it has room for. If the journal is complete,
@@ -148,16 +172,24 @@ pub fn Processes.next(edit self) -> (Calculator, Event)? {
       :output(who, bytes) => if @is_running(who) { @current[Int(who)].unread.extend(bytes) }
       :writable(who) => @current[Int(who)].can_be_fed = true
       :error(_, _) => panic("a calculator's errors go straight to its log")
-      :exited(who, result) => {
-        was_killed = not @is_running(who)
-        @current[Int(who)] = Process { state: :stopped }
-        if not was_killed { return (who, :ended(result.status)) }
+      :exited(who, result) => @current[Int(who)].state = if @is_running(who) {
+        :ended(result.status)
+      } else {
+        :stopped
       }
     }
   }
 }
 
 fn Process.next_event(edit self) -> Event? {
+  if @line_put_off is not none { return none }
+  if @next_line() is some(event) { return event }
+  :ended(status) = @state else return none
+  @state = :stopped
+  :ended(status)
+}
+
+fn Process.next_line(edit self) -> Event? {
   edit lines = @lines else {
     @unread.clear()
     return none

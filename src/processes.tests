@@ -83,6 +83,25 @@ test "nothing more is heard from a process once it's killed" {
   expect Exec.signals.has(:kill)
 }
 
+test "nothing that follows a line that's put off is lost, or comes before it" {
+  var processes = Processes.new()
+  processes.start_script(Script { steps: [:stdout("1 10\n2 20\n"), :sleep(1s), :stdout("3 30\n")] })
+  processes.wait()
+  some((_, :line(line))) = processes.next() else panic("it has written a line")
+  processes.put_off(:a, line)
+  tasks.limit_waits(
+    each(500ms, 1m),
+    () => while not tasks.is_canceled() {
+      processes.wait()
+      expect processes.next() is none
+    },
+  )
+
+  expect not processes.is_stopped(:a) and processes.take_up(:a) == line
+  expect tasks.limit_waits(1m, () => processes.run_to_end(Journal.open("journal")))
+    == ["2 20", "3 30"]
+}
+
 test "a command line needs a program, and closed quotes" {
   expect CommandLine.read(each("", "  ", "reserves 'best")) is none
 }

@@ -40,8 +40,8 @@ pub unique type Runner {
   // Those that haven't voted since their last offense.
   replaying: Set<Calculator> = Set(),
   // An offense waits here uncounted until it's known that no shutdown caused it, and whether the
-  // calculator had earned forgiveness before it. Meanwhile the calculator isn't restarted.
-  pending_offenses: [Offense?; 3] = [none, none, none],
+  // calculator had earned forgiveness before it.
+  pending_offenses: [Deque<Offense>; 3] = [Deque(), Deque(), Deque()],
   // The last time at which the run was seen not to have been interrupted.
   uninterrupted_at: MonotonicTime,
   // How long each calculator's next answer has been waited for.
@@ -160,7 +160,11 @@ fn Runner.step(edit self) -> Ending? {
   if not @intake.has_ended and @intake.has_changed() { return :cases_changed }
   @intake.check_reads()
 
-  for who in Calculator.all { @settle_offenses(who) }
+  for who in Calculator.all {
+    @settle_offenses(who)
+    if @pending(who) == 0 and @processes.take_up(who) is some(line) { @handle(who, :line(line)) }
+  }
+
   while @processes.next() is some((who, event)) { @handle(who, event) }
   @punish_stalls()
   @record_rulings()
@@ -239,19 +243,30 @@ fn Runner.close_records(edit self, ending: Ending) {
 
 fn Runner.start_calculators(edit self) {
   for who in Calculator.all {
-    if @pending_offenses[Int(who)] is not none { continue }
-    if @processes.is_stopped(who) and not @panel.is_retired(who) and not @has_answered_all(who) {
+    if @processes.is_stopped(who) and @may_start(who) {
       @processes.start(who, @plan.commands[Int(who)], @folder.log(who))
     }
   }
 }
+
+// One that has pending offenses is only restarted if they can't retire it, and it has answered
+// nothing. Otherwise a calculator that always crashes at once would be slow to retire.
+fn Runner.may_start(self, who: Calculator) -> Bool {
+  not @has_answered_all(who)
+    and @pending(who) < @plan.max_offenses - @panel.offenses(who)
+    and (@pending(who) == 0 or @panel.next_case(who) == 1)
+}
+
+fn Runner.pending(self, who: Calculator) -> Size { @pending_offenses[Int(who)].size }
 
 fn Runner.has_answered_all(self, who: Calculator) -> Bool {
   @intake.has_ended and @panel.next_case(who) > @panel.posed
 }
 
 fn Runner.owes_answer(self, who: Calculator) -> Bool {
-  @processes.is_running(who) and @panel.next_case(who) <= @panel.posed
+  @processes.is_running(who)
+    and not @processes.is_put_off(who)
+    and @panel.next_case(who) <= @panel.posed
 }
 
 // Only the time that's spent here counts toward a stall, so that a slow disk, which holds up the
@@ -284,7 +299,7 @@ fn Runner.wait(edit self) {
 
 // When there will next be a checkpoint to save, or an offense that may count.
 fn Runner.next_due(self) -> MonotonicTime? {
-  var times = @pending_offenses.filter_map(offense => offense?.counts_from)
+  var times = @pending_offenses.filter_map(offenses => offenses.first()?.counts_from)
   times.retain(time => time > @uninterrupted_at)
   if @checkpoint_due is some(due) { times.push(due) }
   times.min()
@@ -332,8 +347,11 @@ fn Runner.handle(edit self, who: Calculator, event: Event) {
 fn Runner.hear(edit self, who: Calculator, line: [u8]) {
   @waited[Int(who)] = 0s
   case_number = @panel.next_case(who)
-  heard = if Answer.parse(line) is some(answer) { @panel.hear(who, answer) } else { :out_of_turn }
-  match heard {
+  answer = Answer.parse(line) else return @punish(who, :out_of_turn(line))
+
+  // Counting an offense takes the calculator back to case 1, so until then it can't get past that.
+  if @pending(who) > 0 and answer.case_number == 1 { return @processes.put_off(who, line) }
+  match @panel.hear(who, answer) {
     :voted => if @replaying.swap_remove(who) {
       @records.add_note(report.return_to_voting(case_number, who))
     }
@@ -359,7 +377,12 @@ fn Runner.punish(edit self, who: Calculator, take fault: Fault) {
     Clock.monotonic() + shutdown_lag
   }
 
-  @pending_offenses[Int(who)] = Offense { case_number: @panel.next_case(who), fault, counts_from }
+  @pending_offenses[Int(who)].push_back(Offense {
+    case_number: @panel.next_case(who),
+    fault,
+    counts_from,
+  })
+
   @settle_offenses(who)
   @kill_offender(who)
 }
@@ -372,19 +395,20 @@ fn Runner.settle_offenses(edit self, who: Calculator) {
   }
 
   if @panel.may_have_earned_forgiveness(who) { return }
-  offense = @pending_offenses[Int(who)] else return
-  if offense.counts_from > @uninterrupted_at { return }
-  @pending_offenses[Int(who)] = none
-  @panel.punish(who)
-  @records.add_note(report.offense(offense.case_number, who, offense.fault, @panel))
+  while @pending_offenses[Int(who)].first() is some(offense)
+      and offense.counts_from <= @uninterrupted_at {
+    @panel.punish(who)
+    @records.add_note(report.offense(offense.case_number, who, offense.fault, @panel))
+    _ = @pending_offenses[Int(who)].pop_front()
+  }
 }
 
 // Gives a shutdown its time to reach the runner. If it does, the pending offenses are dropped, as
 // is any that's still waiting on votes that will now never be judged.
 fn Runner.settle_last_offenses(edit self) {
-  latest = @pending_offenses.filter_map(offense => offense?.counts_from).max() else return
-  if tasks.sleep(max(latest - Clock.monotonic(), 0s)) is not :woke { return }
-  @uninterrupted_at = latest
+  if Calculator.all.all(who => @pending(who) == 0) { return }
+  if tasks.sleep(shutdown_lag) is not :woke { return }
+  @uninterrupted_at = Clock.monotonic()
   for who in Calculator.all { @settle_offenses(who) }
 }
 
