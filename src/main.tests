@@ -273,6 +273,16 @@ test "each life gets one timeout and no more, however busy the others are" with 
   })
 }
 
+test "one that hangs as it starts holds up the other two for just one timeout" with scenarios {
+  with_machine(() => {
+    command = "--timeout 1s --offenses 10 {arguments("0", "0", "0{" 1:stall".repeat(10)}")}"
+    process = start_command(command, piped_input: "10\n".repeat(3))
+    expect process.wait_for_exit(1500ms) == 0
+    expect incidents() == ["case 1: C gave no answer in 1s. Offense 1 of 10, so it's restarted."]
+    expect_right_figures(3)
+  })
+}
+
 type Minutes = Int where 0 <= it <= 600
 
 test "nobody is blamed for a pause of the whole machine, whenever and however long" (
