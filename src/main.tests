@@ -6,6 +6,7 @@ import system
 import tasks
 import unix { SignalKind }
 import ./checkpoint { Checkpoint }
+import ./vote { Calculator }
 import server/scenarios {
   CommandResult, power_loss, read_file, run_command, set_disk_fault, start_command, wait,
   write_file,
@@ -1134,6 +1135,32 @@ test "however a shutdown ends any of the calculators, it costs no offense and no
     result = resume_with(command, "10\n".repeat(3))
     expect result.exit_code == 0 and incidents() == []
     expect result.stdout.contains("Accepted: 3 (0 without")
+  })
+}
+
+type LastCase = Int where 1 <= it <= 3
+type Failure = crash | stall | chatter | flood
+
+test "however one keeps failing on a case, two that agree wait for about one timeout at most" (
+  failures: [Failure; 3],
+  pace: Tenths,
+  offender: Calculator,
+  number: LastCase,
+  is_resumed: Bool,
+) with scenarios {
+  // It has more lives than it can use, and takes up to 60% of a timeout for each case.
+  mishaps = failures.map(failure => " {number}:{failure.name}").join("").repeat(100)
+  behaviors = Calculator.all.map(who => if who == offender { "{pace * 10}{mishaps}" } else { "0" })
+  command = "--timeout 1s --offenses 1000 {arguments(behaviors[0], behaviors[1], behaviors[2])}"
+  with_machine(() => {
+    if is_resumed { run_until(:signal, 1s, command, "") }
+    process = start_command("--resume {command}")
+    for count in 1..=number {
+      wait(2s)
+      process.type_text("10\n")
+      wait(1300ms)
+      expect lines_of("run/results.partial.csv").size == count + 1
+    }
   })
 }
 
