@@ -1,7 +1,9 @@
 # Notes
 
 ## Open questions about the spec
-None.
+- **When does a calculator start to keep case 1 waiting?** As soon as there is a case 1, like the timeout of any
+  other case, and not only once the other two have answered it. So if all three need most of a timeout to start,
+  one that offends late in it isn't waited for again.
 
 ## Rules that must always hold
 1. Every accepted figure is one that a calculator really gave and another agreed with, for that
@@ -31,6 +33,8 @@ None.
 15. The summary counts each offense in the report exactly once, forgiven or not.
 16. A run that's never given `--forgive` forgives nothing, and no offense waits on forgiveness.
 17. Stopping a run never adds an offense.
+18. One calculator never holds up two that agree on case 1 for more than about one timeout, however high
+    `--offenses` is.
 
 ## Other rules
 - A retirement gives exit code 4 even if it came at the last case, and every figure had three votes.

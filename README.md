@@ -41,6 +41,9 @@ in a shell, though no shell runs it.
 
 If the summary can't be printed, a line on standard error says so, and the exit code is the same.
 
+Case 1 waits for a calculator even after it has offended, but only for one timeout in all, over any number
+of restarts. Then two that agree carry on without it, as they would on any other case.
+
 The cases have no end marker, so input that was cut short looks complete. That goes for a file that was
 only partly copied, and for a pipe whose writer died. Check the count of cases in the summary.
 
@@ -66,7 +69,7 @@ decided ones have to be the same, but you can correct, remove or add later ones.
 a summary, every row is kept. After any other, up to ten seconds' work may be done again.
 
 Offenses and retirements carry over. Each calculator that isn't retired is replayed from case 1, and the
-first undecided case waits for it, unless it offends. The report gains a line such as "Resumed at case
+first undecided case waits for it, unless it offends. If that's case 1, it waits as in a new run. The report gains a line such as "Resumed at case
 3.", and the new summary and the exit code cover the whole run. Resuming a finished run just repeats
 those two.
 

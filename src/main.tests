@@ -237,10 +237,12 @@ test "one that offends late in its timeout gets a whole new one when it's restar
     with scenarios {
   mishap = each(Mishap.all.filter(kind => kind is not :skip))
   with_machine(() => {
-    expect run_cases(5, "59000", "59000 1:{mishap.name}", "59000").exit_code == 0
+    // The other two disagree, so they wait for it.
+    expect run_cases(5, "59000 1:+50", "59000 1:{mishap.name}", "59000").exit_code == 0
     expect incidents() == [
       "case 1: B {mishap.deed}. Offense 1 of 3, so it's restarted.",
       "case 1: B has caught up, and votes again.",
+      "case 1: A dissented (A: 60, B: 10, C: 10). Offense 1 of 3, so it's restarted.",
     ]
   })
 }
@@ -265,7 +267,7 @@ test "each life gets one timeout and no more, however busy the others are" with 
     for offenses in 0..3 {
       wait(59s)
       expect incidents().size == offenses
-      wait(1s + 100ms)
+      wait(1s + 200ms)  // The time that's spent saving the others' rows doesn't count.
       expect incidents().size == offenses + 1
     }
 
@@ -281,6 +283,24 @@ test "one that hangs as it starts holds up the other two for just one timeout" w
     expect process.wait_for_exit(1500ms) == 0
     expect incidents() == ["case 1: C gave no answer in 1s. Offense 1 of 10, so it's restarted."]
     expect_right_figures(3)
+  })
+}
+
+test "within that timeout an offender is waited for, and after it, it votes once it has caught up"
+    with scenarios {
+  (crashes, first_row) = each((4, "1,accepted,10,A B C,"), (5, "1,accepted,10,A B,"))
+  with_machine(() => {
+    process =
+      start_command("--offenses 10 {arguments("0", "0", "11000{" 1:crash".repeat(crashes)}")}")
+    for _ in 0..2 {
+      wait(1h)  // That's no part of it, as there's no case yet.
+      process.type_text("10\n")
+    }
+
+    process.close_input()
+    expect process.wait_for_exit(1m) == 0
+    rows = lines_of("run/results.csv")
+    expect rows[1].starts_with(first_row) and rows[2].starts_with("2,accepted,20,A B C,")
   })
 }
 

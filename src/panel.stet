@@ -49,6 +49,8 @@ pub type Panel {
   pub readonly forgive_after: StreakLength?,
   pub readonly posed: Size = 0,
   pub readonly decided: Size = 0,
+  // Whether case 1 has waited as long as it will for a calculator that has offended.
+  pub readonly is_first_case_overdue: Bool = false,
   seats: [Seat; 3] = [Seat {}, Seat {}, Seat {}],
 }
   claim every seat in @seats { seat.answered <= @decided + seat.votes.size <= @posed }
@@ -130,9 +132,11 @@ fn Panel.may_yet_vote(self, who: Calculator) -> Bool {
   @seat(who).votes.is_empty() and not @is_retired(who)
 }
 
-// Whether an offense has left it replaying cases that are decided.
+// Whether an offense has left it replaying cases that are decided, or still on an overdue case 1.
 fn Panel.is_behind(self, who: Calculator) -> Bool {
-  @seat(who).answered < @decided and not @seat(who).is_awaited
+  seat = @seat(who)
+  not seat.is_awaited
+    and (seat.answered < @decided or (seat.answered == 0 and @is_first_case_overdue))
 }
 
 // Whether the next case has, or can still get, two votes. If not, no later one can either.
@@ -149,6 +153,8 @@ pub spec fn Panel.two_are_retired(self) -> Bool {
 
 // Notes that this many more cases can be sent to the calculators.
 pub fn Panel.pose(edit self, count: Size) { @posed += count }
+
+pub fn Panel.mark_first_case_overdue(edit self) { @is_first_case_overdue = true }
 
 pub fn Panel.hear(edit self, who: Calculator, take answer: Answer) -> Heard {
   spec before = old @seat(who)
@@ -330,17 +336,18 @@ pub fn Panel.next_ruling(edit self) -> Ruling? {
   }
 
   // A calculator is only left out if it's retired, or replaying after an offense, and then it holds
-  // up no two that agree.
+  // up no two that agree. Once case 1 is overdue, any offender counts as replaying for that case.
+  spec is_overdue = old (@decided == 0 and @is_first_case_overdue)
   claim every who in Calculator.all {
     if result is some(ruling) and ruling.ballots.of(who) is none {
-      old ((@seat(who).answered < @decided and not @seat(who).is_awaited)
+      old (((@seat(who).answered < @decided or is_overdue) and not @seat(who).is_awaited)
         or @seat(who).offenses >= @max_offenses)
     }
   }
 
   spec all_present_have_voted = every seat in old @seats {
     seat.votes.size > 0
-      or (seat.answered < old @decided and not seat.is_awaited)
+      or ((seat.answered < old @decided or is_overdue) and not seat.is_awaited)
       or seat.offenses >= old @max_offenses
   }
 

@@ -72,6 +72,29 @@ test "two that disagree wait for the one that's replaying to break the tie" {
     == :accepted(Agreement { source: :b, seconder: :c, third: :dissented(:a) })
 }
 
+test "an overdue case 1 only waits for an offender if the other two disagree" {
+  var panel = panel_with_cases(2)
+  second = each("10", "15")
+  panel.say(:a, "10")
+  panel.say(:b, second)
+  if each(true, false) {
+    panel.punish(:c)
+    expect panel.rulings() == []
+    panel.mark_first_case_overdue()
+  } else {
+    panel.mark_first_case_overdue()
+    expect panel.rulings() == []
+    panel.punish(:c)
+  }
+
+  expect panel.rulings() == if second == "10" { ["1: 10 10 -"] } else { [] }
+  panel.say(:c, "10")
+  expect panel.rulings() == if second == "10" { [] } else { ["1: 10 15! 10"] }
+  for who in [Calculator.a, :c] { panel.say(who, "20") }
+  if second == "10" { panel.say(:b, "20") }
+  expect panel.rulings() == [if second == "10" { "2: 20 20 20" } else { "2: 20 - 20" }]
+}
+
 test "an answer that's repeated, skips a case or is for no case is out of turn" {
   var panel = panel_with_cases(3)
   panel.say(:a, "10")

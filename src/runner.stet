@@ -46,6 +46,8 @@ pub unique type Runner {
   uninterrupted_at: MonotonicTime,
   // How long each calculator's next answer has been waited for.
   waited: [Duration; 3] = [0s; 3],
+  // How long case 1 has been waiting, through any number of restarts.
+  first_case_waited: Duration = 0s,
   // This is none while the last checkpoint covers all the work.
   checkpoint_due: MonotonicTime? = none,
 }
@@ -134,13 +136,30 @@ fn Runner.decide_cases(edit self) -> Ending {
   claim if succeeds { @justifies(result) and @has_right_rows() }
 
   while not tasks.is_canceled() {
-    @uninterrupted_at = Clock.monotonic()
+    now = Clock.monotonic()
+    @time_first_case(now - @uninterrupted_at)
+    @uninterrupted_at = now
     if tasks.uncanceled(forever, () => @step()) is some(ending) { return ending }
     @wait()
   }
 
   :interrupted
 }
+
+// Unlike a stall, this counts the time between lives, which is most of it if they crash at once.
+fn Runner.time_first_case(edit self, elapsed: Duration) {
+  if not @is_timing_first_case() { return }
+  @first_case_waited += min(elapsed, @longest_wait())
+  if @first_case_waited >= @plan.timeout { @panel.mark_first_case_overdue() }
+}
+
+fn Runner.is_timing_first_case(self) -> Bool {
+  @panel.decided == 0 and @panel.posed > 0 and not @panel.is_first_case_overdue
+}
+
+// A wait that outlasts its limit was paused, perhaps along with the calculators. So a timeout is
+// spent in short waits, and none counts for more than its limit.
+fn Runner.longest_wait(self) -> Duration { max(@plan.timeout / 10, 1ms) }
 
 // Acts on all that the last wait found, and says if that ends the run.
 fn Runner.step(edit self) -> Ending? {
@@ -285,11 +304,10 @@ fn Runner.wait(edit self) {
   }
 
   debtors = Calculator.all.filter(who => @owes_answer(who))
-  time_left = debtors.map(who => @plan.timeout - @waited[Int(who)]).min()
+  var times_used = debtors.map(who => @waited[Int(who)])
+  if @is_timing_first_case() { times_used.push(@first_case_waited) }
+  limit = times_used.max().map(used => min(@plan.timeout - used, @longest_wait())) else forever
 
-  // A wait that outlasts its limit was paused, perhaps along with the calculators. So a timeout is
-  // spent in short waits, and none counts for more than its limit.
-  limit = if time_left is some(left) { min(left, max(@plan.timeout / 10, 1ms)) } else { forever }
   start = Clock.monotonic()
   until_due = if @next_due() is some(due) { max(due - start, 0s) } else { forever }
   tasks.limit_waits(min(limit, until_due), () => @wait_for_event())
