@@ -82,6 +82,9 @@
 - After its last answer of the run, a calculator's output and exit code are ignored. At the end it has
   one more timeout to exit, and an unfinished replay is killed at once. While a pipe of cases is still
   open, no answer is known to be the last.
+- What a calculator has started is killed within a twentieth of a second of its crash. After an exit with code 0
+  it runs on, until the output has ended, an answer is overdue or the run is over. The end of a run doesn't wait
+  for it.
 - A run stops unfinished at the first case that can't get two votes, because two calculators are
   retired. No case is ever skipped, so one that always crashes two calculators ends the run.
 - A run also stops at SIGINT, SIGTERM or SIGHUP, and then ends by that signal. A shutdown may reach the

@@ -99,6 +99,11 @@ offense. It should flush its output after each answer.
     5 annuity 1000 10    is read
     5 7721.73            is written
 
+Its answers may go through a filter, as after `exec > >(tee -a answers.log)`. If it exits with code 0, those
+that still arrive count, each within the usual timeout. If its output ends, or that timeout passes, with a case
+unanswered, that's one offense. Any other exit is a crash, and no more output is waited for, so the answers that
+are still in the filter are lost.
+
 ## What a run leaves in its folder
 
 | File | What it has |

@@ -2,7 +2,8 @@ stet 55 sha384:26ddffcae810c9e652173bd82c143449b901fbec22662ef3d37be99e9c436ea6b
 
 // All that this program may access. If its code needs more, stet check says what to add.
 limits src/main.stet
-  may read $--cases, /dev/stdin  // Standard input is looked up by name, to see what it is.
+  // Standard input is looked up by name, to see what it is. /proc says if a calculator has exited.
+  may read $--cases, /dev/stdin, /proc/*/stat
   may edit $--out
   may run anything  // The operator names the calculators.
   only src/processes may use programs

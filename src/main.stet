@@ -24,8 +24,13 @@ claim never uses children.Children.send except [Processes.feed]
 // Cases reach the journal in just one place.
 claim never uses Journal.append except [Runner.journal_new_cases]
 
-// A calculator is only killed for an offense, or as the run ends.
-claim never uses children.Children.stop except [Runner.kill_offender, Runner.let_calculators_exit]
+// A calculator is only killed for an offense, or as the run ends. What it started is also killed
+// once it has exited.
+claim never uses children.Children.stop except [
+  Runner.kill_offender,
+  Runner.let_calculators_exit,
+  Processes.kill_leftovers,
+]
 
 // A run only cuts its files back to a checkpoint, and adds to them. The calculators' logs are never
 // cut.

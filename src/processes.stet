@@ -2,9 +2,11 @@
 // them.
 import children
 import exec
+import net
 import shlex
 import streams
 import tasks
+import ./exit_watch { ExitWatch }
 import ./journal { Journal }
 import ./vote { Calculator }
 
@@ -14,6 +16,9 @@ const max_queued_bytes = 128 << 10
 
 // The mode of any new file, before the umask takes its share.
 const new_file_mode = 0o666
+
+// How often to look for a calculator that has exited, and left other processes running.
+const look_interval = 50ms
 
 // A program and its arguments, quoted as in a shell, though no shell runs it.
 pub type CommandLine { words: List<Text> } where words.size > 0
@@ -47,6 +52,7 @@ type State =
 // One life of a calculator. A restart replaces all of this, so nothing carries over.
 unique type Process {
   state: State,
+  watch: ExitWatch? = none,
   fed_bytes: Size = 0,
   can_be_fed: Bool = true,
   unread: List<u8> = [],
@@ -57,7 +63,11 @@ unique type Process {
 }
 
 // Dropping this kills every calculator.
-pub unique type Processes { children: children.Children<Calculator>, current: [Process; 3] }
+pub unique type Processes {
+  children: children.Children<Calculator>,
+  current: [Process; 3],
+  next_look: MonotonicTime,
+}
 
 pub fn Processes.new() -> Processes {
   Processes {
@@ -67,6 +77,7 @@ pub fn Processes.new() -> Processes {
       Process { state: :stopped },
       Process { state: :stopped },
     ],
+    next_look: Clock.monotonic(),
   }
 }
 
@@ -91,8 +102,9 @@ fn launch(command_line: CommandLine, log: Path) -> exec.StartResult {
     input: :pipe,
     output: :pipe,
     error: :conn(errors.id()),
-    // A calculator may be a script, so whatever it has started is killed with it.
-    group: :tree(0s),
+    // A calculator may be a script, so whatever it has started is killed with it. If it exits by
+    // itself, those may still have answers to pass on, so `kill_leftovers` says when they go.
+    group: :tree(forever),
   }
 
   exec.start(command_line.command(), options)
@@ -105,7 +117,8 @@ pub fn Processes.start(edit self, who: Calculator, command_line: CommandLine, lo
     panic("a calculator is only started when it's stopped")
   }
 
-  @current[Int(who)] = Process { state: :running }
+  watch = if @children.child(who) is some(child) { ExitWatch.open(Exec.pid(child)) } else { none }
+  @current[Int(who)] = Process { state: :running, watch }
 }
 
 // There are no more events from this process, even for lines that it has already written.
@@ -156,8 +169,39 @@ pub fn Processes.feed(edit self, journal: Journal, is_complete: Bool) {
   }
 }
 
-// Waits until there may be an event, or room for more input. A cancel loses nothing.
-pub fn Processes.wait(edit self) { @children.wait() }
+// Whether the calculator itself has exited, though what it started hasn't.
+pub fn Processes.has_exited(self, who: Calculator) -> Bool {
+  @current[Int(who)].watch?.exit() is not none
+}
+
+// Kills what a calculator has left running, unless it exited with code 0 and more answers may come.
+// The rest of its output, and then its exit, are reported as usual.
+pub fn Processes.kill_leftovers(edit self, wants_answers: Bool) {
+  claim before children.Children<Calculator>.stop(_, _) { last ExitWatch.exit returned some(_) }
+
+  if Clock.monotonic() < @next_look { return }
+  @next_look = Clock.monotonic() + look_interval
+  for who in Calculator.all {
+    if not @is_running(who) { continue }
+    exit = @current[Int(who)].watch?.exit() else continue
+    if not (wants_answers and exit is :clean and @is_output_open(who)) { @children.stop(who) }
+  }
+}
+
+// `children` has no event for the end of a stream, but closes it then.
+fn Processes.is_output_open(self, who: Calculator) -> Bool {
+  @children.child(who) is some(child)
+    and Exec.stream(child, :output) is some(output)
+    and Net.is_open(output)
+}
+
+// Waits until there may be an event, room for more input, or leftovers to kill. A cancel loses
+// nothing.
+pub fn Processes.wait(edit self) {
+  is_watching = @current.any(process => process.state is :running and process.watch is not none)
+  limit = if is_watching { max(@next_look - Clock.monotonic(), 0s) } else { forever }
+  tasks.limit_waits(limit, () => @children.wait())
+}
 
 // Returns the next thing that `wait` found. A last line with no line ending is never returned, as
 // it may be a figure that a crash cut short.
@@ -173,11 +217,20 @@ pub fn Processes.next(edit self) -> (Calculator, Event)? {
       :writable(who) => @current[Int(who)].can_be_fed = true
       :error(_, _) => panic("a calculator's errors go straight to its log")
       :exited(who, result) => @current[Int(who)].state = if @is_running(who) {
-        :ended(result.status)
+        :ended(own_status(result))
       } else {
         :stopped
       }
     }
+  }
+}
+
+// How the calculator itself ended, even if its tree was then killed.
+fn own_status(result: exec.RunResult) -> exec.ExitStatus {
+  match result.stop_result {
+    some(:exited(code)) if result.status is :canceled => :exited(code)
+    some(:killed(signal)) if result.status is :canceled => :killed(signal)
+    else => result.status
   }
 }
 
@@ -205,7 +258,10 @@ fn Process.next_line(edit self) -> Event? {
 
 // Waits until they've all ended or the task is canceled, and discards what they write.
 pub fn Processes.wait_for_exits(edit self) {
+  // A filter such as tee gets a moment to log the answer that it has just passed on.
+  @next_look = Clock.monotonic() + look_interval
   while not @children.is_empty() and not tasks.is_canceled() {
+    @kill_leftovers(wants_answers: false)
     @wait()
     while @next() is not none {}
   }

@@ -32,7 +32,7 @@ pub unique type Runner {
   journal: Journal,
   records: Records,
   panel: Panel,
-  processes: Processes = Processes.new(),
+  processes: Processes,
   // How many cases were decided before this runner began.
   kept_rows: Size,
   tally: Tally,
@@ -80,6 +80,7 @@ pub fn Runner.new(from: Checkpoint, take intake: Intake, take folder: RunFolder)
     journal,
     records,
     panel,
+    processes: Processes.new(),
     kept_rows: from.decided,
     tally: from.tally,
     replacements: from.replacements,
@@ -185,6 +186,7 @@ fn Runner.step(edit self) -> Ending? {
   }
 
   while @processes.next() is some((who, event)) { @handle(who, event) }
+  @processes.kill_leftovers(wants_answers: true)
   @punish_stalls()
   @record_rulings()
   @journal_new_cases()
@@ -389,12 +391,8 @@ fn Runner.punish(edit self, who: Calculator, take fault: Fault) {
   claim @waited[Int(who)] == 0s and not @processes.is_running(who)
 
   // A shutdown may end a calculator in any way, and have it write anything as it goes.
-  counts_from = if fault is :stalled(_) {
-    @uninterrupted_at
-  } else {
-    Clock.monotonic() + shutdown_lag
-  }
-
+  may_be_shutdown = fault is not :stalled(_) or @processes.has_exited(who)
+  counts_from = if may_be_shutdown { Clock.monotonic() + shutdown_lag } else { @uninterrupted_at }
   @pending_offenses[Int(who)].push_back(Offense {
     case_number: @panel.next_case(who),
     fault,

@@ -35,6 +35,40 @@ END
 cat run/journal run/journal | sort > expected
 sort answers.log | diff expected -
 
+cat > short.sh <<'END'
+exec > >(sleep 0.6; head -n 2; sleep 30)
+while read -r number amount; do
+  echo "$number $amount"
+done
+END
+
+check 4 '10\n20\n30\n' --offenses 1 --timeout 2s cat cat 'bash short.sh' <<'END'
+Finished: 3 cases decided
+Tolerance: 0.01
+Accepted: 3 (1 without a third vote)
+Flagged: 0
+A: 0 offenses
+B: 0 offenses
+C: 1 offense, retired
+END
+
+cat > crash.sh <<'END'
+read -r number amount
+echo "$number $amount"
+sleep 30 &
+exit 1
+END
+
+check 4 '10\n20\n30\n' --offenses 1 cat cat 'sh crash.sh' <<'END'
+Finished: 3 cases decided
+Tolerance: 0.01
+Accepted: 3 (2 without a third vote)
+Flagged: 0
+A: 0 offenses
+B: 0 offenses
+C: 1 offense, retired
+END
+
 # lingering.sh COUNT ENDING HELPER answers two cases itself. Its filter then passes on COUNT more,
 # a second apart. It also starts a helper, which holds its output open or doesn't.
 cat > lingering.sh <<'END'
