@@ -126,6 +126,47 @@ Earlier B, replaced at case 5: 2 offenses, retired
 Earlier C, replaced at case 5: 3 offenses, 1 forgiven, retired
 END
 
+# C's second offense is still waiting on forgiveness when the other two are retired.
+cat > breaks.sh <<'END'
+while read -r number amount; do
+  sleep 0.4
+  if [ "$number" = 3 ]; then exit 1; fi
+  echo "$number $amount"
+done
+END
+
+cat > ahead.sh <<'END'
+echo life >> ahead.lives
+case $(wc -l < ahead.lives) in
+  1) exit 1 ;;
+  2) exec head -n 8 ;;
+  *) exec cat ;;
+esac
+END
+
+rm -rf run
+check 3 '10\n20\n30\n40\n50\n60\n70\n80\n90\n100\n' --offenses 2 --forgive 5 'sh breaks.sh' 'sh breaks.sh' 'sh ahead.sh' <<'END'
+UNFINISHED, as two calculators were retired: 2 cases decided
+Tolerance: 0.01
+Accepted: 2 (0 without a third vote)
+Flagged: 0
+A: 2 offenses, retired
+B: 2 offenses, retired
+C: 1 offense
+END
+
+check 4 '10\n20\n30\n40\n50\n60\n70\n80\n90\n100\n' --offenses 2 --forgive 5 --resume --replace A,B cat cat 'sh ahead.sh' <<'END'
+Finished: 10 cases decided
+Tolerance: 0.01
+Accepted: 10 (0 without a third vote)
+Flagged: 0
+A: 0 offenses
+B: 0 offenses
+C: 1 offense, 1 forgiven
+Earlier A, replaced at case 3: 2 offenses, retired
+Earlier B, replaced at case 3: 2 offenses, retired
+END
+
 # In a long run, C crashes once every 5,000 cases, at first while it's far ahead of A. The others
 # reject the cases that C crashes on, so that those wait for C's replay.
 cat > flaky.sh <<'END'
