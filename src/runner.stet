@@ -389,6 +389,7 @@ fn Runner.punish_stalls(edit self) {
 fn Runner.punish(edit self, who: Calculator, take fault: Fault) {
   // Whatever the offense, the next life starts with a whole timeout.
   claim @waited[Int(who)] == 0s and not @processes.is_running(who)
+  claim @offense_total(who) == old @offense_total(who) + 1
 
   // A shutdown may end a calculator in any way, and have it write anything as it goes.
   may_be_shutdown = fault is not :stalled(_) or @processes.has_exited(who)
@@ -403,8 +404,29 @@ fn Runner.punish(edit self, who: Calculator, take fault: Fault) {
   @kill_offender(who)
 }
 
+// Each offense is pending, counted or forgiven.
+spec fn Runner.offense_total(self, who: Calculator) -> Int {
+  @pending(who) + @panel.offenses(who) + @panel.forgiven(who)
+}
+
 // Forgiveness comes first, as it was earned before any offense that's pending.
 fn Runner.settle_offenses(edit self, who: Calculator) {
+  claim @offense_total(who) == old @offense_total(who)
+
+  // An offense isn't counted while a shutdown may yet turn out to have caused it.
+  claim every at in 0..old @pending(who) - @pending(who) {
+    (old @pending_offenses)[Int(who)][at].counts_from <= @uninterrupted_at
+  }
+
+  // Without --forgive, an offense waits for nothing else.
+  claim if @plan.forgive_after is none and @pending_offenses[Int(who)].first() is some(next) {
+    next.counts_from > @uninterrupted_at
+  }
+
+  claim every other in Calculator.all {
+    if old @panel.is_retired(other) { @panel.is_retired(other) }
+  }
+
   count = @panel.forgive_if_earned(who)
   if count > 0 {
     @records.add_note(report.forgiveness(@panel.decided, who, count))
@@ -422,6 +444,8 @@ fn Runner.settle_offenses(edit self, who: Calculator) {
 // Gives a shutdown its time to reach the runner. If it does, the pending offenses are dropped, as
 // is any that's still waiting on votes that will now never be judged.
 fn Runner.settle_last_offenses(edit self) {
+  claim if old @panel.two_are_retired() { @panel.two_are_retired() }
+
   if Calculator.all.all(who => @pending(who) == 0) { return }
   if tasks.sleep(shutdown_lag) is not :woke { return }
   @uninterrupted_at = Clock.monotonic()
