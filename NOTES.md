@@ -4,6 +4,8 @@
 - **When does a calculator start to keep case 1 waiting?** As soon as there is a case 1, like the timeout of any
   other case, and not only once the other two have answered it. So if all three need most of a timeout to start,
   one that offends late in it isn't waited for again.
+- **What if a shutdown makes a calculator give a wrong figure?** If the other two still answer that case, it's a
+  dissent, and counts at once despite rule 17. Its row already names the dissenter, and rows aren't taken back.
 
 ## Rules that must always hold
 1. Every accepted figure is one that a calculator really gave and another agreed with, for that
@@ -81,8 +83,8 @@
 - An offender is killed with SIGKILL, along with all that it started, and is gone before it's restarted.
 - After its last answer of the run, a calculator's output and exit code are ignored. At the end it has
   one more timeout to exit, and an unfinished replay is killed at once. While a pipe of cases is still
-  open, no answer is known to be the last.
-- What a calculator has started is killed within a twentieth of a second of its crash. After an exit with code 0
+  open, no answer is known to be the last, so even an exit with code 0 is an offense once the output ends.
+- What a calculator has started is killed about 50 ms after its crash, at most. After an exit with code 0
   it runs on, until the output has ended, an answer is overdue or the run is over. The end of a run doesn't wait
   for it.
 - A run stops unfinished at the first case that can't get two votes, because two calculators are
@@ -101,7 +103,7 @@
 - The runner waits for a reader of its summary that's slow, or stuck, for as long as that keeps the pipe
   open.
 - All of a run's files, including the logs, get the permissions that the umask gives a new file.
-- The report is in the order that things happened, which isn't always the order of the cases.
+- The report is in the order that things were counted, which isn't always the order of the cases.
 - Work is saved two seconds after it's done. A resume drops the rows, report lines and offenses that came
   after the last save.
 - A resume also needs the file `checkpoint`, and is refused if that has been changed or removed.

@@ -68,10 +68,13 @@ However a run stopped, add `--resume` to its command, and give it the cases agai
 decided ones have to be the same, but you can correct, remove or add later ones. After a stop that wrote
 a summary, every row is kept. After any other, up to ten seconds' work may be done again.
 
+A shutdown often reaches the calculators first. However it ends them, none is blamed if the run is interrupted
+within a quarter of a second.
+
 Offenses and retirements carry over. Each calculator that isn't retired is replayed from case 1, and the
-first undecided case waits for it, unless it offends. If that's case 1, it waits as in a new run. The report gains a line such as "Resumed at case
-3.", and the new summary and the exit code cover the whole run. Resuming a finished run just repeats
-those two.
+first undecided case waits for it, unless it offends. If that's case 1, it waits as in a new run. The
+report gains a line such as "Resumed at case 3.", and the new summary and the exit code cover the whole
+run. Resuming a finished run just repeats those two.
 
 What was forgiven stays forgiven, but each row of answers starts again from nothing. `--timeout` and
 `--forgive` may differ, be added or be left out.
@@ -102,7 +105,8 @@ offense. It should flush its output after each answer.
 Its answers may go through a filter, as after `exec > >(tee -a answers.log)`. If it exits with code 0, those
 that still arrive count, each within the usual timeout. If its output ends, or that timeout passes, with a case
 unanswered, that's one offense. Any other exit is a crash, and no more output is waited for, so the answers that
-are still in the filter are lost.
+are still in the filter are lost. The runner reads /proc to tell these apart. Where that hides a calculator's exit
+code, as it does for a set-uid program, a crash is waited for like an exit with code 0.
 
 ## What a run leaves in its folder
 
@@ -131,9 +135,16 @@ Don't edit the first four until the run has finished, or it can't. NOTES.md has 
 - A calculator is only left out of a vote if it's retired, or replaying after an offense. Such a replay
   doesn't hold up two that agree, but two that disagree wait for it. Once it has caught up, its answer
   counts. A retired one casts no more votes.
+- Once case 1 is marked as overdue, one that has offended counts as replaying for that case too.
 
-Splitting a calculator's output into lines, and crediting each to that calculator, are only tested. It isn't
-proved that a replay ever catches up, however fast the calculator is.
+Splitting a calculator's output into lines, and crediting each to that calculator, are only tested. So is
+marking case 1 as overdue after one timeout. It isn't proved that a replay ever catches up, however fast the
+calculator is.
+
+**Offenses** (src/runner.stet). A crash, a stall or a stray line adds one pending offense. Settling those loses
+none and counts none twice, and counts none before the time that was set for it. Without `--forgive`, it counts
+the oldest as soon as that time has come. That this time gives a shutdown a quarter of a second, and that a run
+that stops drops what's still pending, are only tested.
 
 **Forgiveness** (src/panel.stet, src/runner.stet):
 
@@ -141,7 +152,7 @@ proved that a replay ever catches up, however fast the calculator is.
   nor does a replayed answer. Once an offense is counted, the row starts again, without any earlier vote.
 - When a calculator is checked for forgiveness, all of its offenses are forgiven if it has N in a row, and
   none otherwise. Forgiven offenses no longer count toward retirement, but stay in its total.
-- A retired calculator is never forgiven. Without `--forgive` nobody is, and each offense is counted at once.
+- A retired calculator is never forgiven. Without `--forgive` nobody is.
 
 That each calculator is checked after every case is only tested. So are reading the option, holding back an
 offense until the answers before it have been judged, the report's lines, and that the summary matches them.
@@ -205,8 +216,8 @@ tested. So is that the file's name survives a power cut.
 alone. None of a calculator's timeout is used up while it isn't running, or has no case to answer. A pause
 of the runner uses at most a tenth of it, or 1 ms if that's more. Once the input has ended and a
 calculator has answered it all, nothing that it then writes, nor its exit, is an offense. That each
-answer starts a new timeout is only tested. So are noticing a stall or a crash, and really killing and
-restarting a process.
+answer starts a new timeout is only tested. So are noticing a stall or a crash, hearing the answers that
+come after an exit, and really killing and restarting a process.
 
 **Memory** (src/runner.stet, src/records.stet). However slow a calculator is, fewer than 20,000 cases
 are ever read and undecided, and each has at most one vote from each calculator. Once a row has been
