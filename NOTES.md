@@ -1,12 +1,5 @@
 # Notes
 
-## Open questions about the spec
-- **When does a calculator start to keep case 1 waiting?** As soon as there is a case 1, like the timeout of any
-  other case, and not only once the other two have answered it. So if all three need most of a timeout to start,
-  one that offends late in it isn't waited for again.
-- **What if a shutdown makes a calculator give a wrong figure?** If the other two still answer that case, it's a
-  dissent, and counts at once despite rule 17. Its row already names the dissenter, and rows aren't taken back.
-
 ## Rules that must always hold
 1. Every accepted figure is one that a calculator really gave and another agreed with, for that
    same case.
@@ -34,9 +27,10 @@
 14. A forgiven offense never counts toward retirement.
 15. The summary counts each offense in the report exactly once, forgiven or not.
 16. A run that's never given `--forgive` forgives nothing, and no offense waits on forgiveness.
-17. Stopping a run never adds an offense.
+17. Stopping a run never adds an offense, unless it makes a calculator give a wrong figure for a case that
+    the other two still answer. That's a dissent, and a dissent counts at once, even during a shutdown.
 18. One calculator never holds up two that agree on case 1 for more than about one timeout, however high
-    `--offenses` is.
+    `--offenses` is. That timeout runs from when the case exists, and not from when the other two answer it.
 
 ## Other rules
 - A retirement gives exit code 4 even if it came at the last case, and every figure had three votes.
