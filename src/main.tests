@@ -7,95 +7,18 @@ import tasks
 import unix { SignalKind }
 import ./checkpoint { Checkpoint }
 import ./vote { Calculator }
+import ./scenarios/calculator { CaseNumber, Mishap, Pace, Troubles, behavior, calculator_main }
+import ./scenarios/helpers {
+  Meddling, RunFile, Stop, Tenths, arguments, expect_right_figures, incidents, judgments, lines_of,
+  lives, meddle, overwrite, resume_with, run_cases, run_until, stop_run,
+}
 import server/scenarios {
   CommandResult, power_loss, read_file, run_command, set_disk_fault, start_command, wait,
   write_file,
 }
 
-type Exit { code: u8 }
-
-// A calculator with state. A case is a number, and its answer is the total so far. The arguments
-// are its own name, its milliseconds for each case, and then mishaps such as "3:crash". A mishap
-// happens in one life only, unless it's listed again.
-fn running_total() {
-  arguments = Env.args().map(argument => Text("{argument}"))
-  life_file: Path = "./{arguments[0]}.lives"
-  life = io.read_text(life_file).size catch io.Error { reason: :missing, .. } { 0 }
-  io.save(life_file, "x".repeat(life + 1))
-  pace = Duration.from_ms(arguments[1].to_int() else panic("the pace is a number"))
-  (mishap_case, mishap) = (arguments.get(life + 2) else "").cut(':')
-
-  var total = 0
-  input = io.stdin()
-  input.each_line(line => {
-    (number, amount) = line.utf8_lossy().cut(' ')
-    _ = tasks.sleep(pace)
-    total += amount?.to_int() else fail io.error("case", :invalid)
-    match if number == mishap_case { mishap else "" } else { "" } {
-      "" => {}
-      "crash" => fail io.error("core", :invalid)
-      "term" => fail Exit { code: 143 }
-      exit if exit.strip_prefix("exit=") is some(code) => fail Exit {
-        code: u8(code.to_int() else panic("the code is a number")),
-      }
-      "stall" => _ = tasks.sleep(24h)
-      "skip" => return
-      "repeat" => io.write_stdout("{number} {total + 1}\n")
-      "chatter" => io.write_stdout("warning: low memory\n")
-      "flood" => io.write_stdout("9".repeat(100_000))
-      drift => total += drift.to_int() else panic("any other mishap is an error in the total")
-    }
-
-    io.write_stdout("{number} {total}\n")
-  })
-
-  if mishap_case == "end" {
-    if mishap == "summary" { io.write_stdout("{"x".repeat(5000)}\n") }
-    _ = tasks.sleep(if mishap == "stall" { 24h } else { 10s })
-    io.save("./{arguments[0]}.closed", "")
-    io.write_stdout("goodbye\n{"9".repeat(100_000)}")
-    fail io.error("core", :invalid)
-  }
-}
-
-fn calculator_main(_name: Str) -> u8 {
-  running_total() catch e {
-    return if e is Exit(exit) { exit.code } else { 9 }
-  }
-
-  0
-}
-
 fn with_machine(scene: fn()) {
   scenarios.run(main, autostart: false, other_programs: calculator_main, scene)
-}
-
-fn arguments(a: Str, b: Str, c: Str) -> Text {
-  "--tolerance 1 --out run 'total A {a}' 'total B {b}' 'total C {c}'"
-}
-
-// Runs `count` cases, whose right answers are 10, 20, 30 and so on.
-fn run_cases(count: Size, a: Str, b: Str, c: Str) -> CommandResult {
-  run_command(arguments(a, b, c), input: "10\n".repeat(count))
-}
-
-fn lines_of(path: Str) -> List<Text> {
-  (read_file(path) else panic("{path} is missing")).lines().map(line => Text(line))
-}
-
-// The report's lines, without the summary.
-fn incidents() -> List<Text> {
-  lines_of("run/report.txt").filter(line => line.starts_with("case "))
-}
-
-fn lives(name: Str) -> Int { read_file("{name}.lives")?.size else 0 }
-
-fn expect_right_figures(count: Size) {
-  rows = lines_of("run/results.csv")
-  expect rows.size == count + 1
-  for number in 1..=count {
-    expect rows[number].starts_with("{number},accepted,{number * 10},")
-  }
 }
 
 test "three calculators that agree" with scenarios {
@@ -153,14 +76,6 @@ test "a dissenter is restarted and replayed, and then votes again" with scenario
     expect lines_of("run/results.csv")[8] == "8,accepted,80,A B C,,80,80,80,10"
     expect (lives("A"), lives("B"), lives("C")) == (1, 1, 2)
   })
-}
-
-table Mishap | deed: Str {
-  crash      | "exited with code 9"
-  term       | "exited with code 143"
-  skip       | `wrote "4 40", which isn't an answer to this case`
-  chatter    | `wrote "warning: low memory", which isn't an answer to this case`
-  flood      | "wrote a line that's too long to be an answer"
 }
 
 test "one that crashes or garbles its output is restarted too" with scenarios {
@@ -640,25 +555,6 @@ test "whatever fails, results.csv is complete or isn't there" with scenarios {
   })
 }
 
-type CaseNumber = Int where 1 <= it <= 6
-type Trouble = crash | stall | skip | chatter | drift
-type Troubles = List<(CaseNumber, Trouble)> where it.size <= 3
-
-table Pace | milliseconds: Int {
-  instant  | 0
-  brisk    | 700
-  slow     | 20_000
-}
-
-// Each calculator drifts by its own amount, so that two wrong ones never agree.
-fn behavior(pace: Pace, troubles: Troubles, drift: Int) -> Text {
-  mishaps = troubles.map(((number, trouble)) => {
-    if trouble is :drift { "{number}:+{drift}" } else { "{number}:{trouble.name}" }
-  })
-
-  "{pace.milliseconds} {mishaps.join(" ")}"
-}
-
 test "however all three misbehave, no figure is wrong and no result is repeated" (
   paces: [Pace; 3],
   troubles: [Troubles; 3],
@@ -695,15 +591,6 @@ test "however all three misbehave, no figure is wrong and no result is repeated"
   })
 }
 
-// Writes over a file in place, as a shell's > and some editors do.
-fn overwrite(path: Str, text: Str) {
-  scenarios.main_host().run_function(() => {
-    file = io.open_to_write(system.any_path(path), durable: false)
-    file.resize(0)
-    file.add(text)
-  })
-}
-
 test "a run doesn't finish on a case that was still being written to its file" with scenarios {
   with_machine(() => {
     write_file("cases", "10\n1")
@@ -717,7 +604,6 @@ test "a run doesn't finish on a case that was still being written to its file" w
 }
 
 type FileVersion = List<u8> where it.size <= 5
-type Tenths = Int where 0 <= it <= 60
 
 // The cases are padded, so that it takes several reads to get them all.
 fn padded_cases(amounts: FileVersion) -> List<Text> {
@@ -767,26 +653,6 @@ test "a journal that's edited during the run is an error, and not a panic" with 
     overwrite("run/journal", "1,10\n2,10\n")
     expect process.wait_for_exit(1m) == 3 and read_file("run/results.csv") is none
   })
-}
-
-table RunFile | path: Str {
-  journal     | "run/journal"
-  results     | "run/results.partial.csv"
-  report      | "run/report.txt"
-}
-
-type Meddling = cut_to(u8) | change_byte(u8) | add_line | remove
-
-fn meddle(file: RunFile, meddling: Meddling) {
-  text = read_file(file.path) else panic("the run has started")
-  match meddling {
-    :cut_to(size) => overwrite(file.path, text.first_bytes(size))
-    :change_byte(at) => if at < text.size {
-      overwrite(file.path, "{text[..at]}?{text[Int(at) + 1..]}")
-    }
-    :add_line => overwrite(file.path, "{text}checked so far\n")
-    :remove => scenarios.remove_file(file.path)
-  }
 }
 
 test "a run finishes only if nobody else has changed its files, however and whenever" (
@@ -851,10 +717,6 @@ test "a checkpoint has all but the last ten seconds' work, whether the run is bu
   })
 }
 
-fn resume_with(command: Str, input: Str) -> CommandResult {
-  run_command("--resume {command}", input)
-}
-
 // Every file in the run's folder, and how often each calculator has been started.
 fn snapshot() -> (List<(Text, List<u8>?)>, List<Int>) {
   names = scenarios.main_host().run_function(() => io.list_names("run"))
@@ -869,26 +731,6 @@ fn expect_refusal(command: Str, input: Str, reason: Str) {
   result = resume_with(command, input)
   expect result.exit_code == 2 and result.stdout == "" and result.stderr.contains(reason)
   expect snapshot() == before
-}
-
-type Stop = signal | kill | power_cut
-
-// Runs or resumes for a time, with the pipe of cases still open.
-fn run_until(stop: Stop, time: Duration, command: Str, input: Str) {
-  process = start_command("--resume {command}")
-  process.type_text(input)
-  wait(time)
-  stop_run(process, stop)
-}
-
-fn stop_run(process: scenarios.HostProcess, stop: Stop) {
-  match stop {
-    :signal => process.signal(:term)
-    :kill => process.signal(:kill)
-    :power_cut => power_loss()
-  }
-
-  expect process.wait_for_exit(1s) == if stop is :signal { 143 } else { 137 }
 }
 
 // Stops a run with two of its four cases decided, and two votes on the others. Returns its command.
@@ -1275,11 +1117,6 @@ test "--forgive may be added on a resume, but brings nobody out of retirement" w
     expect result.stdout.lines()[4..]
       == ["A: 2 offenses, retired", "B: 0 offenses", "C: 1 offense, 1 forgiven"]
   })
-}
-
-// The report's lines on offenses and their forgiveness.
-fn judgments() -> List<Text> {
-  incidents().filter(line => not line.contains("has caught up") and not line.contains("flagged"))
 }
 
 test "a streak that came before an offense earns forgiveness, however far behind the others are"
