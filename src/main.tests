@@ -7,7 +7,9 @@ import tasks
 import unix { SignalKind }
 import ./checkpoint { Checkpoint }
 import ./vote { Calculator }
-import ./scenarios/calculator { CaseNumber, Mishap, Pace, Troubles, behavior, calculator_main }
+import ./scenarios/calculator {
+  CaseNumber, Mishap, Pace, Mishaps, behavior, calculator_main, deed, plain_mishaps,
+}
 import ./scenarios/helpers {
   Meddling, RunFile, Stop, Tenths, arguments, expect_right_figures, incidents, judgments, lines_of,
   lives, meddle, overwrite, resume_with, run_cases, run_until, stop_run,
@@ -24,7 +26,7 @@ fn with_machine(scene: fn()) {
 test "three calculators that agree" with scenarios {
   with_machine(() => {
     write_file("cases", "\u{feff}5\r\n\r\n  \n7")
-    result = run_command("--cases cases {arguments("0", "300", "20 2:+1")}")
+    result = run_command("--cases cases {arguments("0", "300", "20 2:drift=1")}")
     summary = """
       Finished: 2 cases decided
       Tolerance: 1
@@ -67,7 +69,7 @@ test "no cases make an empty table" with scenarios {
 
 test "a dissenter is restarted and replayed, and then votes again" with scenarios {
   with_machine(() => {
-    expect run_cases(8, "1000", "1000", "0 3:+50").exit_code == 0
+    expect run_cases(8, "1000", "1000", "0 3:drift=50").exit_code == 0
     expect_right_figures(8)
     expect incidents() == [
       "case 3: C dissented (A: 30, B: 30, C: 80). Offense 1 of 3, so it's restarted.",
@@ -79,12 +81,12 @@ test "a dissenter is restarted and replayed, and then votes again" with scenario
 }
 
 test "one that crashes or garbles its output is restarted too" with scenarios {
-  mishap = each(Mishap.all)
+  mishap = each(plain_mishaps())
   with_machine(() => {
     expect run_cases(8, "1000", "0 3:{mishap.name}", "1000").exit_code == 0
     expect_right_figures(8)
     expect incidents() == [
-      "case 3: B {mishap.deed}. Offense 1 of 3, so it's restarted.",
+      "case 3: B {deed(mishap)}. Offense 1 of 3, so it's restarted.",
       "case 3: B has caught up, and votes again.",
     ]
   })
@@ -142,7 +144,7 @@ test "one that prints a long summary after its last answer still gets to save it
 
 test "the timeout is for each answer, and not for the run or a replay" with scenarios {
   with_machine(() => {
-    expect run_cases(5, "50000", "0", "50000 4:+50").exit_code == 0
+    expect run_cases(5, "50000", "0", "50000 4:drift=50").exit_code == 0
     expect incidents().size == 1
     expect_right_figures(5)
   })
@@ -150,12 +152,12 @@ test "the timeout is for each answer, and not for the run or a replay" with scen
 
 test "one that offends late in its timeout gets a whole new one when it's restarted"
     with scenarios {
-  mishap = each(Mishap.all.filter(kind => kind is not :skip))
+  mishap = each(Mishap.all.filter(kind => kind.noticed is :at_once))
   with_machine(() => {
     // The other two disagree, so they wait for it.
-    expect run_cases(5, "59000 1:+50", "59000 1:{mishap.name}", "59000").exit_code == 0
+    expect run_cases(5, "59000 1:drift=50", "59000 1:{mishap.name}", "59000").exit_code == 0
     expect incidents() == [
-      "case 1: B {mishap.deed}. Offense 1 of 3, so it's restarted.",
+      "case 1: B {deed(mishap)}. Offense 1 of 3, so it's restarted.",
       "case 1: B has caught up, and votes again.",
       "case 1: A dissented (A: 60, B: 10, C: 10). Offense 1 of 3, so it's restarted.",
     ]
@@ -165,7 +167,7 @@ test "one that offends late in its timeout gets a whole new one when it's restar
 test "so does a dissenter that's killed late in its wait for another case" with scenarios {
   with_machine(() => {
     // C's dissent is found after 118s, when it has spent 38s on case 3.
-    expect run_cases(5, "59000", "59000", "40000 2:+50").exit_code == 0
+    expect run_cases(5, "59000", "59000", "40000 2:drift=50").exit_code == 0
     expect incidents() == [
       "case 2: C dissented (A: 20, B: 20, C: 70). Offense 1 of 3, so it's restarted.",
       "case 5: C has caught up, and votes again.",
@@ -293,7 +295,7 @@ test "a case that can't be journaled stops the run, and gets no result" with sce
 
 test "a borderline case is flagged, and nobody is restarted" with scenarios {
   with_machine(() => {
-    expect run_cases(2, "0 2:-1", "0", "0 2:+1").exit_code == 1
+    expect run_cases(2, "0 2:drift=-1", "0", "0 2:drift=1").exit_code == 1
     expect lines_of("run/results.csv")[2] == "2,flagged,,,,19,20,21,10"
     expect incidents() == [
       "case 2: flagged, as the middle answer agrees with two that disagree (A: 19, B: 20, C: 21).",
@@ -306,7 +308,7 @@ test "three answers that are close give the row that the spec asks for" with sce
   answers = [10, each(7..=13), each(7..=13)]
   names: [Str] = ["A", "B", "C"]
   with_machine(() => {
-    result = run_cases(1, "0", "0 1:{answers[1] - 10}", "0 1:{answers[2] - 10}")
+    result = run_cases(1, "0", "0 1:drift={answers[1] - 10}", "0 1:drift={answers[2] - 10}")
 
     // With a tolerance of 1, look at the gaps between the answers once they're sorted.
     sorted = answers.sorted()
@@ -330,7 +332,7 @@ test "three answers that are close give the row that the spec asks for" with sce
 
 test "the other two don't wait for a replay, unless they disagree" with scenarios {
   with_machine(() => {
-    expect run_cases(6, "0 5:+50", "0", "5000 2:+50").exit_code == 0
+    expect run_cases(6, "0 5:drift=50", "0", "5000 2:drift=50").exit_code == 0
     expect_right_figures(6)
     expect lines_of("run/results.csv")[2..] == [
       "2,accepted,20,A B,C,20,20,70,10",
@@ -344,7 +346,7 @@ test "the other two don't wait for a replay, unless they disagree" with scenario
 
 test "a repeat offender is retired, even if it only crashes in its replays" with scenarios {
   with_machine(() => {
-    result = run_cases(8, "0 2:+50 1:crash 1:crash", "1000", "1000")
+    result = run_cases(8, "0 2:drift=50 1:crash 1:crash", "1000", "1000")
     expect result.exit_code == 4 and result.stdout.contains("A: 3 offenses, retired")
     expect_right_figures(8)
     expect incidents().last() == "case 1: A exited with code 9. Offense 3 of 3, so it's retired."
@@ -364,7 +366,7 @@ test "a calculator gets as many lives as --offenses says" with scenarios {
 
 test "one that always fails at once is soon retired, though each offense waits for a shutdown"
     with scenarios {
-  mishap = each(Mishap.all)
+  mishap = each(plain_mishaps())
   with_machine(() => {
     command = "--timeout 2s --offenses 12 {arguments("0", "0", "0{" 1:{mishap.name}".repeat(13)}")}"
     process = start_command(command, piped_input: "10\n10\n")
@@ -374,7 +376,7 @@ test "one that always fails at once is soon retired, though each offense waits f
 
 test "a run exits with 4 if any calculator was retired, even at the last case" with scenarios {
   (offender, limit) = (each(0..3), each(1, 2))
-  mishap = each("1:crash", "2:stall", "3:+50")
+  mishap = each("1:crash", "2:stall", "3:drift=50")
   behaviors = [0, 1, 2].map(at => if at == offender { "0 {mishap}" } else { "0" })
   with_machine(() => {
     command = "--offenses {limit} {arguments(behaviors[0], behaviors[1], behaviors[2])}"
@@ -443,7 +445,7 @@ test "a run doesn't wait for a replay that's of no more use, and its records out
   with_machine(() => {
     // C is restarted after 30s, and the others finish 3s later.
     process =
-      start_command(arguments("11000", "11000", "30000 1:+50"), piped_input: "10\n".repeat(3))
+      start_command(arguments("11000", "11000", "30000 1:drift=50"), piped_input: "10\n".repeat(3))
     expect process.wait_for_exit(34s) == 0 and lives("C") == 2
     power_loss()
     expect_right_figures(3)
@@ -545,7 +547,7 @@ test "a run whose folder is moved writes nothing in the one that takes its place
 
 test "whatever fails, results.csv is complete or isn't there" with scenarios {
   with_machine(() => {
-    result = simulate(() => run_cases(3, "0", "0", "0 2:+50"))
+    result = simulate(() => run_cases(3, "0", "0", "0 2:drift=50"))
     power_loss()
     says_finished = (read_file("run/report.txt") else "").contains("Finished")
     if result.exit_code is 0 | 1 | 4 or says_finished or read_file("run/results.csv") is not none {
@@ -557,14 +559,14 @@ test "whatever fails, results.csv is complete or isn't there" with scenarios {
 
 test "however all three misbehave, no figure is wrong and no result is repeated" (
   paces: [Pace; 3],
-  troubles: [Troubles; 3],
+  mishaps: [Mishaps; 3],
 ) with scenarios {
   with_machine(() => {
     result = run_cases(
       6,
-      behavior(paces[0], troubles[0], drift: 100),
-      behavior(paces[1], troubles[1], drift: 200),
-      behavior(paces[2], troubles[2], drift: 300),
+      behavior(paces[0], mishaps[0], error: 100),
+      behavior(paces[1], mishaps[1], error: 200),
+      behavior(paces[2], mishaps[2], error: 300),
     )
 
     is_finished = result.exit_code != 3
@@ -577,11 +579,11 @@ test "however all three misbehave, no figure is wrong and no result is repeated"
 
     // One that behaves is never restarted, and two that behave get every case accepted.
     for index, name in ["A", "B", "C"] {
-      if troubles[index].is_empty() { expect lives(name) == 1 }
+      if mishaps[index].is_empty() { expect lives(name) == 1 }
     }
 
     is_flagged = rows.any(row => row.contains(",flagged,"))
-    if troubles.count(list => list.is_empty()) >= 2 { expect is_finished and not is_flagged }
+    if mishaps.count(list => list.is_empty()) >= 2 { expect is_finished and not is_flagged }
 
     // The exit code tells of the worst thing in the run's files.
     is_retired = incidents().any(line => line.ends_with("so it's retired."))
@@ -661,7 +663,7 @@ test "a run finishes only if nobody else has changed its files, however and when
   delay: Tenths,
 ) with scenarios {
   with_machine(() => {
-    process = start_command(arguments("0 2:+50", "0", "1000"), piped_input: "10\n".repeat(7))
+    process = start_command(arguments("0 2:drift=50", "0", "1000"), piped_input: "10\n".repeat(7))
 
     // Until then, whatever is put in the empty journal is written over.
     scenarios.wait_for(1s, () => (read_file("run/journal") else "") != "")
@@ -833,7 +835,7 @@ test "of two resumes at once, only one goes ahead" with scenarios {
 
 test "offenses carry over, and one that offends in its replay isn't waited for" with scenarios {
   with_machine(() => {
-    command = arguments("0", "0", "1000 2:+50 none 1:crash")
+    command = arguments("0", "0", "1000 2:drift=50 none 1:crash")
     run_until(each(Stop.all), 15s, command, "10\n10\n")
     result = resume_with(command, "10\n10\n10\n")
     expect result.exit_code == 0 and result.stdout.ends_with("C: 2 offenses\n")
@@ -853,7 +855,7 @@ test "a calculator that was retired isn't started again" with scenarios {
 
 test "resuming a finished run repeats its summary and exit code, and changes nothing"
     with scenarios {
-  (a, c, exit_code) = each(("0", "0", 0), ("0 2:-1", "0 2:+1", 1), ("0", "0 1:crash", 4))
+  (a, c, exit_code) = each(("0", "0", 0), ("0 2:drift=-1", "0 2:drift=1", 1), ("0", "0 1:crash", 4))
   with_machine(() => {
     command = "--offenses 1 {arguments(a, "0", c)}"
     first = resume_with(command, "10\n10\n")
@@ -972,18 +974,17 @@ test "a shutdown that reaches the calculators before the runner is nobody's offe
 }
 
 type Lag = Int where 0 <= it <= 240
-type LastAct = exit(u8) | chatter | flood
+type SuddenMishap = Mishap where it.noticed is :at_once
 
 test "however a shutdown ends any of the calculators, it costs no offense and no vote" (
-  acts: [LastAct?; 3],
+  last_acts: [(SuddenMishap, u8)?; 3],
   is_first_case: Bool,
   lag: Lag,
   stop: Stop,
 ) with scenarios {
   number = if is_first_case { 1 } else { 2 }
-  behaviors = acts.map(act => match act {
-    some(:exit(code)) => Text("1000 {number}:exit={code}")
-    some(other) => "1000 {number}:{other}"
+  behaviors = last_acts.map(act => match act {
+    some((mishap, exit_code)) => Text("1000 {number}:{mishap.name}={exit_code}")
     none => "1000"
   })
 
@@ -1001,10 +1002,10 @@ test "however a shutdown ends any of the calculators, it costs no offense and no
 }
 
 type LastCase = Int where 1 <= it <= 3
-type Failure = crash | stall | chatter | flood
+type MishapWithNoVote = Mishap where it.noticed is not :at_vote
 
 test "however one keeps failing on a case, two that agree wait for about one timeout at most" (
-  failures: [Failure; 3],
+  failures: [MishapWithNoVote; 3],
   pace: Tenths,
   offender: Calculator,
   number: LastCase,
@@ -1069,7 +1070,7 @@ test "--forgive takes only a whole number of at least 1" with scenarios {
 test "the report tells of each forgiveness, and then counts offenses from one again"
     with scenarios {
   with_machine(() => {
-    command = "--forgive 2 {arguments("1000", "1000", "0 1:+50 3:+50 7:+50")}"
+    command = "--forgive 2 {arguments("1000", "1000", "0 1:drift=50 3:drift=50 7:drift=50")}"
     result = run_command(command, input: "10\n".repeat(12))
     expect result.exit_code == 0
     expect result.stdout.ends_with("A: 0 offenses\nB: 0 offenses\nC: 3 offenses, 3 forgiven\n")
@@ -1100,7 +1101,7 @@ test "a resume keeps what was forgiven, and starts each streak again under its o
     with scenarios {
   (option, forgiven) = each(("", 1), ("--forgive 2", 1), ("--forgive 1", 2))
   with_machine(() => {
-    command = "--offenses 2 {arguments("1000", "1000", "0 1:+50 4:+50")}"
+    command = "--offenses 2 {arguments("1000", "1000", "0 1:drift=50 4:drift=50")}"
     run_until(each(Stop.all), 20s, "--forgive 2 {command}", "10\n".repeat(5))
     result = resume_with("{option} {command}", "10\n".repeat(6))
     expect result.exit_code == 0 and result.stdout.ends_with("C: 2 offenses, {forgiven} forgiven\n")
@@ -1121,14 +1122,14 @@ test "--forgive may be added on a resume, but brings nobody out of retirement" w
 
 test "a streak that came before an offense earns forgiveness, however far behind the others are"
     with scenarios {
-  (pace, mishap) = (each(0, 400, 900), each(Mishap.all))
+  (pace, mishap) = (each(0, 400, 900), each(plain_mishaps()))
   with_machine(() => {
     calculators = arguments("1000", "1000", "{pace} 1:crash 3:{mishap.name}")
     result = run_command("--offenses 2 --forgive 2 {calculators}", input: "10\n".repeat(8))
     expect result.exit_code == 0 and lives("C") == 3
     expect judgments()[1..3] == [
       "case 2: C is forgiven 1 offense.",
-      "case 3: C {mishap.deed}. Offense 1 of 2, so it's restarted.",
+      "case 3: C {deed(mishap)}. Offense 1 of 2, so it's restarted.",
     ]
   })
 }
@@ -1136,7 +1137,7 @@ test "a streak that came before an offense earns forgiveness, however far behind
 test "but not if one of its answers turns out to be a dissent" with scenarios {
   with_machine(() => {
     // C's second life is wrong at case 2, and then crashes on case 4, which isn't a number.
-    process = start_command("--forgive 3 {arguments("1000", "1000", "0 1:crash 2:+50")}")
+    process = start_command("--forgive 3 {arguments("1000", "1000", "0 1:crash 2:drift=50")}")
     process.type_text("10\n10\n10\nten\n")
     wait(2500ms)
     expect judgments()[1..] == [
@@ -1183,16 +1184,16 @@ type ShortStreak = Int where 1 <= it <= 3
 
 test "however all three misbehave, and wherever a run is resumed, the summary matches the report" (
   paces: [Pace; 3],
-  troubles: [Troubles; 3],
+  mishaps: [Mishaps; 3],
   streaks: [ShortStreak; 2],
   has_summary: Bool,
   delay: Tenths,
 ) with scenarios {
   with_machine(() => {
     command = arguments(
-      behavior(paces[0], troubles[0], drift: 100),
-      behavior(paces[1], troubles[1], drift: 200),
-      behavior(paces[2], troubles[2], drift: 300),
+      behavior(paces[0], mishaps[0], error: 100),
+      behavior(paces[1], mishaps[1], error: 200),
+      behavior(paces[2], mishaps[2], error: 300),
     )
     process = start_command("--forgive {streaks[0]} {command}")
     process.type_text("10\n".repeat(6))
