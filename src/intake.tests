@@ -38,7 +38,7 @@ test "a file gives the same cases, whichever line endings it has" (pieces: List<
   expect intake.read_cases(forever) == cases_in(input)
 }
 
-test "so does a pipe, however it splits them" (pieces: List<Piece>, pauses: List<Bool>)
+test "a pipe gives the same cases, however it splits them" (pieces: List<Piece>, pauses: List<Bool>)
     with Stdin = FakeStdin.new("") {
   input = pieces.map(piece => piece.text).join("")
   var arrival = 0s

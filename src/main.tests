@@ -11,8 +11,8 @@ import ./scenarios/calculator {
   CaseNumber, Mishap, Pace, Mishaps, behavior, calculator_main, deed, plain_mishaps,
 }
 import ./scenarios/helpers {
-  Meddling, RunFile, Stop, Tenths, arguments, expect_right_figures, incidents, judgments, lines_of,
-  lives, meddle, overwrite, resume_with, run_cases, run_until, stop_run,
+  Meddling, RunFile, Seconds, Stop, Tenths, arguments, expect_right_figures, incidents, judgments,
+  lines_of, lives, meddle, overwrite, resume_with, run_cases, run_until, stop_run,
 }
 import server/scenarios {
   CommandResult, power_loss, read_file, run_command, set_disk_fault, start_command, wait,
@@ -23,7 +23,7 @@ fn with_machine(scene: fn()) {
   scenarios.run(main, autostart: false, other_programs: calculator_main, scene)
 }
 
-test "three calculators that agree" with scenarios {
+test "three calculators that agree have every case accepted" with scenarios {
   with_machine(() => {
     write_file("cases", "\u{feff}5\r\n\r\n  \n7")
     result = run_command("--cases cases {arguments("0", "300", "20 2:drift=1")}")
@@ -80,7 +80,7 @@ test "a dissenter is restarted and replayed, and then votes again" with scenario
   })
 }
 
-test "one that crashes or garbles its output is restarted too" with scenarios {
+test "a calculator that crashes or garbles its output is restarted" with scenarios {
   mishap = each(plain_mishaps())
   with_machine(() => {
     expect run_cases(8, "1000", "0 3:{mishap.name}", "1000").exit_code == 0
@@ -114,7 +114,7 @@ test "what a calculator does after its last answer isn't an offense" with scenar
   })
 }
 
-test "one that stalls is restarted, and the cases that waited for it go on without it"
+test "a calculator that stalls is restarted, and the cases that waited for it go on without it"
     with scenarios {
   with_machine(() => {
     expect run_cases(8, "9000", "0 3:stall", "9000").exit_code == 0
@@ -134,7 +134,7 @@ test "a calculator gets time to end by itself, but not forever" with scenarios {
   })
 }
 
-test "one that prints a long summary after its last answer still gets to save its files"
+test "a calculator that prints a long summary after its last answer still gets to save its files"
     with scenarios {
   with_machine(() => {
     expect run_cases(1, "0 end:summary", "0", "0").exit_code == 0
@@ -150,7 +150,7 @@ test "the timeout is for each answer, and not for the run or a replay" with scen
   })
 }
 
-test "one that offends late in its timeout gets a whole new one when it's restarted"
+test "a calculator that offends late in its timeout gets a whole new one when it's restarted"
     with scenarios {
   mishap = each(Mishap.all.filter(kind => kind.noticed is :at_once))
   with_machine(() => {
@@ -164,7 +164,8 @@ test "one that offends late in its timeout gets a whole new one when it's restar
   })
 }
 
-test "so does a dissenter that's killed late in its wait for another case" with scenarios {
+test "a dissenter that's killed late in its wait for another case gets a whole new timeout"
+    with scenarios {
   with_machine(() => {
     // C's dissent is found after 118s, when it has spent 38s on case 3.
     expect run_cases(5, "59000", "59000", "40000 2:drift=50").exit_code == 0
@@ -193,7 +194,8 @@ test "each life gets one timeout and no more, however busy the others are" with 
   })
 }
 
-test "one that hangs as it starts holds up the other two for just one timeout" with scenarios {
+test "a calculator that hangs as it starts holds up the other two for just one timeout"
+    with scenarios {
   with_machine(() => {
     command = "--timeout 1s --offenses 10 {arguments("0", "0", "0{" 1:stall".repeat(10)}")}"
     process = start_command(command, piped_input: "10\n".repeat(3))
@@ -203,7 +205,7 @@ test "one that hangs as it starts holds up the other two for just one timeout" w
   })
 }
 
-test "within that timeout an offender is waited for, and after it, it votes once it has caught up"
+test "case 1 waits for an offender until its timeout, and later cases wait once it has caught up"
     with scenarios {
   (crashes, first_row) = each((4, "1,accepted,10,A B C,"), (5, "1,accepted,10,A B,"))
   with_machine(() => {
@@ -224,12 +226,12 @@ test "within that timeout an offender is waited for, and after it, it votes once
 type Minutes = Int where 0 <= it <= 600
 
 test "nobody is blamed for a pause of the whole machine, whenever and however long" (
-  delay: Tenths,
+  seconds: Seconds,
   minutes: Minutes,
 ) with scenarios {
   with_machine(() => {
     process = start_command(arguments("0", "2000", "50000"), piped_input: "10\n10\n")
-    wait(1s * delay)
+    wait(1s * seconds)
     scenarios.main_host().pause(1m * minutes)
     expect process.wait_for_exit(11h) == 0 and incidents() == []
     expect_right_figures(2)
@@ -364,7 +366,7 @@ test "a calculator gets as many lives as --offenses says" with scenarios {
   })
 }
 
-test "one that always fails at once is soon retired, though each offense waits for a shutdown"
+test "a calculator that always fails at once is soon retired, as it's restarted early"
     with scenarios {
   mishap = each(plain_mishaps())
   with_machine(() => {
@@ -612,17 +614,17 @@ fn padded_cases(amounts: FileVersion) -> List<Text> {
   amounts.map(amount => "{amount}".pad_start(3000, '0'))
 }
 
-test "whenever its file changes, a run never mixes two versions, or finishes on a stale one" (
+test "whenever its cases change, a run never mixes two versions, or finishes on a stale one" (
   first: FileVersion,
   second: FileVersion,
-  delay: Tenths,
+  tenths: Tenths,
 ) with scenarios {
   (before, after) = (padded_cases(first), padded_cases(second))
   with_machine(() => {
     write_file("cases", before.join("\n"))
     set_disk_fault(:slow(200ms), optional: true)
     process = start_command("--cases cases {arguments("0", "0", "1000")}")
-    wait(100ms * delay + 50ms)
+    wait(100ms * tenths + 50ms)
     rows = read_file("run/results.csv") else read_file("run/results.partial.csv") else ""
     was_decided = rows.count("\n") > before.size
     overwrite("cases", after.join("\n"))
@@ -660,14 +662,14 @@ test "a journal that's edited during the run is an error, and not a panic" with 
 test "a run finishes only if nobody else has changed its files, however and whenever" (
   file: RunFile,
   meddling: Meddling,
-  delay: Tenths,
+  tenths: Tenths,
 ) with scenarios {
   with_machine(() => {
     process = start_command(arguments("0 2:drift=50", "0", "1000"), piped_input: "10\n".repeat(7))
 
     // Until then, whatever is put in the empty journal is written over.
     scenarios.wait_for(1s, () => (read_file("run/journal") else "") != "")
-    wait(100ms * delay)
+    wait(100ms * tenths)
     text = read_file(file.path) else panic("the run is under way")
     meddle(file, meddling)
     if read_file(file.path) == text {
@@ -833,7 +835,7 @@ test "of two resumes at once, only one goes ahead" with scenarios {
   })
 }
 
-test "offenses carry over, and one that offends in its replay isn't waited for" with scenarios {
+test "offenses carry over a resume, and a replay that offends isn't waited for" with scenarios {
   with_machine(() => {
     command = arguments("0", "0", "1000 2:drift=50 none 1:crash")
     run_until(each(Stop.all), 15s, command, "10\n10\n")
@@ -844,7 +846,7 @@ test "offenses carry over, and one that offends in its replay isn't waited for" 
   })
 }
 
-test "a calculator that was retired isn't started again" with scenarios {
+test "a resume doesn't start a calculator that was retired" with scenarios {
   with_machine(() => {
     command = "--offenses 1 {arguments("0 2:crash", "0", "0")}"
     run_until(each(Stop.all), 15s, command, "10\n10\n")
@@ -973,13 +975,13 @@ test "a shutdown that reaches the calculators before the runner is nobody's offe
   })
 }
 
-type Lag = Int where 0 <= it <= 240
+type Milliseconds = Int where 0 <= it <= 240
 type SuddenMishap = Mishap where it.noticed is :at_once
 
 test "however a shutdown ends any of the calculators, it costs no offense and no vote" (
   last_acts: [(SuddenMishap, u8)?; 3],
   is_first_case: Bool,
-  lag: Lag,
+  lag: Milliseconds,
   stop: Stop,
 ) with scenarios {
   number = if is_first_case { 1 } else { 2 }
@@ -1001,12 +1003,13 @@ test "however a shutdown ends any of the calculators, it costs no offense and no
   })
 }
 
+type Hundredths = Int where 0 <= it <= 60
 type LastCase = Int where 1 <= it <= 3
 type MishapWithNoVote = Mishap where it.noticed is not :at_vote
 
-test "however one keeps failing on a case, two that agree wait for about one timeout at most" (
+test "however a calculator keeps failing, two that agree wait about one timeout at most" (
   failures: [MishapWithNoVote; 3],
-  pace: Tenths,
+  pace: Hundredths,
   offender: Calculator,
   number: LastCase,
   is_resumed: Bool,
@@ -1087,7 +1090,8 @@ test "the report tells of each forgiveness, and then counts offenses from one ag
   })
 }
 
-test "one that always crashes on a case is retired, however well it replays" with scenarios {
+test "a calculator that always crashes on a case is retired, however well it replays"
+    with scenarios {
   pace = each(0, 3000)
   with_machine(() => {
     command = "--forgive 1 {arguments("1000", "1000", "{pace}{" 4:crash".repeat(9)}")}"
@@ -1134,7 +1138,8 @@ test "a streak that came before an offense earns forgiveness, however far behind
   })
 }
 
-test "but not if one of its answers turns out to be a dissent" with scenarios {
+test "a streak that came before an offense earns nothing if it turns out to have a dissent"
+    with scenarios {
   with_machine(() => {
     // C's second life is wrong at case 2, and then crashes on case 4, which isn't a number.
     process = start_command("--forgive 3 {arguments("1000", "1000", "0 1:crash 2:drift=50")}")
@@ -1187,7 +1192,7 @@ test "however all three misbehave, and wherever a run is resumed, the summary ma
   mishaps: [Mishaps; 3],
   streaks: [ShortStreak; 2],
   has_summary: Bool,
-  delay: Tenths,
+  seconds: Seconds,
 ) with scenarios {
   with_machine(() => {
     command = arguments(
@@ -1197,7 +1202,7 @@ test "however all three misbehave, and wherever a run is resumed, the summary ma
     )
     process = start_command("--forgive {streaks[0]} {command}")
     process.type_text("10\n".repeat(6))
-    wait(1s * delay + 50ms)
+    wait(1s * seconds + 50ms)
     if has_summary { process.signal(:term) } else { power_loss() }
 
     // It has already stopped by itself if two were retired.

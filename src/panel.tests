@@ -141,7 +141,7 @@ test "after a resume the next case waits for every replay, whose answers aren't 
   expect panel.rulings() == ["3: 30 30 31"]
 }
 
-test "but not for one that was retired, or that offends meanwhile" {
+test "after a resume no case waits for a calculator that was retired, or offends in its replay" {
   var panel = resumed_panel([0, 0, 2])
   expect panel.rulings() == ["3: 30 30 -"]
 
@@ -195,7 +195,7 @@ test "votes from before a crash don't earn its forgiveness" {
   expect panel.forgivings_after("10 20 30 40 50") == [5]
 }
 
-test "nor do they undo a retirement" {
+test "votes from before a retirement don't undo it" {
   var panel = panel_with_cases(3, forgive_after: 1)
   panel.say(:c, "10 20 30")
   for _ in 0..2 { panel.punish(:c) }

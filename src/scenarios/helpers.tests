@@ -3,8 +3,11 @@ import io
 import system
 import server/scenarios { CommandResult, power_loss, read_file, run_command, start_command, wait }
 
+// Times for a test to draw, in seconds and in tenths of a second.
+pub type Seconds = Int where 0 <= it <= 60
 pub type Tenths = Int where 0 <= it <= 60
 
+// A command line for three simulated calculators. calculator.tests says what a, b and c can be.
 pub fn arguments(a: Str, b: Str, c: Str) -> Text {
   "--tolerance 1 --out run 'total A {a}' 'total B {b}' 'total C {c}'"
 }
