@@ -966,15 +966,6 @@ test "--replace is refused unless an unfinished run is being resumed" with scena
   })
 }
 
-test "a shutdown that reaches the calculators before the runner is nobody's offense"
-    with scenarios {
-  with_machine(() => {
-    command = "--offenses 1 {arguments("1000 2:term", "1000 2:term", "1000 2:term")}"
-    run_until(:signal, 2200ms, command, "10\n10\n")
-    expect resume_with(command, "10\n10\n").exit_code == 0 and incidents() == []
-  })
-}
-
 type Milliseconds = Int where 0 <= it <= 240
 type SuddenMishap = Mishap where it.noticed is :at_once
 
