@@ -5,46 +5,22 @@ import io
 import system
 import tasks
 import unix { SignalKind }
+import server/scenarios {
+  CommandResult, power_loss, read_file, run_command, set_disk_fault, start_command, wait,
+  write_file,
+}
 import ./checkpoint { Checkpoint }
 import ./vote { Calculator }
 import ./scenarios/calculator {
-  CaseNumber, Mishap, Pace, Mishaps, behavior, calculator_main, deed, plain_mishaps,
+  calculator_main, CaseNumber, Mishap, Mishaps, Pace, behavior, deed, plain_mishaps,
 }
 import ./scenarios/helpers {
   Meddling, RunFile, Seconds, Stop, Tenths, arguments, expect_right_figures, incidents, judgments,
   lines_of, lives, meddle, overwrite, resume_with, run_cases, run_until, stop_run,
 }
-import server/scenarios {
-  CommandResult, power_loss, read_file, run_command, set_disk_fault, start_command, wait,
-  write_file,
-}
 
-fn with_machine(scene: fn()) {
+pub fn with_machine(scene: fn()) {
   scenarios.run(main, autostart: false, other_programs: calculator_main, scene)
-}
-
-test "three calculators that agree have every case accepted" with scenarios {
-  with_machine(() => {
-    write_file("cases", "\u{feff}5\r\n\r\n  \n7")
-    result = run_command("--cases cases {arguments("0", "300", "20 2:drift=1")}")
-    summary = """
-      Finished: 2 cases decided
-      Tolerance: 1
-      Accepted: 2 (0 without a third vote)
-      Flagged: 0
-      A: 0 offenses
-      B: 0 offenses
-      C: 0 offenses
-
-      """
-    expect result == CommandResult { stdout: summary } and read_file("run/report.txt") == summary
-    expect read_file("run/journal") == "1 5\n2 7\n"
-    expect lines_of("run/results.csv") == [
-      "case,status,figure,agreed,dissented,A,B,C,input",
-      "1,accepted,5,A B C,,5,5,5,5",
-      "2,accepted,12,A B C,,12,12,13,7",
-    ]
-  })
 }
 
 test "a file whose lines end in CR alone has a case on each line" with scenarios {
@@ -64,46 +40,6 @@ test "no cases make an empty table" with scenarios {
   with_machine(() => {
     expect run_cases(0, "0", "0", "0").exit_code == 0
     expect_right_figures(0)
-  })
-}
-
-test "a dissenter is restarted and replayed, and then votes again" with scenarios {
-  with_machine(() => {
-    expect run_cases(8, "1000", "1000", "0 3:drift=50").exit_code == 0
-    expect_right_figures(8)
-    expect incidents() == [
-      "case 3: C dissented (A: 30, B: 30, C: 80). Offense 1 of 3, so it's restarted.",
-      "case 4: C has caught up, and votes again.",
-    ]
-    expect lines_of("run/results.csv")[8] == "8,accepted,80,A B C,,80,80,80,10"
-    expect (lives("A"), lives("B"), lives("C")) == (1, 1, 2)
-  })
-}
-
-test "a calculator that crashes or garbles its output is restarted" with scenarios {
-  mishap = each(plain_mishaps())
-  with_machine(() => {
-    expect run_cases(8, "1000", "0 3:{mishap.name}", "1000").exit_code == 0
-    expect_right_figures(8)
-    expect incidents() == [
-      "case 3: B {deed(mishap)}. Offense 1 of 3, so it's restarted.",
-      "case 3: B has caught up, and votes again.",
-    ]
-  })
-}
-
-test "a second answer is an offense and never a vote, even while the input is paused"
-    with scenarios {
-  with_machine(() => {
-    process = start_command(arguments("1000", "0 1:repeat", "1000"))
-    process.type_text("10\n")
-    wait(1m)
-    expect incidents() == [
-      `case 2: B wrote "1 10", which isn't an answer to this case. Offense 1 of 3, so it's restarted.`,
-    ]
-    process.close_input()
-    expect process.wait_for_exit(1s) == 0
-    expect lines_of("run/results.csv")[1..] == ["1,accepted,10,A B C,,10,11,10,10"]
   })
 }
 
@@ -295,98 +231,6 @@ test "a case that can't be journaled stops the run, and gets no result" with sce
   })
 }
 
-test "a borderline case is flagged, and nobody is restarted" with scenarios {
-  with_machine(() => {
-    expect run_cases(2, "0 2:drift=-1", "0", "0 2:drift=1").exit_code == 1
-    expect lines_of("run/results.csv")[2] == "2,flagged,,,,19,20,21,10"
-    expect incidents() == [
-      "case 2: flagged, as the middle answer agrees with two that disagree (A: 19, B: 20, C: 21).",
-    ]
-    expect (lives("A"), lives("B"), lives("C")) == (1, 1, 1)
-  })
-}
-
-test "three answers that are close give the row that the spec asks for" with scenarios {
-  answers = [10, each(7..=13), each(7..=13)]
-  names: [Str] = ["A", "B", "C"]
-  with_machine(() => {
-    result = run_cases(1, "0", "0 1:drift={answers[1] - 10}", "0 1:drift={answers[2] - 10}")
-
-    // With a tolerance of 1, look at the gaps between the answers once they're sorted.
-    sorted = answers.sorted()
-    (low, middle, high) = (sorted[0], sorted[1], sorted[2])
-    is_accepted = high - low <= 1 or (middle - low <= 1) != (high - middle <= 1)
-    agreed = [0, 1, 2].filter(at => (answers[at] - middle).abs() <= 1)
-    outvoted = [0, 1, 2].filter(at => not agreed.has(at))
-    supporters = agreed.map(at => names[at]).join(" ")
-    dissenter = outvoted.map(at => names[at]).join(" ")
-    verdict = if is_accepted {
-      "accepted,{answers[agreed[0]]},{supporters},{dissenter}"
-    } else {
-      "flagged,,,"
-    }
-
-    expect lines_of("run/results.csv")[1..] == ["1,{verdict},10,{answers[1]},{answers[2]},10"]
-    expect result.exit_code == if is_accepted { 0 } else { 1 }
-    expect result.stdout.count(": 1 offense") == if is_accepted { outvoted.size } else { 0 }
-  })
-}
-
-test "the other two don't wait for a replay, unless they disagree" with scenarios {
-  with_machine(() => {
-    expect run_cases(6, "0 5:drift=50", "0", "5000 2:drift=50").exit_code == 0
-    expect_right_figures(6)
-    expect lines_of("run/results.csv")[2..] == [
-      "2,accepted,20,A B,C,20,20,70,10",
-      "3,accepted,30,A B,,30,30,,10",
-      "4,accepted,40,A B,,40,40,,10",
-      "5,accepted,50,B C,A,100,50,50,10",
-      "6,accepted,60,A B C,,60,60,60,10",
-    ]
-  })
-}
-
-test "a repeat offender is retired, even if it only crashes in its replays" with scenarios {
-  with_machine(() => {
-    result = run_cases(8, "0 2:drift=50 1:crash 1:crash", "1000", "1000")
-    expect result.exit_code == 4 and result.stdout.contains("A: 3 offenses, retired")
-    expect_right_figures(8)
-    expect incidents().last() == "case 1: A exited with code 9. Offense 3 of 3, so it's retired."
-    expect lives("A") == 3
-  })
-}
-
-test "a calculator gets as many lives as --offenses says" with scenarios {
-  limit = each(1, 2, 5)
-  with_machine(() => {
-    command = "--offenses {limit} {arguments("0{" 1:crash".repeat(6)}", "1000", "1000")}"
-    expect run_command(command, input: "10\n10\n").exit_code == 4
-    expect lives("A") == limit and incidents().size == limit
-    expect_right_figures(2)
-  })
-}
-
-test "a calculator that always fails at once is soon retired, as it's restarted early"
-    with scenarios {
-  mishap = each(plain_mishaps())
-  with_machine(() => {
-    command = "--timeout 2s --offenses 12 {arguments("0", "0", "0{" 1:{mishap.name}".repeat(13)}")}"
-    process = start_command(command, piped_input: "10\n10\n")
-    expect process.wait_for_exit(2s) == 4 and lives("C") == 12 and incidents().size == 12
-  })
-}
-
-test "a run exits with 4 if any calculator was retired, even at the last case" with scenarios {
-  (offender, limit) = (each(0..3), each(1, 2))
-  mishap = each("1:crash", "2:stall", "3:drift=50")
-  behaviors = [0, 1, 2].map(at => if at == offender { "0 {mishap}" } else { "0" })
-  with_machine(() => {
-    command = "--offenses {limit} {arguments(behaviors[0], behaviors[1], behaviors[2])}"
-    expect run_command(command, input: "10\n".repeat(3)).exit_code == if limit == 1 { 4 } else { 0 }
-    expect_right_figures(3)
-  })
-}
-
 test "a run exits with 0 even if nobody reads its summary any more" with scenarios {
   with_machine(() => {
     process = start_command(arguments("0", "0", "1000"), piped_input: "10\n".repeat(3))
@@ -394,18 +238,6 @@ test "a run exits with 0 even if nobody reads its summary any more" with scenari
     expect process.wait_for_exit(1m) == 0
     expect process.stderr().starts_with("three-vote: couldn't print the summary")
     expect_right_figures(3)
-  })
-}
-
-test "a run stops unfinished when two are retired, and keeps what was decided" with scenarios {
-  with_machine(() => {
-    command = "--offenses 1 {arguments("0 2:crash", "0 3:crash", "1000")}"
-    result = run_command(command, input: "10\n".repeat(4))
-    expect result.exit_code == 3
-    expect result.stdout.starts_with("UNFINISHED, as two calculators were retired: 2 cases decided")
-    expect read_file("run/results.csv") is none
-    expect lines_of("run/results.partial.csv")[1..]
-      == ["1,accepted,10,A B C,,10,10,10,10", "2,accepted,20,B C,,,20,20,10"]
   })
 }
 
@@ -555,42 +387,6 @@ test "whatever fails, results.csv is complete or isn't there" with scenarios {
     if result.exit_code is 0 | 1 | 4 or says_finished or read_file("run/results.csv") is not none {
       expect read_file("run/journal") == "1 10\n2 10\n3 10\n"
       expect lines_of("run/results.csv").map(row => Text(row.cut(',').0)) == ["case", "1", "2", "3"]
-    }
-  })
-}
-
-test "however all three misbehave, no figure is wrong and no result is repeated" (
-  paces: [Pace; 3],
-  mishaps: [Mishaps; 3],
-) with scenarios {
-  with_machine(() => {
-    result = run_cases(
-      6,
-      behavior(paces[0], mishaps[0], error: 100),
-      behavior(paces[1], mishaps[1], error: 200),
-      behavior(paces[2], mishaps[2], error: 300),
-    )
-
-    is_finished = result.exit_code != 3
-    rows = lines_of(if is_finished { "run/results.csv" } else { "run/results.partial.csv" })
-    expect if is_finished { rows.size == 7 } else { result.stdout.count(", retired") >= 2 }
-    for number in 1..rows.size {
-      expect rows[number].starts_with("{number},accepted,{number * 10},")
-        or rows[number].starts_with("{number},flagged,,")
-    }
-
-    // One that behaves is never restarted, and two that behave get every case accepted.
-    for index, name in ["A", "B", "C"] {
-      if mishaps[index].is_empty() { expect lives(name) == 1 }
-    }
-
-    is_flagged = rows.any(row => row.contains(",flagged,"))
-    if mishaps.count(list => list.is_empty()) >= 2 { expect is_finished and not is_flagged }
-
-    // The exit code tells of the worst thing in the run's files.
-    is_retired = incidents().any(line => line.ends_with("so it's retired."))
-    if is_finished {
-      expect result.exit_code == if is_flagged { 1 } else if is_retired { 4 } else { 0 }
     }
   })
 }
