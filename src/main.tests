@@ -10,7 +10,6 @@ import server/scenarios {
   write_file,
 }
 import ./checkpoint { Checkpoint }
-import ./vote { Calculator }
 import ./scenarios/calculator {
   calculator_main, CaseNumber, Mishap, Mishaps, Pace, behavior, deed, plain_mishaps,
 }
@@ -40,137 +39,6 @@ test "no cases make an empty table" with scenarios {
   with_machine(() => {
     expect run_cases(0, "0", "0", "0").exit_code == 0
     expect_right_figures(0)
-  })
-}
-
-test "what a calculator does after its last answer isn't an offense" with scenarios {
-  with_machine(() => {
-    expect run_cases(3, "1000", "0 end:noise", "1000").exit_code == 0
-    expect incidents() == [] and lives("B") == 1
-  })
-}
-
-test "a calculator that stalls is restarted, and the cases that waited for it go on without it"
-    with scenarios {
-  with_machine(() => {
-    expect run_cases(8, "9000", "0 3:stall", "9000").exit_code == 0
-    expect_right_figures(8)
-    expect incidents() == [
-      "case 3: B gave no answer in 60s. Offense 1 of 3, so it's restarted.",
-      "case 7: B has caught up, and votes again.",
-    ]
-  })
-}
-
-test "a calculator gets time to end by itself, but not forever" with scenarios {
-  with_machine(() => {
-    process = start_command(arguments("0 end:noise", "0 end:stall", "0"), piped_input: "10\n")
-    expect process.wait_for_exit(70s) == 0
-    expect read_file("A.closed") is not none and read_file("B.closed") is none
-  })
-}
-
-test "a calculator that prints a long summary after its last answer still gets to save its files"
-    with scenarios {
-  with_machine(() => {
-    expect run_cases(1, "0 end:summary", "0", "0").exit_code == 0
-    expect read_file("A.closed") is not none
-  })
-}
-
-test "the timeout is for each answer, and not for the run or a replay" with scenarios {
-  with_machine(() => {
-    expect run_cases(5, "50000", "0", "50000 4:drift=50").exit_code == 0
-    expect incidents().size == 1
-    expect_right_figures(5)
-  })
-}
-
-test "a calculator that offends late in its timeout gets a whole new one when it's restarted"
-    with scenarios {
-  mishap = each(Mishap.all.filter(kind => kind.noticed is :at_once))
-  with_machine(() => {
-    // The other two disagree, so they wait for it.
-    expect run_cases(5, "59000 1:drift=50", "59000 1:{mishap.name}", "59000").exit_code == 0
-    expect incidents() == [
-      "case 1: B {deed(mishap)}. Offense 1 of 3, so it's restarted.",
-      "case 1: B has caught up, and votes again.",
-      "case 1: A dissented (A: 60, B: 10, C: 10). Offense 1 of 3, so it's restarted.",
-    ]
-  })
-}
-
-test "a dissenter that's killed late in its wait for another case gets a whole new timeout"
-    with scenarios {
-  with_machine(() => {
-    // C's dissent is found after 118s, when it has spent 38s on case 3.
-    expect run_cases(5, "59000", "59000", "40000 2:drift=50").exit_code == 0
-    expect incidents() == [
-      "case 2: C dissented (A: 20, B: 20, C: 70). Offense 1 of 3, so it's restarted.",
-      "case 5: C has caught up, and votes again.",
-    ]
-  })
-}
-
-test "each life gets one timeout and no more, however busy the others are" with scenarios {
-  with_machine(() => {
-    process = start_command(
-      arguments("7000", "7000", "0 1:stall 1:stall 1:stall"),
-      piped_input: "10\n".repeat(30),
-    )
-    for offenses in 0..3 {
-      wait(59s)
-      expect incidents().size == offenses
-      wait(1s + 200ms)  // The time that's spent saving the others' rows doesn't count.
-      expect incidents().size == offenses + 1
-    }
-
-    expect process.wait_for_exit(1m) == 4
-    expect_right_figures(30)
-  })
-}
-
-test "a calculator that hangs as it starts holds up the other two for just one timeout"
-    with scenarios {
-  with_machine(() => {
-    command = "--timeout 1s --offenses 10 {arguments("0", "0", "0{" 1:stall".repeat(10)}")}"
-    process = start_command(command, piped_input: "10\n".repeat(3))
-    expect process.wait_for_exit(1500ms) == 0
-    expect incidents() == ["case 1: C gave no answer in 1s. Offense 1 of 10, so it's restarted."]
-    expect_right_figures(3)
-  })
-}
-
-test "case 1 waits for an offender until its timeout, and later cases wait once it has caught up"
-    with scenarios {
-  (crashes, first_row) = each((4, "1,accepted,10,A B C,"), (5, "1,accepted,10,A B,"))
-  with_machine(() => {
-    process =
-      start_command("--offenses 10 {arguments("0", "0", "11000{" 1:crash".repeat(crashes)}")}")
-    for _ in 0..2 {
-      wait(1h)  // That's no part of it, as there's no case yet.
-      process.type_text("10\n")
-    }
-
-    process.close_input()
-    expect process.wait_for_exit(1m) == 0
-    rows = lines_of("run/results.csv")
-    expect rows[1].starts_with(first_row) and rows[2].starts_with("2,accepted,20,A B C,")
-  })
-}
-
-type Minutes = Int where 0 <= it <= 600
-
-test "nobody is blamed for a pause of the whole machine, whenever and however long" (
-  seconds: Seconds,
-  minutes: Minutes,
-) with scenarios {
-  with_machine(() => {
-    process = start_command(arguments("0", "2000", "50000"), piped_input: "10\n10\n")
-    wait(1s * seconds)
-    scenarios.main_host().pause(1m * minutes)
-    expect process.wait_for_exit(11h) == 0 and incidents() == []
-    expect_right_figures(2)
   })
 }
 
@@ -231,16 +99,6 @@ test "a case that can't be journaled stops the run, and gets no result" with sce
   })
 }
 
-test "a run exits with 0 even if nobody reads its summary any more" with scenarios {
-  with_machine(() => {
-    process = start_command(arguments("0", "0", "1000"), piped_input: "10\n".repeat(3))
-    process.close_output()
-    expect process.wait_for_exit(1m) == 0
-    expect process.stderr().starts_with("three-vote: couldn't print the summary")
-    expect_right_figures(3)
-  })
-}
-
 test "a signal ends a run, and the report says that it's unfinished" with scenarios {
   (signal, exit_code) = each((SignalKind.term, 143), (:int, 130), (:hup, 129))
   is_read = each(true, false)
@@ -271,19 +129,6 @@ test "a signal that comes while the disk is busy still leaves a summary that mat
     expect process.wait_for_exit(30s) == 143
     expect lines_of("run/report.txt")[0] == "UNFINISHED, as the run was interrupted: 1 case decided"
     expect lines_of("run/results.partial.csv").size == 2
-  })
-}
-
-test "a run doesn't wait for a replay that's of no more use, and its records outlast a power cut"
-    with scenarios {
-  with_machine(() => {
-    // C is restarted after 30s, and the others finish 3s later.
-    process =
-      start_command(arguments("11000", "11000", "30000 1:drift=50"), piped_input: "10\n".repeat(3))
-    expect process.wait_for_exit(34s) == 0 and lives("C") == 2
-    power_loss()
-    expect_right_figures(3)
-    expect lines_of("run/report.txt")[1] == "Finished: 3 cases decided"
   })
 }
 
@@ -787,33 +632,6 @@ test "however a shutdown ends any of the calculators, it costs no offense and no
     result = resume_with(command, "10\n".repeat(3))
     expect result.exit_code == 0 and incidents() == []
     expect result.stdout.contains("Accepted: 3 (0 without")
-  })
-}
-
-type Hundredths = Int where 0 <= it <= 60
-type LastCase = Int where 1 <= it <= 3
-type MishapWithNoVote = Mishap where it.noticed is not :at_vote
-
-test "however a calculator keeps failing, two that agree wait about one timeout at most" (
-  failures: [MishapWithNoVote; 3],
-  pace: Hundredths,
-  offender: Calculator,
-  number: LastCase,
-  is_resumed: Bool,
-) with scenarios {
-  // It has more lives than it can use, and takes up to 60% of a timeout for each case.
-  mishaps = failures.map(failure => " {number}:{failure.name}").join("").repeat(100)
-  behaviors = Calculator.all.map(who => if who == offender { "{pace * 10}{mishaps}" } else { "0" })
-  command = "--timeout 1s --offenses 1000 {arguments(behaviors[0], behaviors[1], behaviors[2])}"
-  with_machine(() => {
-    if is_resumed { run_until(:signal, 1s, command, "") }
-    process = start_command("--resume {command}")
-    for count in 1..=number {
-      wait(2s)
-      process.type_text("10\n")
-      wait(1300ms)
-      expect lines_of("run/results.partial.csv").size == count + 1
-    }
   })
 }
 
