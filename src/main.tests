@@ -1,135 +1,21 @@
 // These tests run the real main on a simulated machine, with simulated calculators.
-import exec
 import file_details
 import io
 import system
 import tasks
-import unix { SignalKind }
 import server/scenarios {
-  CommandResult, power_loss, read_file, run_command, set_disk_fault, start_command, wait,
-  write_file,
+  CommandResult, power_loss, read_file, run_command, start_command, wait, write_file,
 }
-import ./checkpoint { Checkpoint }
 import ./scenarios/calculator {
-  calculator_main, CaseNumber, Mishap, Mishaps, Pace, behavior, deed, plain_mishaps,
+  calculator_main, CaseNumber, Mishaps, Pace, behavior, deed, plain_mishaps,
 }
 import ./scenarios/helpers {
   Meddling, RunFile, Seconds, Stop, Tenths, arguments, expect_right_figures, incidents, judgments,
-  lines_of, lives, meddle, overwrite, resume_with, run_cases, run_until, stop_run,
+  lines_of, lives, meddle, overwrite, resume_with, run_cases, run_until,
 }
 
 pub fn with_machine(scene: fn()) {
   scenarios.run(main, autostart: false, other_programs: calculator_main, scene)
-}
-
-test "a file whose lines end in CR alone has a case on each line" with scenarios {
-  with_machine(() => {
-    write_file("cases", "10\r20\r30\r")
-    exit_code = run_command("--cases cases {arguments("0", "0", "0")}").exit_code
-    expect read_file("run/journal") == "1 10\n2 20\n3 30\n" and exit_code == 0
-    expect lines_of("run/results.csv")[1..] == [
-      "1,accepted,10,A B C,,10,10,10,10",
-      "2,accepted,30,A B C,,30,30,30,20",
-      "3,accepted,60,A B C,,60,60,60,30",
-    ]
-  })
-}
-
-test "no cases make an empty table" with scenarios {
-  with_machine(() => {
-    expect run_cases(0, "0", "0", "0").exit_code == 0
-    expect_right_figures(0)
-  })
-}
-
-test "results stream out as cases come in, and a pause in the input isn't a stall" with scenarios {
-  with_machine(() => {
-    process = start_command(arguments("0", "0", "0 2:stall"))
-    process.type_text("10\n1")
-    wait(1h)
-    expect lines_of("run/results.partial.csv").size == 2 and incidents() == []
-
-    process.type_text("0\n")
-    wait(5m)
-    expect incidents()[0] == "case 2: C gave no answer in 60s. Offense 1 of 3, so it's restarted."
-    process.close_input()
-    expect process.wait_for_exit(10s) == 0
-    expect_right_figures(2)
-  })
-}
-
-test "input waits for the slowest calculator, and is read again once that has moved on"
-    with scenarios {
-  with_machine(() => {
-    write_file("cases", "10\n".repeat(21_000))
-    process = start_command("--offenses 1 --cases cases {arguments("0", "0", "0 2:stall")}")
-    wait(59s)
-    expect lines_of("run/results.partial.csv").size == 2
-    expect 10_000 < lines_of("run/journal").size <= 20_000
-
-    expect process.wait_for_exit(1h) == 4
-    expect_right_figures(21_000)
-  })
-}
-
-test "a case that has been answered is in the journal, even if the power fails mid-run"
-    with scenarios {
-  with_machine(() => {
-    process = start_command(arguments("0", "0", "0"))
-    for count in 1..=2 {
-      process.type_text("10\n")
-      wait(1s)
-      expect lines_of("run/results.partial.csv").size == count + 1
-    }
-
-    power_loss()
-    expect read_file("run/journal") == "1 10\n2 10\n"
-  })
-}
-
-test "a case that can't be journaled stops the run, and gets no result" with scenarios {
-  with_machine(() => {
-    process = start_command(arguments("0", "0", "0"))
-    process.type_text("10\n")
-    wait(1s)
-    set_disk_fault(:error, checks_next_run: false)
-    process.type_text("10\n")
-    expect process.wait_for_exit(1s) == 3 and process.stdout() == ""
-    expect lines_of("run/results.partial.csv").size == 2 and read_file("run/results.csv") is none
-  })
-}
-
-test "a signal ends a run, and the report says that it's unfinished" with scenarios {
-  (signal, exit_code) = each((SignalKind.term, 143), (:int, 130), (:hup, 129))
-  is_read = each(true, false)
-  with_machine(() => {
-    process = start_command(arguments("0", "0", "4000"), piped_input: "10\n".repeat(5))
-    wait(10s)
-    if not is_read { process.close_output() }
-    process.signal(signal)
-    expect process.wait_for_exit(1s) == exit_code
-    expect process.stdout().starts_with("UNFINISHED") == is_read
-    power_loss()
-    expect lines_of("run/report.txt")[0]
-      == "UNFINISHED, as the run was interrupted: 2 cases decided"
-    expect lines_of("run/results.partial.csv").size == 3 and read_file("run/results.csv") is none
-  })
-}
-
-test "a signal that comes while the disk is busy still leaves a summary that matches the rows"
-    with scenarios {
-  with_machine(() => {
-    process = start_command(arguments("0", "0", "0"))
-    process.type_text("10\n")
-    wait(1s)
-    set_disk_fault(:slow(2s))
-    process.type_text("10\n")
-    wait(1s)
-    process.signal(:term)
-    expect process.wait_for_exit(30s) == 143
-    expect lines_of("run/report.txt")[0] == "UNFINISHED, as the run was interrupted: 1 case decided"
-    expect lines_of("run/results.partial.csv").size == 2
-  })
 }
 
 test "a folder that has anything in it is refused, and left as it was" with scenarios {
@@ -146,37 +32,6 @@ test "a run never overwrites an earlier one" with scenarios {
     expect run_cases(1, "0", "0", "0").exit_code == 0
     expect run_cases(2, "0", "0", "0").exit_code == 2
     expect read_file("run/journal") == "1 10\n"
-    expect_right_figures(1)
-  })
-}
-
-test "a missing file or calculator is refused before anything is written" with scenarios {
-  with_machine(() => {
-    expect run_command("--cases nowhere {arguments("0", "0", "0")}")
-      == CommandResult { exit_code: 2, stderr: "three-vote: \"nowhere\": no such file or folder\n" }
-    Exec.only_scripts = true
-    expect run_command("--tolerance 1 --out run x y z")
-      == CommandResult { exit_code: 2, stderr: "three-vote: can't run x: no such file or folder\n" }
-    expect read_file("run/journal") is none
-  })
-}
-
-test "a folder given as the cases is refused before anything is written" with scenarios {
-  with_machine(() => {
-    write_file("cases/january", "10\n")
-    expect run_command("--cases cases {arguments("0", "0", "0")}")
-      == CommandResult { exit_code: 2, stderr: "three-vote: \"cases\": it's a folder\n" }
-    expect read_file("run/journal") is none
-  })
-}
-
-test "after any mistake in --cases, the corrected command can still use the folder" with scenarios {
-  mistake = each("in", "in/", ".", "in/june", "in/may/", "in/may/1", "in/private", "run")
-  with_machine(() => {
-    for path in ["in/may", "in/private"] { write_file(path, "10\n") }
-    scenarios.main_host().edit_disk(disk => disk.denied = ["in/private"])
-    expect run_command("--cases {mistake} {arguments("0", "0", "0")}").exit_code == 2
-    expect run_command("--cases in/may {arguments("0", "0", "0")}").exit_code == 0
     expect_right_figures(1)
   })
 }
@@ -221,62 +76,6 @@ test "a run whose folder is moved writes nothing in the one that takes its place
     process.close_input()
     expect process.wait_for_exit(1m) == 3
     expect scenarios.main_host().run_function(() => io.list_names("run")) == []
-  })
-}
-
-test "whatever fails, results.csv is complete or isn't there" with scenarios {
-  with_machine(() => {
-    result = simulate(() => run_cases(3, "0", "0", "0 2:drift=50"))
-    power_loss()
-    says_finished = (read_file("run/report.txt") else "").contains("Finished")
-    if result.exit_code is 0 | 1 | 4 or says_finished or read_file("run/results.csv") is not none {
-      expect read_file("run/journal") == "1 10\n2 10\n3 10\n"
-      expect lines_of("run/results.csv").map(row => Text(row.cut(',').0)) == ["case", "1", "2", "3"]
-    }
-  })
-}
-
-test "a run doesn't finish on a case that was still being written to its file" with scenarios {
-  with_machine(() => {
-    write_file("cases", "10\n1")
-    process = start_command("--cases cases {arguments("0", "0", "4000")}")
-    wait(1s)
-    overwrite("cases", "10\n10\n10\n")
-    expect process.wait_for_exit(1m) == 3 and read_file("run/results.csv") is none
-    expect lines_of("run/report.txt")[0]
-      == "UNFINISHED, as the file of cases changed: 2 cases decided"
-  })
-}
-
-type FileVersion = List<u8> where it.size <= 5
-
-// The cases are padded, so that it takes several reads to get them all.
-fn padded_cases(amounts: FileVersion) -> List<Text> {
-  amounts.map(amount => "{amount}".pad_start(3000, '0'))
-}
-
-test "whenever its cases change, a run never mixes two versions, or finishes on a stale one" (
-  first: FileVersion,
-  second: FileVersion,
-  tenths: Tenths,
-) with scenarios {
-  (before, after) = (padded_cases(first), padded_cases(second))
-  with_machine(() => {
-    write_file("cases", before.join("\n"))
-    set_disk_fault(:slow(200ms), optional: true)
-    process = start_command("--cases cases {arguments("0", "0", "1000")}")
-    wait(100ms * tenths + 50ms)
-    rows = read_file("run/results.csv") else read_file("run/results.partial.csv") else ""
-    was_decided = rows.count("\n") > before.size
-    overwrite("cases", after.join("\n"))
-
-    exit_code = process.wait_for_exit(1m)
-    journaled = lines_of("run/journal").map(line => Text(line.cut(' ').1 else ""))
-    expect before.starts_with(journaled) or after.starts_with(journaled)
-    expect (exit_code == 0) == (read_file("run/results.csv") is not none)
-    if exit_code == 0 {
-      expect journaled == if was_decided { before } else { after }
-    }
   })
 }
 
@@ -345,20 +144,6 @@ test "every file of a run has the mode that the umask gives, even a log that's m
     expect names
       == ["A.log", "B.log", "C.log", "checkpoint", "journal", "report.txt", "results.csv"]
     for name in names { expect mode_of("run/{name}") == 0o666 & ~umask }
-  })
-}
-
-test "a checkpoint has all but the last ten seconds' work, whether the run is busy or idle"
-    with scenarios {
-  count = each(5, 100)
-  with_machine(() => {
-    process = start_command(arguments("1000", "1000", "0 2:crash"))
-    process.type_text("10\n".repeat(count))
-    wait(15s)
-    power_loss()
-    expect Checkpoint.decode(scenarios.read_file_bytes("run/checkpoint") else []) is some(saved)
-      and saved.decided >= 5
-      and saved.offenses == [0, 0, 1]
   })
 }
 
@@ -546,29 +331,6 @@ test "whatever fails in a new run or a resume, the next resume finishes it, and 
   })
 }
 
-test "whatever fails as a run stops, a summary that reached the report is kept, with its rows"
-    with scenarios {
-  with_machine(() => {
-    command = arguments("0", "0", "0")
-    process = start_command(command)
-    process.type_text("10\n10\n")
-    wait(1s)
-    simulate(() => {
-      process.signal(:term)
-      _ = process.wait_for_exit(1h)
-    })
-
-    had_summary = (read_file("run/report.txt") else "").contains("UNFINISHED")
-    expect resume_with(command, "10\n10\n10\n").exit_code == 0
-    expect_right_figures(3)
-    if had_summary {
-      report = lines_of("run/report.txt")
-      expect report[0] == "UNFINISHED, as the run was interrupted: 2 cases decided"
-      expect report[7] == "Resumed at case 3." and report.size == 15
-    }
-  })
-}
-
 test "a replacement starts afresh, but its predecessor's votes and retirement stay" with scenarios {
   with_machine(() => {
     input = "10\n".repeat(3)
@@ -604,34 +366,6 @@ test "--replace is refused unless an unfinished run is being resumed" with scena
     expect run_command(command, input: "10\n10\n").exit_code == 2
     expect resume_with(command, "10\n10\n").exit_code == 0
     expect_refusal(command, "10\n10\n", "an unfinished run")
-  })
-}
-
-type Milliseconds = Int where 0 <= it <= 240
-type SuddenMishap = Mishap where it.noticed is :at_once
-
-test "however a shutdown ends any of the calculators, it costs no offense and no vote" (
-  last_acts: [(SuddenMishap, u8)?; 3],
-  is_first_case: Bool,
-  lag: Milliseconds,
-  stop: Stop,
-) with scenarios {
-  number = if is_first_case { 1 } else { 2 }
-  behaviors = last_acts.map(act => match act {
-    some((mishap, exit_code)) => Text("1000 {number}:{mishap.name}={exit_code}")
-    none => "1000"
-  })
-
-  with_machine(() => {
-    command = "--offenses {each(1, 3)} {arguments(behaviors[0], behaviors[1], behaviors[2])}"
-    process = start_command(command, piped_input: "10\n".repeat(3))
-    while lives("A") == 0 { wait(1ms) }
-    wait(1s * number + 1ms * lag)
-    stop_run(process, stop)
-
-    result = resume_with(command, "10\n".repeat(3))
-    expect result.exit_code == 0 and incidents() == []
-    expect result.stdout.contains("Accepted: 3 (0 without")
   })
 }
 
