@@ -1,8 +1,7 @@
 #!/bin/sh
-# Changes the file of cases under the built program, $PROGRAM. It runs in an empty folder.
+# Changes the file of cases under the built program, $PROGRAM.
 set -eu
-
-fail() { echo "$*"; exit 1; }
+. "$(dirname "$0")/helpers.sh"
 
 # The shell reads the header. A saves over the file as it starts, when only part has been read.
 { echo amount; seq 100000 299999; } > cases
@@ -21,7 +20,7 @@ run() {
 
 # However the file is given, the run finishes just if it's unchanged, and then with the cases from
 # `first` on. A file that only gets another name, or loses its own, hasn't changed.
-check() {
+check_changes() {
   first=$1 way=$2
   for change in 'echo 9 >> cases' 'echo 9 > cases' ': > cases' 'echo 9 1<> cases' 'touch cases' \
     true 'mv newer cases' 'mv cases older' 'rm cases'; do
@@ -37,11 +36,11 @@ check() {
   done
 }
 
-check 100000 'run --cases cases'
-check 100000 'run < cases'
-check 100000 'run --cases /dev/stdin < cases'
-check 100000 'run --cases /dev/fd/3 3< cases'
-check 100000 'run <> cases'
-check 100001 '{ read -r _; run; } < cases'
-check 100001 '{ read -r _; run --resume; } <> cases'
-check 100009 '{ head -c 63 > /dev/null; run; } < cases'
+check_changes 100000 'run --cases cases'
+check_changes 100000 'run < cases'
+check_changes 100000 'run --cases /dev/stdin < cases'
+check_changes 100000 'run --cases /dev/fd/3 3< cases'
+check_changes 100000 'run <> cases'
+check_changes 100001 '{ read -r _; run; } < cases'
+check_changes 100001 '{ read -r _; run --resume; } <> cases'
+check_changes 100009 '{ head -c 63 > /dev/null; run; } < cases'

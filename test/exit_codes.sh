@@ -1,21 +1,10 @@
 #!/bin/sh
 # Tests the exit code that a scheduler sees from the built program, $PROGRAM, and the summary.
 set -eu
+. "$(dirname "$0")/helpers.sh"
 
-fail() { echo "$*"; exit 1; }
-
-# check CODE INPUT ARGUMENTS... runs it in a new folder. The summary to expect is on standard input.
-check() {
-  expected=$1 input=$2
-  shift 2
-  rm -rf run
-  code=0
-  printf "$input" | "$PROGRAM" --tolerance 0.01 --out run "$@" > summary || code=$?
-  [ "$code" = "$expected" ] || fail "$*: expected exit code $expected, but got $code"
-  diff - summary
-}
-
-check 4 '10\n20\n30\n' cat cat false <<'END'
+new_run 4 '10\n20\n30\n' cat cat false
+diff - summary <<'END'
 Finished: 3 cases decided
 Tolerance: 0.01
 Accepted: 3 (3 without a third vote)
@@ -32,7 +21,8 @@ while read -r number amount; do
 done
 END
 
-check 4 '10\n20\n30\n' --offenses 1 'sh wrong.sh' cat cat <<'END'
+new_run 4 '10\n20\n30\n' --offenses 1 'sh wrong.sh' cat cat
+diff - summary <<'END'
 Finished: 3 cases decided
 Tolerance: 0.01
 Accepted: 3 (0 without a third vote)
@@ -42,7 +32,8 @@ B: 0 offenses
 C: 0 offenses
 END
 
-check 0 '10\n20\n30\n' --offenses 2 'sh wrong.sh' cat cat <<'END'
+new_run 0 '10\n20\n30\n' --offenses 2 'sh wrong.sh' cat cat
+diff - summary <<'END'
 Finished: 3 cases decided
 Tolerance: 0.01
 Accepted: 3 (0 without a third vote)
@@ -52,7 +43,8 @@ B: 0 offenses
 C: 0 offenses
 END
 
-check 1 '10\nNaN\n' cat false cat <<'END'
+new_run 1 '10\nNaN\n' cat false cat
+diff - summary <<'END'
 Finished: 2 cases decided
 Tolerance: 0.01
 Accepted: 1 (1 without a third vote)
@@ -63,7 +55,8 @@ C: 0 offenses
 END
 
 echo 10 > cases.txt
-check 3 '' --cases cases.txt cat false false <<'END'
+new_run 3 '' --cases cases.txt cat false false
+diff - summary <<'END'
 UNFINISHED, as two calculators were retired: 0 cases decided
 Tolerance: 0.01
 Accepted: 0 (0 without a third vote)
@@ -74,7 +67,8 @@ C: 3 offenses, retired
 END
 
 printf '10\r20\r30\r' > cases.txt
-check 0 '' --cases cases.txt cat cat cat <<'END'
+new_run 0 '' --cases cases.txt cat cat cat
+diff - summary <<'END'
 Finished: 3 cases decided
 Tolerance: 0.01
 Accepted: 3 (0 without a third vote)
@@ -84,7 +78,8 @@ B: 0 offenses
 C: 0 offenses
 END
 
-check 0 '\357\273\27710\r\n\r20\n\r\n30\r\r\n40\r50' cat cat cat <<'END'
+new_run 0 '\357\273\27710\r\n\r20\n\r\n30\r\r\n40\r50' cat cat cat
+diff - summary <<'END'
 Finished: 5 cases decided
 Tolerance: 0.01
 Accepted: 5 (0 without a third vote)

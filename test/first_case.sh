@@ -1,21 +1,10 @@
 #!/bin/sh
-# Tests how long the built program, $PROGRAM, waits for a calculator that fails on case 1. It runs in
-# an empty folder.
+# Tests how long the built program, $PROGRAM, waits for a calculator that fails on case 1.
 set -eu
+. "$(dirname "$0")/helpers.sh"
 
-fail() { echo "$*"; exit 1; }
-
-# check CODE INPUT ARGUMENTS...: the summary to expect is on standard input.
-check() {
-  wanted=$1 input=$2 code=0
-  shift 2
-  rm -rf run
-  printf "$input" | "$PROGRAM" --tolerance 0.01 --out run "$@" > summary || code=$?
-  [ "$code" = "$wanted" ] || fail "$*: expected $wanted, but got $code. $(cat run/report.txt)"
-  diff - summary
-}
-
-check 0 '10\n20\n30\n' --timeout 1s --offenses 5 cat cat 'sleep 30' <<'END'
+new_run 0 '10\n20\n30\n' --timeout 1s --offenses 5 cat cat 'sleep 30'
+diff - summary <<'END'
 Finished: 3 cases decided
 Tolerance: 0.01
 Accepted: 3 (3 without a third vote)
@@ -30,7 +19,8 @@ sleep 1.9
 exit 1
 END
 
-check 0 '10\n20\n30\n' --timeout 3s cat cat 'sh license.sh' <<'END'
+new_run 0 '10\n20\n30\n' --timeout 3s cat cat 'sh license.sh'
+diff - summary <<'END'
 Finished: 3 cases decided
 Tolerance: 0.01
 Accepted: 3 (3 without a third vote)
@@ -52,7 +42,8 @@ if [ -e started ]; then exec cat; fi
 exec sleep 30
 END
 
-check 0 '10\n' --timeout 1s cat 'sh wrong.sh' 'sh once.sh' <<'END'
+new_run 0 '10\n' --timeout 1s cat 'sh wrong.sh' 'sh once.sh'
+diff - summary <<'END'
 Finished: 1 case decided
 Tolerance: 0.01
 Accepted: 1 (0 without a third vote)
@@ -63,7 +54,8 @@ C: 1 offense
 END
 
 # One that crashes at once is retired within the timeout, unless it has too many lives for that.
-check 4 '10\n' --timeout 2s --offenses 20 cat cat false <<'END'
+new_run 4 '10\n' --timeout 2s --offenses 20 cat cat false
+diff - summary <<'END'
 Finished: 1 case decided
 Tolerance: 0.01
 Accepted: 1 (1 without a third vote)

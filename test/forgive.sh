@@ -1,17 +1,7 @@
 #!/bin/sh
-# Tests --forgive in the built program, $PROGRAM. It runs in an empty folder.
+# Tests --forgive in the built program, $PROGRAM.
 set -eu
-
-fail() { echo "$*"; exit 1; }
-
-# check CODE INPUT ARGUMENTS...: the summary to expect is on standard input.
-check() {
-  wanted=$1 input=$2 code=0
-  shift 2
-  printf "$input" | "$PROGRAM" --tolerance 0.01 --out run "$@" > summary 2> errors || code=$?
-  [ "$code" = "$wanted" ] || fail "$*: expected exit code $wanted, but got $code. $(cat errors)"
-  diff - summary
-}
+. "$(dirname "$0")/helpers.sh"
 
 cat > slow.sh <<'END'
 while read -r number amount; do
@@ -29,7 +19,8 @@ while read -r number amount; do
 done
 END
 
-check 0 '10\n20\n30\n40\n50\n60\n' --offenses 2 --forgive 2 'sh slow.sh' 'sh slow.sh' 'sh wrong.sh 1 4' <<'END'
+new_run 0 '10\n20\n30\n40\n50\n60\n' --offenses 2 --forgive 2 'sh slow.sh' 'sh slow.sh' 'sh wrong.sh 1 4'
+diff - summary <<'END'
 Finished: 6 cases decided
 Tolerance: 0.01
 Accepted: 6 (0 without a third vote)
@@ -39,8 +30,8 @@ B: 0 offenses
 C: 2 offenses, 2 forgiven
 END
 
-rm -rf run
-check 4 '10\n20\n30\n40\n50\n60\n' --offenses 2 'sh slow.sh' 'sh slow.sh' 'sh wrong.sh 1 4' <<'END'
+new_run 4 '10\n20\n30\n40\n50\n60\n' --offenses 2 'sh slow.sh' 'sh slow.sh' 'sh wrong.sh 1 4'
+diff - summary <<'END'
 Finished: 6 cases decided
 Tolerance: 0.01
 Accepted: 6 (2 without a third vote)
@@ -50,8 +41,8 @@ B: 0 offenses
 C: 2 offenses, retired
 END
 
-rm -rf run
-check 4 '10\n20\n30\n40\n' --offenses 2 --forgive 3 'sh slow.sh' 'sh slow.sh' 'sh wrong.sh 1 2' <<'END'
+new_run 4 '10\n20\n30\n40\n' --offenses 2 --forgive 3 'sh slow.sh' 'sh slow.sh' 'sh wrong.sh 1 2'
+diff - summary <<'END'
 Finished: 4 cases decided
 Tolerance: 0.01
 Accepted: 4 (2 without a third vote)
@@ -61,8 +52,8 @@ B: 0 offenses
 C: 2 offenses, retired
 END
 
-rm -rf run
-check 1 '10\nNaN\n30\n40\n' --offenses 2 --forgive 2 'sh slow.sh' 'sh slow.sh' 'sh wrong.sh 1 4' <<'END'
+new_run 1 '10\nNaN\n30\n40\n' --offenses 2 --forgive 2 'sh slow.sh' 'sh slow.sh' 'sh wrong.sh 1 4'
+diff - summary <<'END'
 Finished: 4 cases decided
 Tolerance: 0.01
 Accepted: 3 (0 without a third vote)
@@ -72,8 +63,8 @@ B: 0 offenses
 C: 2 offenses, 1 forgiven
 END
 
-rm -rf run
-check 0 '10\n20\n30\n40\n50\n60\n70\n' --forgive 5 'sh slow.sh' 'sh slow.sh' 'sh wrong.sh 1 2' <<'END'
+new_run 0 '10\n20\n30\n40\n50\n60\n70\n' --forgive 5 'sh slow.sh' 'sh slow.sh' 'sh wrong.sh 1 2'
+diff - summary <<'END'
 Finished: 7 cases decided
 Tolerance: 0.01
 Accepted: 7 (0 without a third vote)
@@ -83,8 +74,8 @@ B: 0 offenses
 C: 2 offenses, 2 forgiven
 END
 
-rm -rf run
-check 2 '10\n' --forgive 0 cat cat cat < /dev/null
+new_run 2 '10\n' --forgive 0 cat cat cat
+[ ! -s summary ]
 grep -q -e --forgive errors
 
 cat > once.sh <<'END'
@@ -103,8 +94,8 @@ if [ "$(wc -l < lives)" -gt 2 ]; then exit 1; fi
 exec sh wrong.sh 1 4
 END
 
-rm -rf run
-check 3 '10\n20\n30\n40\n50\n' --offenses 2 --forgive 2 'sh slow.sh' 'sh once.sh' 'sh twice.sh' <<'END'
+new_run 3 '10\n20\n30\n40\n50\n' --offenses 2 --forgive 2 'sh slow.sh' 'sh once.sh' 'sh twice.sh'
+diff - summary <<'END'
 UNFINISHED, as two calculators were retired: 4 cases decided
 Tolerance: 0.01
 Accepted: 4 (0 without a third vote)
@@ -114,7 +105,8 @@ B: 2 offenses, retired
 C: 3 offenses, 1 forgiven, retired
 END
 
-check 4 '10\n20\n30\n40\n50\n' --offenses 2 --resume --replace B,C 'sh slow.sh' cat cat <<'END'
+run_again 4 '10\n20\n30\n40\n50\n' --tolerance 0.01 --offenses 2 --resume --replace B,C 'sh slow.sh' cat cat
+diff - summary <<'END'
 Finished: 5 cases decided
 Tolerance: 0.01
 Accepted: 5 (0 without a third vote)
@@ -144,8 +136,8 @@ case $(wc -l < ahead.lives) in
 esac
 END
 
-rm -rf run
-check 3 '10\n20\n30\n40\n50\n60\n70\n80\n90\n100\n' --offenses 2 --forgive 5 'sh breaks.sh' 'sh breaks.sh' 'sh ahead.sh' <<'END'
+new_run 3 '10\n20\n30\n40\n50\n60\n70\n80\n90\n100\n' --offenses 2 --forgive 5 'sh breaks.sh' 'sh breaks.sh' 'sh ahead.sh'
+diff - summary <<'END'
 UNFINISHED, as two calculators were retired: 2 cases decided
 Tolerance: 0.01
 Accepted: 2 (0 without a third vote)
@@ -155,7 +147,8 @@ B: 2 offenses, retired
 C: 1 offense
 END
 
-check 4 '10\n20\n30\n40\n50\n60\n70\n80\n90\n100\n' --offenses 2 --forgive 5 --resume --replace A,B cat cat 'sh ahead.sh' <<'END'
+run_again 4 '10\n20\n30\n40\n50\n60\n70\n80\n90\n100\n' --tolerance 0.01 --offenses 2 --forgive 5 --resume --replace A,B cat cat 'sh ahead.sh'
+diff - summary <<'END'
 Finished: 10 cases decided
 Tolerance: 0.01
 Accepted: 10 (0 without a third vote)

@@ -1,19 +1,7 @@
 #!/bin/sh
-# Runs the built program, $PROGRAM, with calculators whose output outlives them. It runs in an empty
-# folder.
+# Runs the built program, $PROGRAM, with calculators whose output outlives them.
 set -eu
-
-fail() { echo "$*"; exit 1; }
-
-# check CODE INPUT ARGUMENTS...: the summary to expect is on standard input.
-check() {
-  wanted=$1 input=$2 code=0
-  shift 2
-  rm -rf run
-  printf "$input" | "$PROGRAM" --tolerance 0.01 --out run "$@" > summary || code=$?
-  [ "$code" = "$wanted" ] || fail "$*: expected $wanted, but got $code. $(cat run/report.txt)"
-  diff - summary
-}
+. "$(dirname "$0")/helpers.sh"
 
 cat > late.sh <<'END'
 exec > >(sleep 1; tee -a answers.log)
@@ -22,7 +10,8 @@ while read -r number amount; do
 done
 END
 
-check 0 '10\n20\n30\n' cat 'bash late.sh' 'bash late.sh' <<'END'
+new_run 0 '10\n20\n30\n' cat 'bash late.sh' 'bash late.sh'
+diff - summary <<'END'
 Finished: 3 cases decided
 Tolerance: 0.01
 Accepted: 3 (0 without a third vote)
@@ -42,7 +31,8 @@ while read -r number amount; do
 done
 END
 
-check 4 '10\n20\n30\n' --offenses 1 --timeout 2s cat cat 'bash short.sh' <<'END'
+new_run 4 '10\n20\n30\n' --offenses 1 --timeout 2s cat cat 'bash short.sh'
+diff - summary <<'END'
 Finished: 3 cases decided
 Tolerance: 0.01
 Accepted: 3 (1 without a third vote)
@@ -59,7 +49,8 @@ sleep 30 &
 exit 1
 END
 
-check 4 '10\n20\n30\n' --offenses 1 cat cat 'sh crash.sh' <<'END'
+new_run 4 '10\n20\n30\n' --offenses 1 cat cat 'sh crash.sh'
+diff - summary <<'END'
 Finished: 3 cases decided
 Tolerance: 0.01
 Accepted: 3 (2 without a third vote)

@@ -1,43 +1,7 @@
 #!/bin/sh
-# Tests --resume and --replace in the built program, $PROGRAM. It runs in an empty folder.
+# Tests --resume and --replace in the built program, $PROGRAM.
 set -eu
-
-fail() { echo "$*"; exit 1; }
-has_rows() { [ -f run/results.partial.csv ] && [ "$(wc -l < run/results.partial.csv)" -gt "$1" ]; }
-snapshot() { stat -c '%n %i %y' run run/*; cksum run/*; }
-
-eventually() {
-  for _ in $(seq 300); do
-    if "$@"; then return; fi
-    sleep 0.1
-  done
-  fail "gave up waiting for: $*"
-}
-
-expect_exit() {
-  expected=$1
-  shift
-  code=0
-  "$@" || code=$?
-  [ "$code" = "$expected" ] || fail "$*: expected exit code $expected, but got $code" >&2
-}
-
-# check CODE INPUT ARGUMENTS...: the summary to expect is on standard input.
-check() {
-  wanted=$1 input=$2
-  shift 2
-  printf "$input" | expect_exit "$wanted" "$PROGRAM" --out run "$@" > summary
-  diff - summary
-}
-
-# check_refused REASON INPUT ARGUMENTS...
-check_refused() {
-  reason=$1 input=$2 before=$(snapshot) code=0
-  shift 2
-  printf "$input" | "$PROGRAM" --out run "$@" > summary 2> errors || code=$?
-  [ $code = 2 ] && [ ! -s summary ] && grep -q "$reason" errors || fail "$*: $code, $(cat errors)"
-  [ "$(snapshot)" = "$before" ] || fail "$*: a refused resume changed the folder"
-}
+. "$(dirname "$0")/helpers.sh"
 
 cat > crash.sh <<'END'
 while read -r number amount; do
@@ -46,7 +10,8 @@ while read -r number amount; do
 done
 END
 
-check 3 '10\n20\n30\n40\n' --tolerance 0.01 --resume cat 'sh crash.sh' 'sh crash.sh' <<'END'
+new_run 3 '10\n20\n30\n40\n' --resume cat 'sh crash.sh' 'sh crash.sh'
+diff - summary <<'END'
 UNFINISHED, as two calculators were retired: 2 cases decided
 Tolerance: 0.01
 Accepted: 2 (0 without a third vote)
@@ -56,12 +21,13 @@ B: 3 offenses, retired
 C: 3 offenses, retired
 END
 
-check_refused 'case 2' '10\n21\n30\n40\n' --tolerance 0.01 --resume --replace B,C cat cat cat
+expect_refusal 'case 2' '10\n21\n30\n40\n' --tolerance 0.01 --resume --replace B,C cat cat cat
 
-check_refused 'tolerance' '10\n20\n30\n40\n' --tolerance 0.02 --resume --replace B,C cat cat cat
+expect_refusal 'tolerance' '10\n20\n30\n40\n' --tolerance 0.02 --resume --replace B,C cat cat cat
 
-check 4 '10\r\n\r\n20\r30\n40\n50\n' \
-  --tolerance 0.010 --resume --replace B --timeout 5s cat cat 'sh crash.sh' <<'END'
+run_again 4 '10\r\n\r\n20\r30\n40\n50\n' \
+  --tolerance 0.010 --resume --replace B --timeout 5s cat cat 'sh crash.sh'
+diff - summary <<'END'
 Finished: 5 cases decided
 Tolerance: 0.01
 Accepted: 5 (3 without a third vote)
@@ -72,7 +38,8 @@ C: 3 offenses, retired
 Earlier B, replaced at case 3: 3 offenses, retired
 END
 
-check 4 '10\n20\n30\n40\n50\n' --tolerance 0.01 --resume cat cat 'sh crash.sh' <<'END'
+run_again 4 '10\n20\n30\n40\n50\n' --tolerance 0.01 --resume cat cat 'sh crash.sh'
+diff - summary <<'END'
 Finished: 5 cases decided
 Tolerance: 0.01
 Accepted: 5 (3 without a third vote)
@@ -83,9 +50,8 @@ C: 3 offenses, retired
 Earlier B, replaced at case 3: 3 offenses, retired
 END
 
-check_refused 'case 6' '10\n20\n30\n40\n50\n60\n' --tolerance 0.01 --resume cat cat 'sh crash.sh'
+expect_refusal 'case 6' '10\n20\n30\n40\n50\n60\n' --tolerance 0.01 --resume cat cat 'sh crash.sh'
 
-rm -r run
 cat > known.sh <<'END'
 for figure in 10 NaN 40 80; do
   read -r number amount || exit 0
@@ -105,8 +71,8 @@ while read -r number amount; do
 done
 END
 
-check 3 '10\nunknown\n3O\n40\n' \
-  --tolerance 0.01 --offenses 1 'sh known.sh' 'sh total.sh 0' 'sh total.sh 0.2' <<'END'
+new_run 3 '10\nunknown\n3O\n40\n' --offenses 1 'sh known.sh' 'sh total.sh 0' 'sh total.sh 0.2'
+diff - summary <<'END'
 UNFINISHED, as two calculators were retired: 2 cases decided
 Tolerance: 0.01
 Accepted: 1 (0 without a third vote)
@@ -116,8 +82,9 @@ B: 1 offense, retired
 C: 1 offense, retired
 END
 
-check 1 '10\nunknown\n30\n40\n' \
-  --tolerance 0.01 --resume --offenses 1 --replace C,B 'sh known.sh' 'sh total.sh 0' 'sh total.sh 0.2' <<'END'
+run_again 1 '10\nunknown\n30\n40\n' \
+  --tolerance 0.01 --resume --offenses 1 --replace C,B 'sh known.sh' 'sh total.sh 0' 'sh total.sh 0.2'
+diff - summary <<'END'
 Finished: 4 cases decided
 Tolerance: 0.01
 Accepted: 3 (0 without a third vote)
@@ -150,7 +117,7 @@ start_run() {
   runner=$!
   exec 3> pipe
   printf '10\n20\n' >&3
-  eventually has_rows 2
+  eventually has_rows run 2
 }
 
 finish_run() {
@@ -161,7 +128,7 @@ finish_run() {
 }
 
 start_run "$@"
-check_refused 'another run' '10\n20\n' "$@"
+expect_refusal 'another run' '10\n20\n' "$@"
 sleep 10  # Older work than this has to outlast a SIGKILL.
 kill -KILL $(cat ?.pid) $runner
 expect_exit 137 wait $runner
@@ -192,7 +159,7 @@ seq 300000 > cases
 runner=$!
 exec 3> pipe
 head -200001 cases >&3
-eventually has_rows 200001
+eventually has_rows run 200001
 kill -TERM $runner
 expect_exit 143 wait $runner
 exec 3>&-

@@ -1,28 +1,10 @@
 #!/bin/sh
-# Tests the built program, $PROGRAM, with real processes and signals. It runs in an empty folder.
+# Tests the built program, $PROGRAM, with real processes and signals.
 set -eu
+. "$(dirname "$0")/helpers.sh"
 
-fail() { echo "$*"; exit 1; }
-expect_line() { grep -qxF -- "$2" "$1" || fail "expected '$2' in $1, but got: $(cat "$1")"; }
 is_alive() { kill -0 "$(cat "$1")" 2> /dev/null; }
 is_gone() { ! is_alive "$1"; }
-has_rows() { [ -f "$1" ] && [ "$(wc -l < "$1")" -gt "$2" ]; }
-
-eventually() {
-  for _ in $(seq 300); do
-    if "$@"; then return; fi
-    sleep 0.1
-  done
-  fail "gave up waiting for: $*"
-}
-
-expect_exit() {
-  expected=$1
-  shift
-  code=0
-  "$@" || code=$?
-  [ "$code" = "$expected" ] || fail "$*: expected exit code $expected, but got $code"
-}
 
 # total NAME [MISHAP] answers with a running total. The mishap comes at case 2 of its first life.
 cat > total <<'END'
@@ -62,7 +44,7 @@ start_run() {
 check_recovery() {
   start_run "$1" "$1"
   printf '10\n10\n' >&3
-  eventually has_rows "$1/results.partial.csv" 2
+  eventually has_rows "$1" 2
   until grep -q 'votes again' "$1/report.txt"; do
     [ "$(wc -l < "$1/journal")" -lt 300 ] || fail "$1: it never voted again"
     echo 0 >&3
@@ -88,7 +70,7 @@ is_gone stall-c.daemon || fail "a child that left the calculator's session outli
 check_signal() {
   start_run "$1"
   echo 10 >&3
-  eventually has_rows "$1/results.partial.csv" 1
+  eventually has_rows "$1" 1
   kill -s "$1" "$runner"
   expect_exit "$2" wait "$runner"
   for name in a b c; do eventually is_gone "$1-$name.pid"; done
@@ -103,10 +85,10 @@ expect_line TERM/report.txt 'UNFINISHED, as the run was interrupted: 1 case deci
 # Nobody is blamed for the time that the runner itself is paused.
 start_run paused
 echo 10 >&3
-eventually has_rows paused/results.partial.csv 1
+eventually has_rows paused 1
 kill -STOP "$(cat paused-c.pid)"
 echo 10 >&3
-eventually has_rows paused/journal 1
+eventually has_lines paused/journal 2
 sleep 0.5
 kill -STOP "$runner"
 kill -CONT "$(cat paused-c.pid)"
@@ -119,10 +101,10 @@ expect_line paused/report.txt 'C: 0 offenses'
 # Nor for the time that they're all paused together, as when a container is.
 start_run frozen
 echo 10 >&3
-eventually has_rows frozen/results.partial.csv 1
+eventually has_rows frozen 1
 kill -STOP $(cat frozen-?.pid)
 echo 10 >&3
-eventually has_rows frozen/journal 1
+eventually has_lines frozen/journal 2
 sleep 0.2
 kill -STOP "$runner"
 sleep 4

@@ -1,10 +1,7 @@
 #!/bin/sh
-# A shutdown reaches the calculators just before the built program, $PROGRAM. It runs in an empty
-# folder.
+# A shutdown reaches the calculators just before the built program, $PROGRAM.
 set -eu
-
-fail() { echo "$*"; exit 1; }
-has_row() { [ -f run/results.partial.csv ] && [ "$(wc -l < run/results.partial.csv)" -gt 1 ]; }
+. "$(dirname "$0")/helpers.sh"
 
 # Its argument is what it does at SIGTERM.
 cat > polite.sh <<'END'
@@ -17,14 +14,14 @@ while read -r number amount; do
 done
 END
 
-# check SIGNAL TRAP
-check() {
+# check_shutdown SIGNAL TRAP
+check_shutdown() {
   signal=$1 calculator="sh polite.sh '$2'"
   set -- --tolerance 0 --out run --cases cases --offenses 1 "$calculator" "$calculator" "$calculator"
   rm -rf run pids
   "$PROGRAM" "$@" > summary &
   runner=$!
-  until has_row; do
+  until has_rows run 1; do
     kill -0 $runner
     sleep 0.05
   done
@@ -41,7 +38,7 @@ check() {
 }
 
 seq 6 > cases
-check TERM 'exit 0'
-check TERM 'echo goodbye; exit 1'
-check TERM 'kill -USR1 $$'
-check KILL :
+check_shutdown TERM 'exit 0'
+check_shutdown TERM 'echo goodbye; exit 1'
+check_shutdown TERM 'kill -USR1 $$'
+check_shutdown KILL :
