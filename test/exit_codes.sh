@@ -4,15 +4,7 @@ set -eu
 . "$(dirname "$0")/helpers.sh"
 
 new_run 4 '10\n20\n30\n' cat cat false
-diff - summary <<'END'
-Finished: 3 cases decided
-Tolerance: 0.01
-Accepted: 3 (3 without a third vote)
-Flagged: 0
-A: 0 offenses
-B: 0 offenses
-C: 3 offenses, retired
-END
+expect_summary 3 'Accepted: 3 (3 without a third vote)' 'C: 3 offenses, retired'
 
 cat > wrong.sh <<'END'
 while read -r number amount; do
@@ -22,72 +14,25 @@ done
 END
 
 new_run 4 '10\n20\n30\n' --offenses 1 'sh wrong.sh' cat cat
-diff - summary <<'END'
-Finished: 3 cases decided
-Tolerance: 0.01
-Accepted: 3 (0 without a third vote)
-Flagged: 0
-A: 1 offense, retired
-B: 0 offenses
-C: 0 offenses
-END
+expect_summary 3 'A: 1 offense, retired'
 
 new_run 0 '10\n20\n30\n' --offenses 2 'sh wrong.sh' cat cat
-diff - summary <<'END'
-Finished: 3 cases decided
-Tolerance: 0.01
-Accepted: 3 (0 without a third vote)
-Flagged: 0
-A: 1 offense
-B: 0 offenses
-C: 0 offenses
-END
+expect_summary 3 'A: 1 offense'
 
 new_run 1 '10\nNaN\n' cat false cat
-diff - summary <<'END'
-Finished: 2 cases decided
-Tolerance: 0.01
-Accepted: 1 (1 without a third vote)
-Flagged: 1
-A: 0 offenses
-B: 3 offenses, retired
-C: 0 offenses
-END
+expect_summary 2 'Accepted: 1 (1 without a third vote)' 'Flagged: 1' 'B: 3 offenses, retired'
 
 echo 10 > cases.txt
 new_run 3 '' --cases cases.txt cat false false
-diff - summary <<'END'
-UNFINISHED, as two calculators were retired: 0 cases decided
-Tolerance: 0.01
-Accepted: 0 (0 without a third vote)
-Flagged: 0
-A: 0 offenses
-B: 3 offenses, retired
-C: 3 offenses, retired
-END
+expect_summary 0 'UNFINISHED, as two calculators were retired' 'B: 3 offenses, retired' \
+  'C: 3 offenses, retired'
 
 printf '10\r20\r30\r' > cases.txt
 new_run 0 '' --cases cases.txt cat cat cat
-diff - summary <<'END'
-Finished: 3 cases decided
-Tolerance: 0.01
-Accepted: 3 (0 without a third vote)
-Flagged: 0
-A: 0 offenses
-B: 0 offenses
-C: 0 offenses
-END
+expect_summary 3
 
 new_run 0 '\357\273\27710\r\n\r20\n\r\n30\r\r\n40\r50' cat cat cat
-diff - summary <<'END'
-Finished: 5 cases decided
-Tolerance: 0.01
-Accepted: 5 (0 without a third vote)
-Flagged: 0
-A: 0 offenses
-B: 0 offenses
-C: 0 offenses
-END
+expect_summary 5
 
 # Descriptor 5 is a pipe whose reader has gone.
 mkfifo pipe

@@ -4,15 +4,7 @@ set -eu
 . "$(dirname "$0")/helpers.sh"
 
 new_run 0 '10\n20\n30\n' --timeout 1s --offenses 5 cat cat 'sleep 30'
-diff - summary <<'END'
-Finished: 3 cases decided
-Tolerance: 0.01
-Accepted: 3 (3 without a third vote)
-Flagged: 0
-A: 0 offenses
-B: 0 offenses
-C: 1 offense
-END
+expect_summary 3 'Accepted: 3 (3 without a third vote)' 'C: 1 offense'
 
 cat > license.sh <<'END'
 sleep 1.9
@@ -20,15 +12,7 @@ exit 1
 END
 
 new_run 0 '10\n20\n30\n' --timeout 3s cat cat 'sh license.sh'
-diff - summary <<'END'
-Finished: 3 cases decided
-Tolerance: 0.01
-Accepted: 3 (3 without a third vote)
-Flagged: 0
-A: 0 offenses
-B: 0 offenses
-C: 1 offense
-END
+expect_summary 3 'Accepted: 3 (3 without a third vote)' 'C: 1 offense'
 
 cat > wrong.sh <<'END'
 while read -r number amount; do
@@ -43,26 +27,10 @@ exec sleep 30
 END
 
 new_run 0 '10\n' --timeout 1s cat 'sh wrong.sh' 'sh once.sh'
-diff - summary <<'END'
-Finished: 1 case decided
-Tolerance: 0.01
-Accepted: 1 (0 without a third vote)
-Flagged: 0
-A: 0 offenses
-B: 1 offense
-C: 1 offense
-END
+expect_summary 1 'B: 1 offense' 'C: 1 offense'
 
 # One that crashes at once is retired within the timeout, unless it has too many lives for that.
 new_run 4 '10\n' --timeout 2s --offenses 20 cat cat false
-diff - summary <<'END'
-Finished: 1 case decided
-Tolerance: 0.01
-Accepted: 1 (1 without a third vote)
-Flagged: 0
-A: 0 offenses
-B: 0 offenses
-C: 20 offenses, retired
-END
+expect_summary 1 'Accepted: 1 (1 without a third vote)' 'C: 20 offenses, retired'
 
 echo 10 | timeout 10 "$PROGRAM" --tolerance 0 --out endless --timeout 2s --offenses 1000000 cat cat false > summary

@@ -20,59 +20,19 @@ done
 END
 
 new_run 0 '10\n20\n30\n40\n50\n60\n' --offenses 2 --forgive 2 'sh slow.sh' 'sh slow.sh' 'sh wrong.sh 1 4'
-diff - summary <<'END'
-Finished: 6 cases decided
-Tolerance: 0.01
-Accepted: 6 (0 without a third vote)
-Flagged: 0
-A: 0 offenses
-B: 0 offenses
-C: 2 offenses, 2 forgiven
-END
+expect_summary 6 'C: 2 offenses, 2 forgiven'
 
 new_run 4 '10\n20\n30\n40\n50\n60\n' --offenses 2 'sh slow.sh' 'sh slow.sh' 'sh wrong.sh 1 4'
-diff - summary <<'END'
-Finished: 6 cases decided
-Tolerance: 0.01
-Accepted: 6 (2 without a third vote)
-Flagged: 0
-A: 0 offenses
-B: 0 offenses
-C: 2 offenses, retired
-END
+expect_summary 6 'Accepted: 6 (2 without a third vote)' 'C: 2 offenses, retired'
 
 new_run 4 '10\n20\n30\n40\n' --offenses 2 --forgive 3 'sh slow.sh' 'sh slow.sh' 'sh wrong.sh 1 2'
-diff - summary <<'END'
-Finished: 4 cases decided
-Tolerance: 0.01
-Accepted: 4 (2 without a third vote)
-Flagged: 0
-A: 0 offenses
-B: 0 offenses
-C: 2 offenses, retired
-END
+expect_summary 4 'Accepted: 4 (2 without a third vote)' 'C: 2 offenses, retired'
 
 new_run 1 '10\nNaN\n30\n40\n' --offenses 2 --forgive 2 'sh slow.sh' 'sh slow.sh' 'sh wrong.sh 1 4'
-diff - summary <<'END'
-Finished: 4 cases decided
-Tolerance: 0.01
-Accepted: 3 (0 without a third vote)
-Flagged: 1
-A: 0 offenses
-B: 0 offenses
-C: 2 offenses, 1 forgiven
-END
+expect_summary 4 'Accepted: 3 (0 without a third vote)' 'Flagged: 1' 'C: 2 offenses, 1 forgiven'
 
 new_run 0 '10\n20\n30\n40\n50\n60\n70\n' --forgive 5 'sh slow.sh' 'sh slow.sh' 'sh wrong.sh 1 2'
-diff - summary <<'END'
-Finished: 7 cases decided
-Tolerance: 0.01
-Accepted: 7 (0 without a third vote)
-Flagged: 0
-A: 0 offenses
-B: 0 offenses
-C: 2 offenses, 2 forgiven
-END
+expect_summary 7 'C: 2 offenses, 2 forgiven'
 
 new_run 2 '10\n' --forgive 0 cat cat cat
 [ ! -s summary ]
@@ -95,28 +55,12 @@ exec sh wrong.sh 1 4
 END
 
 new_run 3 '10\n20\n30\n40\n50\n' --offenses 2 --forgive 2 'sh slow.sh' 'sh once.sh' 'sh twice.sh'
-diff - summary <<'END'
-UNFINISHED, as two calculators were retired: 4 cases decided
-Tolerance: 0.01
-Accepted: 4 (0 without a third vote)
-Flagged: 0
-A: 0 offenses
-B: 2 offenses, retired
-C: 3 offenses, 1 forgiven, retired
-END
+expect_summary 4 'UNFINISHED, as two calculators were retired' 'B: 2 offenses, retired' \
+  'C: 3 offenses, 1 forgiven, retired'
 
 run_again 4 '10\n20\n30\n40\n50\n' --tolerance 0.01 --offenses 2 --resume --replace B,C 'sh slow.sh' cat cat
-diff - summary <<'END'
-Finished: 5 cases decided
-Tolerance: 0.01
-Accepted: 5 (0 without a third vote)
-Flagged: 0
-A: 0 offenses
-B: 0 offenses
-C: 0 offenses
-Earlier B, replaced at case 5: 2 offenses, retired
-Earlier C, replaced at case 5: 3 offenses, 1 forgiven, retired
-END
+expect_summary 5 'Earlier B, replaced at case 5: 2 offenses, retired' \
+  'Earlier C, replaced at case 5: 3 offenses, 1 forgiven, retired'
 
 # C's second offense is still waiting on forgiveness when the other two are retired.
 cat > breaks.sh <<'END'
@@ -137,28 +81,12 @@ esac
 END
 
 new_run 3 '10\n20\n30\n40\n50\n60\n70\n80\n90\n100\n' --offenses 2 --forgive 5 'sh breaks.sh' 'sh breaks.sh' 'sh ahead.sh'
-diff - summary <<'END'
-UNFINISHED, as two calculators were retired: 2 cases decided
-Tolerance: 0.01
-Accepted: 2 (0 without a third vote)
-Flagged: 0
-A: 2 offenses, retired
-B: 2 offenses, retired
-C: 1 offense
-END
+expect_summary 2 'UNFINISHED, as two calculators were retired' 'A: 2 offenses, retired' \
+  'B: 2 offenses, retired' 'C: 1 offense'
 
 run_again 4 '10\n20\n30\n40\n50\n60\n70\n80\n90\n100\n' --tolerance 0.01 --offenses 2 --forgive 5 --resume --replace A,B cat cat 'sh ahead.sh'
-diff - summary <<'END'
-Finished: 10 cases decided
-Tolerance: 0.01
-Accepted: 10 (0 without a third vote)
-Flagged: 0
-A: 0 offenses
-B: 0 offenses
-C: 1 offense, 1 forgiven
-Earlier A, replaced at case 3: 2 offenses, retired
-Earlier B, replaced at case 3: 2 offenses, retired
-END
+expect_summary 10 'C: 1 offense, 1 forgiven' 'Earlier A, replaced at case 3: 2 offenses, retired' \
+  'Earlier B, replaced at case 3: 2 offenses, retired'
 
 # In a long run, C crashes once every 5,000 cases, at first while it's far ahead of A. The others
 # reject the cases that C crashes on, so that those wait for C's replay.

@@ -42,6 +42,33 @@ new_run() {
   run_again "$@" --tolerance 0.01
 }
 
+# expect_summary COUNT LINE...: compares the whole of `summary` with that of a run that accepted COUNT
+# cases on three votes, with no offenses. Each LINE takes the place of the usual one of its kind. For
+# an unfinished run, one of them is the headline up to its colon.
+expect_summary() (
+  ending=Finished decided="$1 cases" accepted="Accepted: $1 (0 without a third vote)"
+  flagged='Flagged: 0' a='A: 0 offenses' b='B: 0 offenses' c='C: 0 offenses' earlier=
+  if [ "$1" = 1 ]; then decided='1 case'; fi
+  shift
+  for line in "$@"; do
+    case $line in
+      UNFINISHED*) ending=$line ;;
+      Accepted:*) accepted=$line ;;
+      Flagged:*) flagged=$line ;;
+      A:*) a=$line ;;
+      B:*) b=$line ;;
+      C:*) c=$line ;;
+      Earlier*) earlier="$earlier$line\n" ;;
+      *) fail "no summary has the line '$line'" ;;
+    esac
+  done
+
+  {
+    printf '%s\n' "$ending: $decided decided" 'Tolerance: 0.01' "$accepted" "$flagged" "$a" "$b" "$c"
+    printf "$earlier"
+  } | diff - summary
+)
+
 # Tells whether anything in the folder `run` has been touched.
 snapshot() { stat -c '%n %i %y' run run/*; cksum run/*; }
 

@@ -11,15 +11,7 @@ done
 END
 
 new_run 0 '10\n20\n30\n' cat 'bash late.sh' 'bash late.sh'
-diff - summary <<'END'
-Finished: 3 cases decided
-Tolerance: 0.01
-Accepted: 3 (0 without a third vote)
-Flagged: 0
-A: 0 offenses
-B: 0 offenses
-C: 0 offenses
-END
+expect_summary 3
 
 cat run/journal run/journal | sort > expected
 sort answers.log | diff expected -
@@ -32,15 +24,7 @@ done
 END
 
 new_run 4 '10\n20\n30\n' --offenses 1 --timeout 2s cat cat 'bash short.sh'
-diff - summary <<'END'
-Finished: 3 cases decided
-Tolerance: 0.01
-Accepted: 3 (1 without a third vote)
-Flagged: 0
-A: 0 offenses
-B: 0 offenses
-C: 1 offense, retired
-END
+expect_summary 3 'Accepted: 3 (1 without a third vote)' 'C: 1 offense, retired'
 
 cat > crash.sh <<'END'
 read -r number amount
@@ -50,15 +34,7 @@ exit 1
 END
 
 new_run 4 '10\n20\n30\n' --offenses 1 cat cat 'sh crash.sh'
-diff - summary <<'END'
-Finished: 3 cases decided
-Tolerance: 0.01
-Accepted: 3 (2 without a third vote)
-Flagged: 0
-A: 0 offenses
-B: 0 offenses
-C: 1 offense, retired
-END
+expect_summary 3 'Accepted: 3 (2 without a third vote)' 'C: 1 offense, retired'
 
 # lingering.sh COUNT ENDING HELPER answers two cases itself. Its filter then passes on COUNT more,
 # a second apart. It also starts a helper, which holds its output open or doesn't.

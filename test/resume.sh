@@ -11,15 +11,8 @@ done
 END
 
 new_run 3 '10\n20\n30\n40\n' --resume cat 'sh crash.sh' 'sh crash.sh'
-diff - summary <<'END'
-UNFINISHED, as two calculators were retired: 2 cases decided
-Tolerance: 0.01
-Accepted: 2 (0 without a third vote)
-Flagged: 0
-A: 0 offenses
-B: 3 offenses, retired
-C: 3 offenses, retired
-END
+expect_summary 2 'UNFINISHED, as two calculators were retired' 'B: 3 offenses, retired' \
+  'C: 3 offenses, retired'
 
 expect_refusal 'case 2' '10\n21\n30\n40\n' --tolerance 0.01 --resume --replace B,C cat cat cat
 
@@ -27,28 +20,12 @@ expect_refusal 'tolerance' '10\n20\n30\n40\n' --tolerance 0.02 --resume --replac
 
 run_again 4 '10\r\n\r\n20\r30\n40\n50\n' \
   --tolerance 0.010 --resume --replace B --timeout 5s cat cat 'sh crash.sh'
-diff - summary <<'END'
-Finished: 5 cases decided
-Tolerance: 0.01
-Accepted: 5 (3 without a third vote)
-Flagged: 0
-A: 0 offenses
-B: 0 offenses
-C: 3 offenses, retired
-Earlier B, replaced at case 3: 3 offenses, retired
-END
+expect_summary 5 'Accepted: 5 (3 without a third vote)' 'C: 3 offenses, retired' \
+  'Earlier B, replaced at case 3: 3 offenses, retired'
 
 run_again 4 '10\n20\n30\n40\n50\n' --tolerance 0.01 --resume cat cat 'sh crash.sh'
-diff - summary <<'END'
-Finished: 5 cases decided
-Tolerance: 0.01
-Accepted: 5 (3 without a third vote)
-Flagged: 0
-A: 0 offenses
-B: 0 offenses
-C: 3 offenses, retired
-Earlier B, replaced at case 3: 3 offenses, retired
-END
+expect_summary 5 'Accepted: 5 (3 without a third vote)' 'C: 3 offenses, retired' \
+  'Earlier B, replaced at case 3: 3 offenses, retired'
 
 expect_refusal 'case 6' '10\n20\n30\n40\n50\n60\n' --tolerance 0.01 --resume cat cat 'sh crash.sh'
 
@@ -72,29 +49,15 @@ done
 END
 
 new_run 3 '10\nunknown\n3O\n40\n' --offenses 1 'sh known.sh' 'sh total.sh 0' 'sh total.sh 0.2'
-diff - summary <<'END'
-UNFINISHED, as two calculators were retired: 2 cases decided
-Tolerance: 0.01
-Accepted: 1 (0 without a third vote)
-Flagged: 1
-A: 0 offenses
-B: 1 offense, retired
-C: 1 offense, retired
-END
+expect_summary 2 'UNFINISHED, as two calculators were retired' \
+  'Accepted: 1 (0 without a third vote)' 'Flagged: 1' 'B: 1 offense, retired' \
+  'C: 1 offense, retired'
 
 run_again 1 '10\nunknown\n30\n40\n' \
   --tolerance 0.01 --resume --offenses 1 --replace C,B 'sh known.sh' 'sh total.sh 0' 'sh total.sh 0.2'
-diff - summary <<'END'
-Finished: 4 cases decided
-Tolerance: 0.01
-Accepted: 3 (0 without a third vote)
-Flagged: 1
-A: 0 offenses
-B: 0 offenses
-C: 0 offenses
-Earlier B, replaced at case 3: 1 offense, retired
-Earlier C, replaced at case 3: 1 offense, retired
-END
+expect_summary 4 'Accepted: 3 (0 without a third vote)' 'Flagged: 1' \
+  'Earlier B, replaced at case 3: 1 offense, retired' \
+  'Earlier C, replaced at case 3: 1 offense, retired'
 
 # A finished run needs none of its programs, and an unfinished one doesn't need a retired one's.
 rm -r run
