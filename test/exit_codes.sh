@@ -6,17 +6,10 @@ set -eu
 new_run 4 '10\n20\n30\n' cat cat false
 expect_summary 3 'Accepted: 3 (3 without a third vote)' 'C: 3 offenses, retired'
 
-cat > wrong.sh <<'END'
-while read -r number amount; do
-  if [ "$number" = 3 ]; then amount=99; fi
-  echo "$number $amount"
-done
-END
-
-new_run 4 '10\n20\n30\n' --offenses 1 'sh wrong.sh' cat cat
+new_run 4 '10\n20\n30\n' --offenses 1 'sh wrong_at.sh 3' cat cat
 expect_summary 3 'A: 1 offense, retired'
 
-new_run 0 '10\n20\n30\n' --offenses 2 'sh wrong.sh' cat cat
+new_run 0 '10\n20\n30\n' --offenses 2 'sh wrong_at.sh 3' cat cat
 expect_summary 3 'A: 1 offense'
 
 new_run 1 '10\nNaN\n' cat false cat

@@ -14,19 +14,13 @@ END
 new_run 0 '10\n20\n30\n' --timeout 3s cat cat 'sh license.sh'
 expect_summary 3 'Accepted: 3 (3 without a third vote)' 'C: 1 offense'
 
-cat > wrong.sh <<'END'
-while read -r number amount; do
-  echo "$number 99"
-done
-END
-
-cat > once.sh <<'END'
+cat > hangs_once.sh <<'END'
 if [ -e started ]; then exec cat; fi
 : > started
 exec sleep 30
 END
 
-new_run 0 '10\n' --timeout 1s cat 'sh wrong.sh' 'sh once.sh'
+new_run 0 '10\n' --timeout 1s cat 'sh wrong_at.sh 1' 'sh hangs_once.sh'
 expect_summary 1 'B: 1 offense' 'C: 1 offense'
 
 # One that crashes at once is retired within the timeout, unless it has too many lives for that.

@@ -10,35 +10,26 @@ while read -r number amount; do
 done
 END
 
-cat > wrong.sh <<'END'
-while read -r number amount; do
-  for bad in "$@"; do
-    if [ "$number" = "$bad" ]; then amount=99; fi
-  done
-  echo "$number $amount"
-done
-END
-
-new_run 0 '10\n20\n30\n40\n50\n60\n' --offenses 2 --forgive 2 'sh slow.sh' 'sh slow.sh' 'sh wrong.sh 1 4'
+new_run 0 '10\n20\n30\n40\n50\n60\n' --offenses 2 --forgive 2 'sh slow.sh' 'sh slow.sh' 'sh wrong_at.sh 1 4'
 expect_summary 6 'C: 2 offenses, 2 forgiven'
 
-new_run 4 '10\n20\n30\n40\n50\n60\n' --offenses 2 'sh slow.sh' 'sh slow.sh' 'sh wrong.sh 1 4'
+new_run 4 '10\n20\n30\n40\n50\n60\n' --offenses 2 'sh slow.sh' 'sh slow.sh' 'sh wrong_at.sh 1 4'
 expect_summary 6 'Accepted: 6 (2 without a third vote)' 'C: 2 offenses, retired'
 
-new_run 4 '10\n20\n30\n40\n' --offenses 2 --forgive 3 'sh slow.sh' 'sh slow.sh' 'sh wrong.sh 1 2'
+new_run 4 '10\n20\n30\n40\n' --offenses 2 --forgive 3 'sh slow.sh' 'sh slow.sh' 'sh wrong_at.sh 1 2'
 expect_summary 4 'Accepted: 4 (2 without a third vote)' 'C: 2 offenses, retired'
 
-new_run 1 '10\nNaN\n30\n40\n' --offenses 2 --forgive 2 'sh slow.sh' 'sh slow.sh' 'sh wrong.sh 1 4'
+new_run 1 '10\nNaN\n30\n40\n' --offenses 2 --forgive 2 'sh slow.sh' 'sh slow.sh' 'sh wrong_at.sh 1 4'
 expect_summary 4 'Accepted: 3 (0 without a third vote)' 'Flagged: 1' 'C: 2 offenses, 1 forgiven'
 
-new_run 0 '10\n20\n30\n40\n50\n60\n70\n' --forgive 5 'sh slow.sh' 'sh slow.sh' 'sh wrong.sh 1 2'
+new_run 0 '10\n20\n30\n40\n50\n60\n70\n' --forgive 5 'sh slow.sh' 'sh slow.sh' 'sh wrong_at.sh 1 2'
 expect_summary 7 'C: 2 offenses, 2 forgiven'
 
 new_run 2 '10\n' --forgive 0 cat cat cat
 [ ! -s summary ]
 grep -q -e --forgive errors
 
-cat > once.sh <<'END'
+cat > crashes_at_5.sh <<'END'
 if [ -e started ]; then exit 1; fi
 : > started
 while read -r number amount; do
@@ -48,13 +39,13 @@ while read -r number amount; do
 done
 END
 
-cat > twice.sh <<'END'
+cat > two_lives.sh <<'END'
 echo life >> lives
 if [ "$(wc -l < lives)" -gt 2 ]; then exit 1; fi
-exec sh wrong.sh 1 4
+exec sh wrong_at.sh 1 4
 END
 
-new_run 3 '10\n20\n30\n40\n50\n' --offenses 2 --forgive 2 'sh slow.sh' 'sh once.sh' 'sh twice.sh'
+new_run 3 '10\n20\n30\n40\n50\n' --offenses 2 --forgive 2 'sh slow.sh' 'sh crashes_at_5.sh' 'sh two_lives.sh'
 expect_summary 4 'UNFINISHED, as two calculators were retired' 'B: 2 offenses, retired' \
   'C: 3 offenses, 1 forgiven, retired'
 

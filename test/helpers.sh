@@ -80,3 +80,14 @@ expect_refusal() {
   [ ! -s summary ] && grep -q -e "$reason" errors || fail "$*: $(cat summary errors)"
   [ "$(snapshot)" = "$before" ] || fail "$*: a refused run changed the folder"
 }
+
+# `sh wrong_at.sh NUMBER...` is a calculator. Like cat, it answers each case with the case itself,
+# but it answers these ones with 99.
+cat > wrong_at.sh <<'END'
+while read -r number amount; do
+  for bad in "$@"; do
+    if [ "$number" = "$bad" ]; then amount=99; fi
+  done
+  echo "$number $amount"
+done
+END

@@ -26,14 +26,14 @@ END
 new_run 4 '10\n20\n30\n' --offenses 1 --timeout 2s cat cat 'bash short.sh'
 expect_summary 3 'Accepted: 3 (1 without a third vote)' 'C: 1 offense, retired'
 
-cat > crash.sh <<'END'
+cat > leaves_helper.sh <<'END'
 read -r number amount
 echo "$number $amount"
 sleep 30 &
 exit 1
 END
 
-new_run 4 '10\n20\n30\n' --offenses 1 cat cat 'sh crash.sh'
+new_run 4 '10\n20\n30\n' --offenses 1 cat cat 'sh leaves_helper.sh'
 expect_summary 3 'Accepted: 3 (2 without a third vote)' 'C: 1 offense, retired'
 
 # lingering.sh COUNT ENDING HELPER answers two cases itself. Its filter then passes on COUNT more,

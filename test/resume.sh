@@ -3,14 +3,14 @@
 set -eu
 . "$(dirname "$0")/helpers.sh"
 
-cat > crash.sh <<'END'
+cat > crashes_at_3.sh <<'END'
 while read -r number amount; do
   if [ "$number" = 3 ]; then exit 1; fi
   echo "$number $amount"
 done
 END
 
-new_run 3 '10\n20\n30\n40\n' --resume cat 'sh crash.sh' 'sh crash.sh'
+new_run 3 '10\n20\n30\n40\n' --resume cat 'sh crashes_at_3.sh' 'sh crashes_at_3.sh'
 expect_summary 2 'UNFINISHED, as two calculators were retired' 'B: 3 offenses, retired' \
   'C: 3 offenses, retired'
 
@@ -19,15 +19,15 @@ expect_refusal 'case 2' '10\n21\n30\n40\n' --tolerance 0.01 --resume --replace B
 expect_refusal 'tolerance' '10\n20\n30\n40\n' --tolerance 0.02 --resume --replace B,C cat cat cat
 
 run_again 4 '10\r\n\r\n20\r30\n40\n50\n' \
-  --tolerance 0.010 --resume --replace B --timeout 5s cat cat 'sh crash.sh'
+  --tolerance 0.010 --resume --replace B --timeout 5s cat cat 'sh crashes_at_3.sh'
 expect_summary 5 'Accepted: 5 (3 without a third vote)' 'C: 3 offenses, retired' \
   'Earlier B, replaced at case 3: 3 offenses, retired'
 
-run_again 4 '10\n20\n30\n40\n50\n' --tolerance 0.01 --resume cat cat 'sh crash.sh'
+run_again 4 '10\n20\n30\n40\n50\n' --tolerance 0.01 --resume cat cat 'sh crashes_at_3.sh'
 expect_summary 5 'Accepted: 5 (3 without a third vote)' 'C: 3 offenses, retired' \
   'Earlier B, replaced at case 3: 3 offenses, retired'
 
-expect_refusal 'case 6' '10\n20\n30\n40\n50\n60\n' --tolerance 0.01 --resume cat cat 'sh crash.sh'
+expect_refusal 'case 6' '10\n20\n30\n40\n50\n60\n' --tolerance 0.01 --resume cat cat 'sh crashes_at_3.sh'
 
 cat > known.sh <<'END'
 for figure in 10 NaN 40 80; do
