@@ -27,6 +27,10 @@ expect_summary 3
 new_run 0 '\357\273\27710\r\n\r20\n\r\n30\r\r\n40\r50' cat cat cat
 expect_summary 5
 
+new_run 2 '10\n' cat cat ./missing
+[ ! -s summary ]
+grep -q missing errors
+
 # Descriptor 5 is a pipe whose reader has gone.
 mkfifo pipe
 exec 4<> pipe 5> pipe 4<&-
