@@ -9,6 +9,7 @@ import ./protocol { Answer }
 import ./records { Records }
 import ./report { Ending, Fault, Replacement, Tally }
 import ./run_folder { RunFolder }
+import ./timeouts { Timeouts }
 import ./vote { Calculator }
 
 // No more cases are taken from the intake while this many are undecided. That limits how far a fast
@@ -44,10 +45,7 @@ pub unique type Runner {
   pending_offenses: [Deque<Offense>; 3] = [Deque(), Deque(), Deque()],
   // The last time at which the run was seen not to have been interrupted.
   uninterrupted_at: MonotonicTime,
-  // How long each calculator's next answer has been waited for.
-  waited: [Duration; 3] = [0s; 3],
-  // How long case 1 has been waiting, through any number of restarts.
-  first_case_waited: Duration = 0s,
+  timeouts: Timeouts,
   // This is none while the last checkpoint covers all the work.
   checkpoint_due: MonotonicTime? = none,
 }
@@ -57,7 +55,7 @@ pub unique type Runner {
   claim @panel.posed - @panel.decided < 15_000  // That leaves room for the intake's next batch.
 
   claim @panel.tolerance == @plan.tolerance and @panel.max_offenses == @plan.max_offenses
-  claim @panel.forgive_after == @plan.forgive_after
+  claim @panel.forgive_after == @plan.forgive_after and @timeouts.timeout == @plan.timeout
 
   // Every case on disk is put to the vote, and no other is.
   claim @panel.posed == @journal.case_count
@@ -85,6 +83,7 @@ pub fn Runner.new(from: Checkpoint, take intake: Intake, take folder: RunFolder)
     tally: from.tally,
     replacements: from.replacements,
     uninterrupted_at: Clock.monotonic(),
+    timeouts: Timeouts.new(plan.timeout, Clock.monotonic()),
   }
 }
 
@@ -138,8 +137,9 @@ fn Runner.decide_cases(edit self) -> Ending {
 
   while not tasks.is_canceled() {
     now = Clock.monotonic()
-    @time_first_case(now - @uninterrupted_at)
     @uninterrupted_at = now
+    @timeouts.time_first_case(now, @is_first_case_waiting())
+    if @timeouts.is_first_case_overdue() { @panel.mark_first_case_overdue() }
     if tasks.uncanceled(forever, () => @step()) is some(ending) { return ending }
     @wait()
   }
@@ -147,20 +147,9 @@ fn Runner.decide_cases(edit self) -> Ending {
   :interrupted
 }
 
-// Unlike a stall, this counts the time between lives, which is most of it if they crash at once.
-fn Runner.time_first_case(edit self, elapsed: Duration) {
-  if not @is_timing_first_case() { return }
-  @first_case_waited += min(elapsed, @longest_wait())
-  if @first_case_waited >= @plan.timeout { @panel.mark_first_case_overdue() }
-}
-
-fn Runner.is_timing_first_case(self) -> Bool {
+fn Runner.is_first_case_waiting(self) -> Bool {
   @panel.decided == 0 and @panel.posed > 0 and not @panel.is_first_case_overdue
 }
-
-// A wait that outlasts its limit was paused, perhaps along with the calculators. So a timeout is
-// spent in short waits, and none counts for more than its limit.
-fn Runner.longest_wait(self) -> Duration { max(@plan.timeout / 10, 1ms) }
 
 // Acts on all that the last wait found, and says if that ends the run.
 fn Runner.step(edit self) -> Ending? {
@@ -296,25 +285,21 @@ fn Runner.wait(edit self) {
   // Nor does the time when it has no case to answer, or is between two lives.
   claim every who in Calculator.all {
     if not old (@processes.is_running(who) and @panel.next_case(who) <= @journal.case_count) {
-      @waited[Int(who)] == old @waited[Int(who)]
+      @timeouts.used_by(who) == old @timeouts.used_by(who)
     }
   }
 
   // However long the runner is paused here, that takes little from anyone's timeout.
   claim every who in Calculator.all {
-    @waited[Int(who)] <= old @waited[Int(who)] + max(@plan.timeout / 10, 1ms)
+    @timeouts.used_by(who) <= old @timeouts.used_by(who) + max(@plan.timeout / 10, 1ms)
   }
 
   debtors = Calculator.all.filter(who => @owes_answer(who))
-  var times_used = debtors.map(who => @waited[Int(who)])
-  if @is_timing_first_case() { times_used.push(@first_case_waited) }
-  limit = times_used.max().map(used => min(@plan.timeout - used, @longest_wait())) else forever
-
+  limit = @timeouts.wait_limit(debtors, @is_first_case_waiting())
   start = Clock.monotonic()
   until_due = if @next_due() is some(due) { max(due - start, 0s) } else { forever }
   tasks.limit_waits(min(limit, until_due), () => @wait_for_event())
-  elapsed = min(Clock.monotonic() - start, limit)
-  for who in debtors { @waited[Int(who)] += elapsed }
+  @timeouts.charge(debtors, min(Clock.monotonic() - start, limit))
 }
 
 // When there will next be a checkpoint to save, or an offense that may count.
@@ -365,7 +350,7 @@ fn Runner.handle(edit self, who: Calculator, event: Event) {
 }
 
 fn Runner.hear(edit self, who: Calculator, line: [u8]) {
-  @waited[Int(who)] = 0s
+  @timeouts.renew(who)
   case_number = @panel.next_case(who)
   answer = Answer.parse(line) else return @punish(who, :out_of_turn(line))
 
@@ -382,13 +367,13 @@ fn Runner.hear(edit self, who: Calculator, line: [u8]) {
 
 fn Runner.punish_stalls(edit self) {
   for who in Calculator.all {
-    if @waited[Int(who)] >= @plan.timeout { @punish(who, :stalled(@plan.timeout)) }
+    if @timeouts.has_stalled(who) { @punish(who, :stalled(@plan.timeout)) }
   }
 }
 
 fn Runner.punish(edit self, who: Calculator, take fault: Fault) {
   // Whatever the offense, the next life starts with a whole timeout.
-  claim @waited[Int(who)] == 0s and not @processes.is_running(who)
+  claim @timeouts.used_by(who) == 0s and not @processes.is_running(who)
   claim @offense_total(who) == old @offense_total(who) + 1
 
   // A shutdown may end a calculator in any way, and have it write anything as it goes.
@@ -454,19 +439,19 @@ fn Runner.settle_last_offenses(edit self) {
 
 // Once it's gone, `start_calculators` starts it again, unless it's retired.
 fn Runner.kill_offender(edit self, who: Calculator) {
-  claim @waited[Int(who)] == 0s and not @processes.is_running(who)
+  claim @timeouts.used_by(who) == 0s and not @processes.is_running(who)
 
   // The others keep running, and the time that they've taken still counts.
   claim every other in Calculator.all {
     if other != who {
-      @waited[Int(other)] == old @waited[Int(other)]
+      @timeouts.used_by(other) == old @timeouts.used_by(other)
         and @processes.is_running(other) == old @processes.is_running(other)
     }
   }
 
   @processes.kill(who)
   @replaying.add(who)
-  @waited[Int(who)] = 0s
+  @timeouts.renew(who)
 }
 
 // Whether each decided case has one sound row, in order after those that were kept, and there's no
