@@ -4,6 +4,7 @@ import ./checkpoint { Checkpoint, Outcome, Plan, Stage }
 import ./intake { Intake }
 import ./journal { Journal }
 import ./panel { Panel }
+import ./pending_offenses { PendingOffenses, shutdown_lag }
 import ./processes { Event, Processes }
 import ./protocol { Answer }
 import ./records { Records }
@@ -20,12 +21,6 @@ const max_undecided = 10_000
 // are left for the disk.
 const checkpoint_delay = 2s
 
-// A shutdown signals every process, and may reach a calculator this much sooner than the runner.
-const shutdown_lag = 250ms
-
-// It only counts if the run hasn't been interrupted by `counts_from`.
-data Offense { case_number: Int, fault: Fault, counts_from: MonotonicTime }
-
 pub unique type Runner {
   plan: Plan,
   folder: RunFolder,
@@ -40,11 +35,7 @@ pub unique type Runner {
   replacements: List<Replacement>,
   // Those that haven't voted since their last offense.
   replaying: Set<Calculator> = Set(),
-  // An offense waits here uncounted until it's known that no shutdown caused it, and whether the
-  // calculator had earned forgiveness before it.
-  pending_offenses: [Deque<Offense>; 3] = [Deque(), Deque(), Deque()],
-  // The last time at which the run was seen not to have been interrupted.
-  uninterrupted_at: MonotonicTime,
+  pending: PendingOffenses,
   timeouts: Timeouts,
   // This is none while the last checkpoint covers all the work.
   checkpoint_due: MonotonicTime? = none,
@@ -82,7 +73,7 @@ pub fn Runner.new(from: Checkpoint, take intake: Intake, take folder: RunFolder)
     kept_rows: from.decided,
     tally: from.tally,
     replacements: from.replacements,
-    uninterrupted_at: Clock.monotonic(),
+    pending: PendingOffenses.new(Clock.monotonic()),
     timeouts: Timeouts.new(plan.timeout, Clock.monotonic()),
   }
 }
@@ -137,7 +128,7 @@ fn Runner.decide_cases(edit self) -> Ending {
 
   while not tasks.is_canceled() {
     now = Clock.monotonic()
-    @uninterrupted_at = now
+    @pending.mark_uninterrupted(now)
     @timeouts.time_first_case(now, @is_first_case_waiting())
     if @timeouts.is_first_case_overdue() { @panel.mark_first_case_overdue() }
     if tasks.uncanceled(forever, () => @step()) is some(ending) { return ending }
@@ -171,7 +162,9 @@ fn Runner.step(edit self) -> Ending? {
 
   for who in Calculator.all {
     @settle_offenses(who)
-    if @pending(who) == 0 and @processes.take_up(who) is some(line) { @handle(who, :line(line)) }
+    if @pending.count(who) == 0 and @processes.take_up(who) is some(line) {
+      @handle(who, :line(line))
+    }
   }
 
   while @processes.next() is some((who, event)) { @handle(who, event) }
@@ -263,11 +256,9 @@ fn Runner.start_calculators(edit self) {
 // nothing. Otherwise a calculator that always crashes at once would be slow to retire.
 fn Runner.may_start(self, who: Calculator) -> Bool {
   not @has_answered_all(who)
-    and @pending(who) < @plan.max_offenses - @panel.offenses(who)
-    and (@pending(who) == 0 or @panel.next_case(who) == 1)
+    and @pending.count(who) < @plan.max_offenses - @panel.offenses(who)
+    and (@pending.count(who) == 0 or @panel.next_case(who) == 1)
 }
-
-fn Runner.pending(self, who: Calculator) -> Size { @pending_offenses[Int(who)].size }
 
 fn Runner.has_answered_all(self, who: Calculator) -> Bool {
   @intake.has_ended and @panel.next_case(who) > @panel.posed
@@ -304,10 +295,7 @@ fn Runner.wait(edit self) {
 
 // When there will next be a checkpoint to save, or an offense that may count.
 fn Runner.next_due(self) -> MonotonicTime? {
-  var times = @pending_offenses.filter_map(offenses => offenses.first()?.counts_from)
-  times.retain(time => time > @uninterrupted_at)
-  if @checkpoint_due is some(due) { times.push(due) }
-  times.min()
+  [@checkpoint_due, @pending.next_due()].filter_map(time => time).min()
 }
 
 fn Runner.wait_for_event(edit self) {
@@ -355,7 +343,7 @@ fn Runner.hear(edit self, who: Calculator, line: [u8]) {
   answer = Answer.parse(line) else return @punish(who, :out_of_turn(line))
 
   // Counting an offense takes the calculator back to case 1, so until then it can't get past that.
-  if @pending(who) > 0 and answer.case_number == 1 { return @processes.put_off(who, line) }
+  if @pending.count(who) > 0 and answer.case_number == 1 { return @processes.put_off(who, line) }
   match @panel.hear(who, answer) {
     :voted => if @replaying.swap_remove(who) {
       @records.add_note(report.return_to_voting(case_number, who))
@@ -378,20 +366,14 @@ fn Runner.punish(edit self, who: Calculator, take fault: Fault) {
 
   // A shutdown may end a calculator in any way, and have it write anything as it goes.
   may_be_shutdown = fault is not :stalled(_) or @processes.has_exited(who)
-  counts_from = if may_be_shutdown { Clock.monotonic() + shutdown_lag } else { @uninterrupted_at }
-  @pending_offenses[Int(who)].push_back(Offense {
-    case_number: @panel.next_case(who),
-    fault,
-    counts_from,
-  })
-
+  @pending.add(who, @panel.next_case(who), fault, may_be_shutdown)
   @settle_offenses(who)
   @kill_offender(who)
 }
 
 // Each offense is pending, counted or forgiven.
 spec fn Runner.offense_total(self, who: Calculator) -> Int {
-  @pending(who) + @panel.offenses(who) + @panel.forgiven(who)
+  @pending.count(who) + @panel.offenses(who) + @panel.forgiven(who)
 }
 
 // Forgiveness comes first, as it was earned before any offense that's pending.
@@ -399,13 +381,13 @@ fn Runner.settle_offenses(edit self, who: Calculator) {
   claim @offense_total(who) == old @offense_total(who)
 
   // An offense isn't counted while a shutdown may yet turn out to have caused it.
-  claim every at in 0..old @pending(who) - @pending(who) {
-    (old @pending_offenses)[Int(who)][at].counts_from <= @uninterrupted_at
+  claim every at in 0..old @pending.count(who) - @pending.count(who) {
+    (old @pending).of(who)[at].counts_from <= @pending.uninterrupted_at
   }
 
   // Without --forgive, an offense waits for nothing else.
-  claim if @plan.forgive_after is none and @pending_offenses[Int(who)].first() is some(next) {
-    next.counts_from > @uninterrupted_at
+  claim if @plan.forgive_after is none and @pending.of(who).first() is some(next) {
+    next.counts_from > @pending.uninterrupted_at
   }
 
   claim every other in Calculator.all {
@@ -418,11 +400,9 @@ fn Runner.settle_offenses(edit self, who: Calculator) {
   }
 
   if @panel.may_have_earned_forgiveness(who) { return }
-  while @pending_offenses[Int(who)].first() is some(offense)
-      and offense.counts_from <= @uninterrupted_at {
+  while @pending.take_due(who) is some(offense) {
     @panel.punish(who)
     @records.add_note(report.offense(offense.case_number, who, offense.fault, @panel))
-    _ = @pending_offenses[Int(who)].pop_front()
   }
 }
 
@@ -431,9 +411,9 @@ fn Runner.settle_offenses(edit self, who: Calculator) {
 fn Runner.settle_last_offenses(edit self) {
   claim if old @panel.two_are_retired() { @panel.two_are_retired() }
 
-  if Calculator.all.all(who => @pending(who) == 0) { return }
+  if @pending.is_empty() { return }
   if tasks.sleep(shutdown_lag) is not :woke { return }
-  @uninterrupted_at = Clock.monotonic()
+  @pending.mark_uninterrupted(Clock.monotonic())
   for who in Calculator.all { @settle_offenses(who) }
 }
 
