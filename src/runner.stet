@@ -1,4 +1,6 @@
 // The event loop, which joins the input, the journal, the processes and the panel.
+part runner/counting
+
 import tasks
 import ./checkpoint { Checkpoint, Outcome, Plan, Stage }
 import ./intake { Intake }
@@ -33,8 +35,8 @@ pub unique type Runner {
   kept_rows: Size,
   tally: Tally,
   replacements: List<Replacement>,
-  // Those that haven't voted since their last offense.
-  replaying: Set<Calculator> = Set(),
+  // The report tells of the next vote of each of these, which never comes if it's retired.
+  killed_since_last_vote: Set<Calculator> = Set(),
   pending: PendingOffenses,
   timeouts: Timeouts,
   // This is none while the last checkpoint covers all the work.
@@ -169,7 +171,7 @@ fn Runner.step(edit self) -> Ending? {
 
   while @processes.next() is some((who, event)) { @handle(who, event) }
   @processes.kill_leftovers(wants_answers: true)
-  @punish_stalls()
+  @queue_stalls()
   @record_rulings()
   @journal_new_cases()
 
@@ -332,89 +334,25 @@ fn Runner.handle(edit self, who: Calculator, event: Event) {
   if @has_answered_all(who) { return }
   match event {
     :line(line) => @hear(who, line)
-    :line_too_long => @punish(who, :line_too_long)
-    :ended(status) => @punish(who, :ended(status))
+    :line_too_long => @queue_offense(who, :line_too_long)
+    :ended(status) => @queue_offense(who, :ended(status))
   }
 }
 
 fn Runner.hear(edit self, who: Calculator, line: [u8]) {
   @timeouts.renew(who)
   case_number = @panel.next_case(who)
-  answer = Answer.parse(line) else return @punish(who, :out_of_turn(line))
+  answer = Answer.parse(line) else return @queue_offense(who, :out_of_turn(line))
 
   // Counting an offense takes the calculator back to case 1, so until then it can't get past that.
   if @pending.count(who) > 0 and answer.case_number == 1 { return @processes.put_off(who, line) }
   match @panel.hear(who, answer) {
-    :voted => if @replaying.swap_remove(who) {
+    :voted => if @killed_since_last_vote.swap_remove(who) {
       @records.add_note(report.return_to_voting(case_number, who))
     }
     :replayed => {}
-    :out_of_turn => @punish(who, :out_of_turn(line))
+    :out_of_turn => @queue_offense(who, :out_of_turn(line))
   }
-}
-
-fn Runner.punish_stalls(edit self) {
-  for who in Calculator.all {
-    if @timeouts.has_stalled(who) { @punish(who, :stalled(@plan.timeout)) }
-  }
-}
-
-fn Runner.punish(edit self, who: Calculator, take fault: Fault) {
-  // Whatever the offense, the next life starts with a whole timeout.
-  claim @timeouts.used_by(who) == 0s and not @processes.is_running(who)
-  claim @offense_total(who) == old @offense_total(who) + 1
-
-  // A shutdown may end a calculator in any way, and have it write anything as it goes.
-  may_be_shutdown = fault is not :stalled(_) or @processes.has_exited(who)
-  @pending.add(who, @panel.next_case(who), fault, may_be_shutdown)
-  @settle_offenses(who)
-  @kill_offender(who)
-}
-
-// Each offense is pending, counted or forgiven.
-spec fn Runner.offense_total(self, who: Calculator) -> Int {
-  @pending.count(who) + @panel.offenses(who) + @panel.forgiven(who)
-}
-
-// Forgiveness comes first, as it was earned before any offense that's pending.
-fn Runner.settle_offenses(edit self, who: Calculator) {
-  claim @offense_total(who) == old @offense_total(who)
-
-  // An offense isn't counted while a shutdown may yet turn out to have caused it.
-  claim every at in 0..old @pending.count(who) - @pending.count(who) {
-    (old @pending).of(who)[at].counts_from <= @pending.uninterrupted_at
-  }
-
-  // Without --forgive, an offense waits for nothing else.
-  claim if @plan.forgive_after is none and @pending.of(who).first() is some(next) {
-    next.counts_from > @pending.uninterrupted_at
-  }
-
-  claim every other in Calculator.all {
-    if old @panel.is_retired(other) { @panel.is_retired(other) }
-  }
-
-  count = @panel.forgive_if_earned(who)
-  if count > 0 {
-    @records.add_note(report.forgiveness(@panel.decided, who, count))
-  }
-
-  if @panel.may_have_earned_forgiveness(who) { return }
-  while @pending.take_due(who) is some(offense) {
-    @panel.punish(who)
-    @records.add_note(report.offense(offense.case_number, who, offense.fault, @panel))
-  }
-}
-
-// Gives a shutdown its time to reach the runner. If it does, the pending offenses are dropped, as
-// is any that's still waiting on votes that will now never be judged.
-fn Runner.settle_last_offenses(edit self) {
-  claim if old @panel.two_are_retired() { @panel.two_are_retired() }
-
-  if @pending.is_empty() { return }
-  if tasks.sleep(shutdown_lag) is not :woke { return }
-  @pending.mark_uninterrupted(Clock.monotonic())
-  for who in Calculator.all { @settle_offenses(who) }
 }
 
 // Once it's gone, `start_calculators` starts it again, unless it's retired.
@@ -430,7 +368,7 @@ fn Runner.kill_offender(edit self, who: Calculator) {
   }
 
   @processes.kill(who)
-  @replaying.add(who)
+  @killed_since_last_vote.add(who)
   @timeouts.renew(who)
 }
 
