@@ -130,7 +130,7 @@ pub fn Processes.kill(edit self, who: Calculator) {
 }
 
 // Hands back the line that `next` has just returned. The process has no more events until that's
-// taken up.
+// taken up. runner/restarts.stet says what this is for.
 pub fn Processes.put_off(edit self, who: Calculator, line: [u8]) {
   @current[Int(who)].line_put_off = copy line
   @children.pause(who, :output, true)

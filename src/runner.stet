@@ -1,5 +1,5 @@
 // The event loop, which joins the input, the journal, the processes and the panel.
-part runner/counting
+part runner/counting, runner/restarts
 
 import tasks
 import ./checkpoint { Checkpoint, Outcome, Plan, Stage }
@@ -164,9 +164,7 @@ fn Runner.step(edit self) -> Ending? {
 
   for who in Calculator.all {
     @settle_offenses(who)
-    if @pending.count(who) == 0 and @processes.take_up(who) is some(line) {
-      @handle(who, :line(line))
-    }
+    @take_up_early_answer(who)
   }
 
   while @processes.next() is some((who, event)) { @handle(who, event) }
@@ -246,29 +244,13 @@ fn Runner.close_records(edit self, ending: Ending) {
   @save_checkpoint(:closed(ending))
 }
 
-fn Runner.start_calculators(edit self) {
-  for who in Calculator.all {
-    if @processes.is_stopped(who) and @may_start(who) {
-      @processes.start(who, @plan.commands[Int(who)], @folder.log(who))
-    }
-  }
-}
-
-// One that has pending offenses is only restarted if they can't retire it, and it has answered
-// nothing. Otherwise a calculator that always crashes at once would be slow to retire.
-fn Runner.may_start(self, who: Calculator) -> Bool {
-  not @has_answered_all(who)
-    and @pending.count(who) < @plan.max_offenses - @panel.offenses(who)
-    and (@pending.count(who) == 0 or @panel.next_case(who) == 1)
-}
-
 fn Runner.has_answered_all(self, who: Calculator) -> Bool {
   @intake.has_ended and @panel.next_case(who) > @panel.posed
 }
 
 fn Runner.owes_answer(self, who: Calculator) -> Bool {
   @processes.is_running(who)
-    and not @processes.is_put_off(who)
+    and not @has_early_answer(who)
     and @panel.next_case(who) <= @panel.posed
 }
 
@@ -343,9 +325,7 @@ fn Runner.hear(edit self, who: Calculator, line: [u8]) {
   @timeouts.renew(who)
   case_number = @panel.next_case(who)
   answer = Answer.parse(line) else return @queue_offense(who, :out_of_turn(line))
-
-  // Counting an offense takes the calculator back to case 1, so until then it can't get past that.
-  if @pending.count(who) > 0 and answer.case_number == 1 { return @processes.put_off(who, line) }
+  if @is_early_answer(who, answer) { return @processes.put_off(who, line) }
   match @panel.hear(who, answer) {
     :voted => if @killed_since_last_vote.swap_remove(who) {
       @records.add_note(report.return_to_voting(case_number, who))
@@ -353,23 +333,6 @@ fn Runner.hear(edit self, who: Calculator, line: [u8]) {
     :replayed => {}
     :out_of_turn => @queue_offense(who, :out_of_turn(line))
   }
-}
-
-// Once it's gone, `start_calculators` starts it again, unless it's retired.
-fn Runner.kill_offender(edit self, who: Calculator) {
-  claim @timeouts.used_by(who) == 0s and not @processes.is_running(who)
-
-  // The others keep running, and the time that they've taken still counts.
-  claim every other in Calculator.all {
-    if other != who {
-      @timeouts.used_by(other) == old @timeouts.used_by(other)
-        and @processes.is_running(other) == old @processes.is_running(other)
-    }
-  }
-
-  @processes.kill(who)
-  @killed_since_last_vote.add(who)
-  @timeouts.renew(who)
 }
 
 // Whether each decided case has one sound row, in order after those that were kept, and there's no
