@@ -3,46 +3,12 @@
 import bytes { Bytes }
 import crc
 import ./checksum { Checksum }
-import ./figure { Tolerance }
-import ./panel { OffenseLimit, Panel, StreakLength }
+import ./panel { Panel }
+import ./plan { Plan, Replaced }
 import ./processes { CommandLine }
 import ./refusal { Refusal }
 import ./report { Ending, Replacement, Tally }
 import ./vote { Calculator }
-
-pub data Plan {
-  commands: [CommandLine; 3],
-  tolerance: Tolerance,
-  timeout: Duration,
-  max_offenses: OffenseLimit,
-  forgive_after: StreakLength? = none,
-}
-
-// The calculators that have been mended or swapped since the run stopped.
-pub type Replaced { names: List<Calculator> = [] }
-
-pub fn Replaced.nobody() -> Replaced { Replaced {} }
-pub fn Replaced.has(self, who: Calculator) -> Bool { @names.has(who) }
-pub fn Replaced.is_empty(self) -> Bool { @names.is_empty() }
-
-pub Replaced is Shown {
-  fn text(self) -> Text { @names.map(who => who.label).join(",") }
-}
-
-pub Replaced is FromText {
-  misfit = "must be one to three of A, B and C, each at most once, such as B,C"
-
-  fn read(text: Str) -> Replaced? {
-    var names = List<Calculator>()
-    for letter in text.split(',') {
-      who = try Calculator.all.first_where(each => each.label == letter)
-      if names.has(who) { return none }
-      names.push(who)
-    }
-
-    Replaced { names }
-  }
-}
 
 pub type Stage =
   | running
@@ -115,6 +81,10 @@ fn Checkpoint.is_retired(self, who: Calculator) -> Bool {
   @offenses[Int(who)] >= @plan.max_offenses
 }
 
+pub fn Checkpoint.commands_to_start(self) -> List<CommandLine> {
+  Calculator.all.filter(who => not @is_retired(who)).map(who => @plan.commands[Int(who)])
+}
+
 // Says why the run can't be resumed with this plan, or none if it can.
 pub fn Checkpoint.refusal(self, plan: Plan, replaced: Replaced) -> Refusal? {
   claim (result is none)
@@ -177,13 +147,4 @@ fn Checkpoint.replace(edit self, who: Calculator) {
 
   @offenses[Int(who)] = 0
   @forgiven[Int(who)] = 0
-}
-
-// A mistyped name would otherwise leave the whole night's run to the other two.
-pub fn Checkpoint.check_programs(self) {
-  for who in Calculator.all {
-    if @is_retired(who) { continue }
-    command = @plan.commands[Int(who)]
-    command.check_exists() catch e { fail Refusal.not_runnable(command, e) }
-  }
 }

@@ -1,4 +1,5 @@
 import codec
+import ./figure { Tolerance }
 
 fn command(text: Str) -> CommandLine { CommandLine.read(text) else panic("it's valid") }
 
@@ -25,12 +26,6 @@ test "a checkpoint reads back as it was, unless any of it is changed or cut off"
     expect Checkpoint.decode(saved[..at]) is none
     expect Checkpoint.decode(concat([saved[..at], [saved[at] ^ 1], saved[at + 1..]])) is none
   }
-}
-
-test "--replace takes one to three different letters" {
-  expect Replaced.read(each("", "D", "b", "B,B", "B,", "BC", "B, C", "A,B,C,A")) is none
-  expect Replaced.read("C,A") is some(replaced)
-    and Calculator.all.map(who => replaced.has(who)) == [true, false, true]
 }
 
 test "replacements are listed oldest first, and then in the order A, B, C" {

@@ -5,12 +5,13 @@ import exec
 import io
 import sockets
 import tasks
-import ./checkpoint { Checkpoint, Outcome, Plan, Replaced }
+import ./checkpoint { Checkpoint, Outcome }
 import ./checksum { Checksum }
 import ./figure { Tolerance }
 import ./intake { Intake }
 import ./journal { Journal }
 import ./panel { OffenseLimit, StreakLength }
+import ./plan { Plan, Replaced, check_programs }
 import ./processes { CommandLine, Processes }
 import ./records { Records }
 import ./refusal { Refusal }
@@ -145,12 +146,12 @@ fn prepare(plan: Plan, cases: Path?, out: Path, is_resume: Bool) -> Runner {
   claim before RunFolder.save_first(_, _) { RunFolder.prepare returned _ }
   claim before Runner.new(_, _, _) { RunFolder.save_first returned _ }
 
-  beginning = Checkpoint { plan }
-  beginning.check_programs()
+  check_programs(plan.commands)
   intake = Intake.open(cases)
   folder = RunFolder.prepare(out, is_resume)
 
   // This comes first, so that whatever a stop leaves behind can be told for a run's.
+  beginning = Checkpoint { plan }
   folder.save_first(beginning)
   Runner.new(beginning, intake, folder)
 }

@@ -2,8 +2,9 @@
 import io
 import streams
 import system
-import ./checkpoint { Checkpoint, Outcome, Plan, Replaced }
+import ./checkpoint { Checkpoint, Outcome }
 import ./intake { Intake }
+import ./plan { Plan, Replaced, check_programs }
 import ./processes { CommandLine }
 import ./protocol
 import ./refusal { Refusal }
@@ -78,7 +79,10 @@ fn check_resumable(
   earlier = found.checkpoint
   if found.is_finished and not replaced.is_empty() { fail Refusal.nothing_to_replace }
   if earlier.refusal(plan, replaced) is some(reason) { fail reason }
-  if not found.is_finished { earlier.resumed(plan, replaced).check_programs() }
+  if not found.is_finished {
+    check_programs(earlier.resumed(plan, replaced).commands_to_start())
+  }
+
   skip_decided_cases(edit intake, folder.journal(), earlier.decided)
   if found.is_finished and not intake.next_cases(at_most: 1).is_empty() {
     fail Refusal.extra_case(earlier.decided + 1)

@@ -2,11 +2,12 @@
 part runner/counting, runner/restarts
 
 import tasks
-import ./checkpoint { Checkpoint, Outcome, Plan, Stage }
+import ./checkpoint { Checkpoint, Outcome, Stage }
 import ./intake { Intake }
 import ./journal { Journal }
 import ./panel { Panel }
 import ./pending_offenses { PendingOffenses, shutdown_lag }
+import ./plan { Plan }
 import ./processes { Event, Processes }
 import ./protocol { Answer }
 import ./records { Records }
