@@ -3,17 +3,25 @@
 import bytes { Bytes }
 import crc
 import ./checksum { Checksum }
-import ./panel { Panel }
 import ./plan { Plan, Replaced }
 import ./processes { CommandLine }
 import ./refusal { Refusal }
-import ./report { Ending, Replacement, Tally }
+import ./report { Ending, Tally }
 import ./vote { Calculator }
 
 pub type Stage =
   | running
   | closing(Ending)  // No more will be decided, and the summary is about to be written.
   | closed(Ending)   // The report ends with that summary.
+
+// A calculator as it was when it was replaced.
+pub data Replacement {
+  who: Calculator,
+  case_number: Int,  // The first that was undecided.
+  offenses: Size,    // Those that weren't forgiven.
+  forgiven: Size = 0,
+  was_retired: Bool,
+}
 
 pub data Checkpoint {
   plan: Plan,
@@ -44,17 +52,32 @@ pub fn Checkpoint.decode(saved: [u8]) -> Checkpoint? {
   if crc.crc32(0, body) == expected { bytes.try_decode<Checkpoint>(body) } else { none }
 }
 
-pub fn Checkpoint.panel(self) -> Panel {
-  Panel.new(
-    @plan.tolerance, @plan.max_offenses, @plan.forgive_after, @decided, @offenses, @forgiven,
-  )
+// The lines that end the report, and are printed.
+pub fn Checkpoint.summary(self, ending: Ending) -> Text {
+  var lines: List<Text> = [
+    "{ending.description}: {@decided.with_noun("case", "cases")} decided",
+    "Tolerance: {@plan.tolerance}",
+    "Accepted: {@tally.accepted} ({@tally.accepted_on_two_votes} without a third vote)",
+    "Flagged: {@tally.flagged}",
+  ]
+  for who in Calculator.all {
+    record = standing(@offenses[Int(who)], @forgiven[Int(who)], @is_retired(who))
+    lines.push("{who.label}: {record}")
+  }
+
+  for earlier in @replacements {
+    record = standing(earlier.offenses, earlier.forgiven, earlier.was_retired)
+    lines.push("Earlier {earlier.who.label}, replaced at case {earlier.case_number}: {record}")
+  }
+
+  lines.join("\n")
 }
 
-pub fn Checkpoint.summary(self, ending: Ending) -> Text {
-  headline = "{ending.description}: {@decided.with_noun("case", "cases")} decided"
-  var lines: List<Text> = [headline, @tally.summary(@panel())]
-  for replacement in @replacements { lines.push(replacement.summary()) }
-  lines.join("\n")
+fn standing(unforgiven: Size, forgiven: Size, is_retired: Bool) -> Text {
+  var text: Text = (unforgiven + forgiven).with_noun("offense", "offenses")
+  if forgiven > 0 { text.add(", {forgiven} forgiven") }
+  if is_retired { text.add(", retired") }
+  text
 }
 
 pub data Outcome { ending: Ending, flagged: Size, lost_calculator: Bool, summary: Text }

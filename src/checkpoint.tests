@@ -1,5 +1,6 @@
 import codec
 import ./figure { Tolerance }
+import ./report { vote_on }
 
 fn command(text: Str) -> CommandLine { CommandLine.read(text) else panic("it's valid") }
 
@@ -26,6 +27,23 @@ test "a checkpoint reads back as it was, unless any of it is changed or cut off"
     expect Checkpoint.decode(saved[..at]) is none
     expect Checkpoint.decode(concat([saved[..at], [saved[at] ^ 1], saved[at + 1..]])) is none
   }
+}
+
+test "the summary says how many figures had only two votes" {
+  var checkpoint = Checkpoint { plan: plan(["a", "b", "c"]), decided: 3, offenses: [0, 3, 0] }
+  for answers in [["10", "", "10"], ["10", "99", "10"], ["10", "11", "12"]] {
+    checkpoint.tally.add(vote_on(answers).0)
+  }
+
+  expect checkpoint.summary(:finished).lines() == [
+    "Finished: 3 cases decided",
+    "Tolerance: 0.010",
+    "Accepted: 2 (1 without a third vote)",
+    "Flagged: 1",
+    "A: 0 offenses",
+    "B: 3 offenses, retired",
+    "C: 0 offenses",
+  ]
 }
 
 test "replacements are listed oldest first, and then in the order A, B, C" {

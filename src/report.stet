@@ -159,8 +159,8 @@ pub table Ending | description: Str {
 }
 
 pub type Tally {
-  accepted: Size = 0,
-  accepted_on_two_votes: Size = 0,
+  pub readonly accepted: Size = 0,
+  pub readonly accepted_on_two_votes: Size = 0,
   pub readonly flagged: Size = 0,
 }
 
@@ -179,39 +179,4 @@ pub fn Tally.add(edit self, ruling: Ruling) {
     }
     :borderline | :split => @flagged += 1
   }
-}
-
-pub fn Tally.summary(self, panel: Panel) -> Text {
-  var lines: List<Text> = [
-    "Tolerance: {panel.tolerance}",
-    "Accepted: {@accepted} ({@accepted_on_two_votes} without a third vote)",
-    "Flagged: {@flagged}",
-  ]
-  for who in Calculator.all {
-    record = standing(panel.offenses(who), panel.forgiven(who), panel.is_retired(who))
-    lines.push("{who.label}: {record}")
-  }
-
-  lines.join("\n")
-}
-
-fn standing(unforgiven: Size, forgiven: Size, is_retired: Bool) -> Text {
-  var text: Text = (unforgiven + forgiven).with_noun("offense", "offenses")
-  if forgiven > 0 { text.add(", {forgiven} forgiven") }
-  if is_retired { text.add(", retired") }
-  text
-}
-
-// A calculator as it was when it was replaced.
-pub data Replacement {
-  who: Calculator,
-  case_number: Int,  // The first that was undecided.
-  offenses: Size,    // Those that weren't forgiven.
-  forgiven: Size = 0,
-  was_retired: Bool,
-}
-
-pub fn Replacement.summary(self) -> Text {
-  record = standing(@offenses, @forgiven, @was_retired)
-  "Earlier {@who.label}, replaced at case {@case_number}: {record}"
 }

@@ -2,7 +2,7 @@ import ./figure { Tolerance }
 import ./protocol { Answer }
 
 // Holds a vote on one case. An empty answer stands for a calculator that's retired.
-fn vote_on(answers: [Str]) -> (Ruling, Panel) {
+pub fn vote_on(answers: [Str]) -> (Ruling, Panel) {
   var panel = Panel.new(Tolerance.read("1") else panic("that's a number"), max_offenses: 1)
   panel.pose(1)
   for index, who in Calculator.all {
@@ -66,20 +66,4 @@ test "a vote from before a retirement can still dissent, but retires nobody twic
   ruling = panel.next_ruling() else panic("everyone has voted")
   expect disagreement(ruling, panel)
     == "case 1: C dissented (A: 10, B: 10, C: 99). It was already retired."
-}
-
-test "the summary says how many figures had only two votes" {
-  var tally = Tally.new()
-  (ruling, panel) = vote_on(["10", "", "10"])
-  tally.add(ruling)
-  tally.add(vote_on(["10", "99", "10"]).0)
-  tally.add(vote_on(["10", "11", "12"]).0)
-  expect tally.summary(panel).lines() == [
-    "Tolerance: 1",
-    "Accepted: 2 (1 without a third vote)",
-    "Flagged: 1",
-    "A: 0 offenses",
-    "B: 1 offense, retired",
-    "C: 0 offenses",
-  ]
 }

@@ -2,7 +2,7 @@
 part runner/counting, runner/restarts
 
 import tasks
-import ./checkpoint { Checkpoint, Outcome, Stage }
+import ./checkpoint { Checkpoint, Outcome, Replacement, Stage }
 import ./intake { Intake }
 import ./journal { Journal }
 import ./panel { Panel }
@@ -11,7 +11,7 @@ import ./plan { Plan }
 import ./processes { Event, Processes }
 import ./protocol { Answer }
 import ./records { Records }
-import ./report { Ending, Fault, Replacement, Tally }
+import ./report { Ending, Fault, Tally }
 import ./run_folder { RunFolder }
 import ./timeouts { Timeouts }
 import ./vote { Calculator }
@@ -64,7 +64,10 @@ pub fn Runner.new(from: Checkpoint, take intake: Intake, take folder: RunFolder)
   plan = from.plan
   journal = Journal.open(folder.journal(), from.decided, from.journal)
   records = Records.open(folder, from.results, from.report)
-  panel = from.panel()
+  panel = Panel.new(
+    plan.tolerance, plan.max_offenses, plan.forgive_after, from.decided, from.offenses,
+    from.forgiven,
+  )
   Runner {
     plan,
     folder,
