@@ -90,3 +90,26 @@ test "a checkpoint that was written before there was --forgive still reads" {
       "Earlier B, replaced at case 2: 3 offenses, retired",
     ]
 }
+
+test "a checkpoint that has forgiven offenses in an array of their own still reads" {
+  saved = """
+    b2ym+4p3EhwYuiZQLcxG2XCZfWWK/57EtcEru8ByhqEFewD3WL6HZYrEtcDpygYBAgGC/SX8+hsXyMyjGLyC/SX8+hv5
+    a6zPGQEFBYV+FEMbOl54gc7XGwCHkwNjSnNoIHNsb3cuc2hKc2ggc2xvdy5zaFJzaCB3cm9uZ19hdC5zaCAxIDVEMC4w
+    MQICg4Aq6UDd8wUAAEMCAgGC/SX8+hscnPHDFEMAAAE=
+    """
+  checkpoint = Checkpoint.decode(codec.from_base64(saved) else panic("that's base64"))
+  expect checkpoint is some(earlier)
+    and earlier.stage == :closed(:no_quorum)
+    and earlier.plan.forgive_after == 2
+    and earlier.summary(:no_quorum).lines() == [
+      "UNFINISHED, as two calculators were retired: 5 cases decided",
+      "Tolerance: 0.01",
+      "Accepted: 5 (0 without a third vote)",
+      "Flagged: 0",
+      "A: 2 offenses, retired",
+      "B: 2 offenses, retired",
+      "C: 2 offenses, 1 forgiven",
+      "Earlier B, replaced at case 6: 3 offenses, 1 forgiven, retired",
+    ]
+    and (earlier.journal.size, earlier.results.size, earlier.report.size) == (20, 188, 1281)
+}
