@@ -1,8 +1,11 @@
 // How far a run has got. A resume keeps just what the last checkpoint covers, so the rows, the
 // report and the counts always go back to the same moment.
+part old_checkpoint
+
 import bytes { Bytes }
 import crc
 import ./checksum { Checksum }
+import ./offenses { Offenses }
 import ./plan { Plan, Replaced }
 import ./processes { CommandLine }
 import ./refusal { Refusal }
@@ -18,8 +21,7 @@ pub type Stage =
 pub data Replacement {
   who: Calculator,
   case_number: Int,  // The first that was undecided.
-  offenses: Size,    // Those that weren't forgiven.
-  forgiven: Size = 0,
+  offenses: Offenses,
   was_retired: Bool,
 }
 
@@ -28,9 +30,7 @@ pub data Checkpoint {
   stage: Stage = :running,
   decided: Size = 0,
   tally: Tally = Tally.new(),
-  // Each offense is in just one of these counts.
-  offenses: [Size; 3] = [0; 3],
-  forgiven: [Size; 3] = [0; 3],
+  offenses: [Offenses; 3] = [Offenses {}; 3],
   replacements: List<Replacement> = [],
   // The part of each file that's kept. The journal's has only the decided cases.
   journal: Checksum = Checksum.new(),
@@ -38,7 +38,11 @@ pub data Checkpoint {
   report: Checksum = Checksum.new(),
 }
 
-pub Checkpoint is Bytes { is_saved = true }
+pub Checkpoint is Bytes {
+  is_saved = true
+  version = 2
+  fn upgrade(take old: CheckpointV1) -> Checkpoint { old.upgraded() }
+}
 
 pub fn Checkpoint.encode(self) -> List<u8> {
   body = bytes.encode(self)
@@ -61,21 +65,20 @@ pub fn Checkpoint.summary(self, ending: Ending) -> Text {
     "Flagged: {@tally.flagged}",
   ]
   for who in Calculator.all {
-    record = standing(@offenses[Int(who)], @forgiven[Int(who)], @is_retired(who))
-    lines.push("{who.label}: {record}")
+    lines.push("{who.label}: {standing(@offenses[Int(who)], @is_retired(who))}")
   }
 
   for earlier in @replacements {
-    record = standing(earlier.offenses, earlier.forgiven, earlier.was_retired)
+    record = standing(earlier.offenses, earlier.was_retired)
     lines.push("Earlier {earlier.who.label}, replaced at case {earlier.case_number}: {record}")
   }
 
   lines.join("\n")
 }
 
-fn standing(unforgiven: Size, forgiven: Size, is_retired: Bool) -> Text {
-  var text: Text = (unforgiven + forgiven).with_noun("offense", "offenses")
-  if forgiven > 0 { text.add(", {forgiven} forgiven") }
+fn standing(offenses: Offenses, is_retired: Bool) -> Text {
+  var text: Text = offenses.total().with_noun("offense", "offenses")
+  if offenses.forgiven > 0 { text.add(", {offenses.forgiven} forgiven") }
   if is_retired { text.add(", retired") }
   text
 }
@@ -85,7 +88,7 @@ pub data Outcome { ending: Ending, flagged: Size, lost_calculator: Bool, summary
 pub fn Checkpoint.outcome(self, ending: Ending) -> Outcome {
   claim result.ending == ending and result.flagged == @tally.flagged
   claim result.lost_calculator
-    == (Calculator.all.any(who => @offenses[Int(who)] >= @plan.max_offenses)
+    == (Calculator.all.any(who => @offenses[Int(who)].unforgiven >= @plan.max_offenses)
       or @replacements.any(earlier => earlier.was_retired))
 
   Outcome {
@@ -101,7 +104,7 @@ fn Checkpoint.lost_calculator(self) -> Bool {
 }
 
 fn Checkpoint.is_retired(self, who: Calculator) -> Bool {
-  @offenses[Int(who)] >= @plan.max_offenses
+  @offenses[Int(who)].have_reached(@plan.max_offenses)
 }
 
 pub fn Checkpoint.commands_to_start(self) -> List<CommandLine> {
@@ -135,8 +138,7 @@ pub fn Checkpoint.resumed(self, plan: Plan, replaced: Replaced) -> Checkpoint {
   claim result.plan.forgive_after == plan.forgive_after
   claim result.journal == @journal and result.results == @results and result.report == @report
   claim every who in Calculator.all {
-    result.offenses[Int(who)] == if replaced.has(who) { 0 } else { @offenses[Int(who)] }
-      and result.forgiven[Int(who)] == if replaced.has(who) { 0 } else { @forgiven[Int(who)] }
+    result.offenses[Int(who)] == if replaced.has(who) { Offenses {} } else { @offenses[Int(who)] }
   }
 
   // Replacing a calculator never hides that one was lost.
@@ -164,10 +166,8 @@ fn Checkpoint.replace(edit self, who: Calculator) {
     who,
     case_number: @decided + 1,
     offenses: @offenses[Int(who)],
-    forgiven: @forgiven[Int(who)],
     was_retired: @is_retired(who),
   })
 
-  @offenses[Int(who)] = 0
-  @forgiven[Int(who)] = 0
+  @offenses[Int(who)] = Offenses {}
 }

@@ -1,3 +1,4 @@
+import arrays
 import codec
 import ./figure { Tolerance }
 import ./report { vote_on }
@@ -13,12 +14,16 @@ fn plan(commands: [Str; 3], tolerance: Str = "0.010") -> Plan {
   }
 }
 
+fn offenses(unforgiven: [Size; 3], forgiven: [Size; 3] = [0; 3]) -> [Offenses; 3] {
+  arrays.map([0, 1, 2], at => Offenses { unforgiven: unforgiven[at], forgiven: forgiven[at] })
+}
+
 test "a checkpoint reads back as it was, unless any of it is changed or cut off" {
   checkpoint = Checkpoint {
     plan: plan(["cat", `sh -c 'echo "it is" \ é' ''`, "awk '\n#'"]),
     stage: :closed(:no_quorum),
     decided: 2,
-    offenses: [0, 3, 3],
+    offenses: offenses([0, 3, 3]),
   }
 
   saved = checkpoint.encode()
@@ -30,7 +35,12 @@ test "a checkpoint reads back as it was, unless any of it is changed or cut off"
 }
 
 test "the summary says how many figures had only two votes" {
-  var checkpoint = Checkpoint { plan: plan(["a", "b", "c"]), decided: 3, offenses: [0, 3, 0] }
+  var checkpoint = Checkpoint {
+    plan: plan(["a", "b", "c"]),
+    decided: 3,
+    offenses: offenses([0, 3, 0]),
+  }
+
   for answers in [["10", "", "10"], ["10", "99", "10"], ["10", "11", "12"]] {
     checkpoint.tally.add(vote_on(answers).0)
   }
@@ -47,7 +57,12 @@ test "the summary says how many figures had only two votes" {
 }
 
 test "replacements are listed oldest first, and then in the order A, B, C" {
-  var checkpoint = Checkpoint { plan: plan(["a", "b", "c"]), decided: 2, offenses: [0, 1, 3] }
+  var checkpoint = Checkpoint {
+    plan: plan(["a", "b", "c"]),
+    decided: 2,
+    offenses: offenses([0, 1, 3]),
+  }
+
   for letters in ["C,B", "B,A"] {
     replaced = Replaced.read(letters) else panic("they're valid")
     checkpoint = checkpoint.resumed(plan(["x", "y", "z"], tolerance: "1e-2"), replaced)
@@ -65,7 +80,7 @@ test "replacements are listed oldest first, and then in the order A, B, C" {
 
 test "forgiven offenses outlast a resume, and stay with a calculator that's replaced" {
   same_plan = plan(["a", "b", "c"])
-  stopped = Checkpoint { plan: same_plan, offenses: [2, 0, 3], forgiven: [4, 1, 2] }
+  stopped = Checkpoint { plan: same_plan, offenses: offenses([2, 0, 3], forgiven: [4, 1, 2]) }
   resumed = stopped.resumed(same_plan, Replaced.read("B,C") else panic("they're valid"))
   expect resumed.summary(:finished).lines()[4..] == [
     "A: 6 offenses, 4 forgiven",

@@ -10,7 +10,8 @@ import ./checksum { Checksum }
 import ./figure { Tolerance }
 import ./intake { Intake }
 import ./journal { Journal }
-import ./panel { OffenseLimit, StreakLength }
+import ./offenses { OffenseLimit }
+import ./panel { StreakLength }
 import ./plan { Plan, Replaced, check_programs }
 import ./processes { CommandLine, Processes }
 import ./records { Records }

@@ -1,6 +1,7 @@
 // Who has voted on what, and when a case can be decided. It knows nothing about processes or files,
 // so that its rules can be proved. Cases are numbered from 1, and are decided in order.
 import ./figure { Tolerance }
+import ./offenses { OffenseLimit, Offenses }
 import ./protocol { Answer }
 import ./vote { Agreement, Ballots, Calculator, Verdict, agree, decide, is_between }
 
@@ -13,9 +14,7 @@ type Seat {
   votes_before_offense: Size = 0,
   // How many of the votes that it has cast since then are on cases that are now decided.
   streak: Size = 0,
-  // Each offense is in one of these counts, and only the first leads to retirement.
-  offenses: Size = 0,
-  forgiven: Size = 0,
+  offenses: Offenses = Offenses {},
   // Whether it's waited for even while it replays, as it is after a resume until it offends.
   is_awaited: Bool = false,
   // Everything that it has ever said.
@@ -28,7 +27,7 @@ spec fn Seat.has_fresh_vote(self) -> Bool { @votes.size > 0 and @votes_before_of
 
 fn Seat.spend_vote(edit self) {
   claim @answered == old @answered and @offenses == old @offenses
-  claim @is_awaited == old @is_awaited and @forgiven == old @forgiven
+  claim @is_awaited == old @is_awaited
   claim @streak == old @streak + Int(old @has_fresh_vote())
   claim @votes_before_offense == max(old @votes_before_offense - Int(old @votes.size > 0), 0)
   claim @votes.size == max(old @votes.size - 1, 0)
@@ -38,12 +37,10 @@ fn Seat.spend_vote(edit self) {
   if @votes_before_offense > 0 { @votes_before_offense -= 1 } else { @streak += 1 }
 }
 
-pub type OffenseLimit = Int where it >= 1
 pub type StreakLength = Int where it >= 1
 
 pub type Panel {
   pub readonly tolerance: Tolerance,
-  // A calculator is retired when it has this many offenses that aren't forgiven.
   pub readonly max_offenses: OffenseLimit,
   // The streak that earns forgiveness, if any does.
   pub readonly forgive_after: StreakLength?,
@@ -62,7 +59,7 @@ pub type Panel {
 
   // A retired calculator has no streak, and no votes that could start one.
   claim every seat in @seats {
-    if seat.offenses >= @max_offenses {
+    if seat.offenses.unforgiven >= @max_offenses {
       seat.streak == 0 and seat.votes_before_offense >= seat.votes.size
     }
   }
@@ -74,11 +71,11 @@ pub type Panel {
       and @tolerance == old @tolerance
       and @forgive_after == old @forgive_after
       and every at in 0..3 {
-        spec was = (old @seats)[at]
-        spec now = @seats[at]
-        now.offenses + now.forgiven >= was.offenses + was.forgiven
+        spec was = (old @seats)[at].offenses
+        spec now = @seats[at].offenses
+        now.unforgiven + now.forgiven >= was.unforgiven + was.forgiven
           and now.forgiven >= was.forgiven
-          and if was.offenses >= @max_offenses or @forgive_after is none {
+          and if was.unforgiven >= @max_offenses or @forgive_after is none {
             now.forgiven == was.forgiven
           }
       }
@@ -89,21 +86,19 @@ pub data Ruling { case_number: Size, ballots: Ballots, verdict: Verdict }
 // What became of an answer. It's `out_of_turn` if it isn't for the calculator's next case.
 pub type Heard = voted | replayed | out_of_turn
 
-// A run that's resumed begins with some cases decided, and some offenses counted or forgiven.
+// A run that's resumed begins with some cases decided, and some offenses.
 pub fn Panel.new(
   tolerance: Tolerance,
   max_offenses: OffenseLimit,
-  forgive_after: StreakLength? = none,
-  decided: Size = 0,
-  offenses: [Size; 3] = [0; 3],
-  forgiven: [Size; 3] = [0; 3],
+  forgive_after: StreakLength?,
+  decided: Size,
+  offenses: [Offenses; 3],
 ) -> Panel {
   claim result.decided == decided and result.posed == decided
 
   // Each keeps its offenses, starts from case 1 with no votes or streak, and is waited for.
   claim every who in Calculator.all {
     result.offenses(who) == offenses[Int(who)]
-      and result.forgiven(who) == forgiven[Int(who)]
       and result.seat(who).streak == 0
       and result.next_case(who) == 1
       and result.seat(who).votes.size == 0
@@ -111,18 +106,20 @@ pub fn Panel.new(
   }
 
   seats = [
-    Seat { offenses: offenses[0], forgiven: forgiven[0], is_awaited: true },
-    Seat { offenses: offenses[1], forgiven: forgiven[1], is_awaited: true },
-    Seat { offenses: offenses[2], forgiven: forgiven[2], is_awaited: true },
+    Seat { offenses: offenses[0], is_awaited: true },
+    Seat { offenses: offenses[1], is_awaited: true },
+    Seat { offenses: offenses[2], is_awaited: true },
   ]
   Panel { tolerance, max_offenses, forgive_after, posed: decided, decided, seats }
 }
 
 fn Panel.seat(self, who: Calculator) -> read Seat { @seats[Int(who)] }
 
-pub fn Panel.offenses(self, who: Calculator) -> Size { @seat(who).offenses }
-pub fn Panel.forgiven(self, who: Calculator) -> Size { @seat(who).forgiven }
-pub fn Panel.is_retired(self, who: Calculator) -> Bool { @offenses(who) >= @max_offenses }
+pub fn Panel.offenses(self, who: Calculator) -> Offenses { @seat(who).offenses }
+
+pub fn Panel.is_retired(self, who: Calculator) -> Bool {
+  @offenses(who).have_reached(@max_offenses)
+}
 
 // The case that the calculator has to answer next, even if that's only a replay.
 pub fn Panel.next_case(self, who: Calculator) -> Int { @seat(who).answered + 1 }
@@ -142,13 +139,14 @@ fn Panel.is_behind(self, who: Calculator) -> Bool {
 // Whether the next case has, or can still get, two votes. If not, no later one can either.
 pub fn Panel.has_quorum(self) -> Bool {
   claim result
-    == (@seats.count(seat => seat.offenses >= @max_offenses and seat.votes.size == 0) < 2)
+    == (@seats.count(seat => seat.offenses.unforgiven >= @max_offenses and seat.votes.size == 0)
+      < 2)
 
   Calculator.all.count(who => not @seat(who).votes.is_empty() or not @is_retired(who)) >= 2
 }
 
 pub spec fn Panel.two_are_retired(self) -> Bool {
-  @seats.count(seat => seat.offenses >= @max_offenses) >= 2
+  @seats.count(seat => seat.offenses.unforgiven >= @max_offenses) >= 2
 }
 
 // Notes that this many more cases can be sent to the calculators.
@@ -189,7 +187,7 @@ pub fn Panel.hear(edit self, who: Calculator, take answer: Answer) -> Heard {
 
   edit seat = @seats[Int(who)]
   seat.said = proof_only(seat.said + [answer])
-  if seat.offenses >= @max_offenses { return :out_of_turn }
+  if seat.offenses.have_reached(@max_offenses) { return :out_of_turn }
   if answer.case_number != seat.answered + 1 or answer.case_number > @posed { return :out_of_turn }
 
   seat.answered += 1
@@ -203,13 +201,13 @@ pub fn Panel.hear(edit self, who: Calculator, take answer: Answer) -> Heard {
 pub fn Panel.punish(edit self, who: Calculator) {
   claim @next_case(who) == 1 and @decided == old @decided
   claim @seat(who).streak == 0 and @seat(who).votes_before_offense == @seat(who).votes.size
-  claim @forgiven(who) == old @forgiven(who)
+  claim @offenses(who).forgiven == old @offenses(who).forgiven
   claim every other in Calculator.all {
     if other != who { identical(@seat(other), old @seat(other)) }
   }
 
   claim every each in Calculator.all {
-    @offenses(each) == old @offenses(each) + if each == who { 1 } else { 0 }
+    @offenses(each).unforgiven == old @offenses(each).unforgiven + if each == who { 1 } else { 0 }
       and @seat(each).votes == old @seat(each).votes
       and (each == who or @next_case(each) == old @next_case(each))
       and @seat(each).is_awaited == (each != who and old @seat(each).is_awaited)
@@ -218,7 +216,7 @@ pub fn Panel.punish(edit self, who: Calculator) {
   edit seat = @seats[Int(who)]
   seat.answered = 0
   seat.is_awaited = false
-  seat.offenses += 1
+  seat.offenses.unforgiven += 1
   seat.streak = 0
   seat.votes_before_offense = seat.votes.size
 }
@@ -227,7 +225,7 @@ pub fn Panel.punish(edit self, who: Calculator) {
 pub fn Panel.may_have_earned_forgiveness(self, who: Calculator) -> Bool {
   seat = @seat(who)
   @forgive_after is some(needed)
-    and seat.offenses > 0
+    and seat.offenses.unforgiven > 0
     and needed <= seat.streak + seat.votes.size - seat.votes_before_offense
 }
 
@@ -235,11 +233,12 @@ pub fn Panel.may_have_earned_forgiveness(self, who: Calculator) -> Bool {
 pub fn Panel.forgive_if_earned(edit self, who: Calculator) -> Size {
   spec before = old @seat(who)
   spec is_earned = (old @forgive_after) is some(length) and before.streak >= length
-  claim result == if is_earned { before.offenses } else { 0 }
+  claim result == if is_earned { before.offenses.unforgiven } else { 0 }
 
   // They move from one count to the other, and nothing else changes.
-  claim @offenses(who) == before.offenses - result and @forgiven(who) == before.forgiven + result
-  claim identical(@seat(who), Seat { ..before, offenses: @offenses(who), forgiven: @forgiven(who) })
+  claim @offenses(who).unforgiven == before.offenses.unforgiven - result
+  claim @offenses(who).forgiven == before.offenses.forgiven + result
+  claim identical(@seat(who), Seat { ..before, offenses: @offenses(who) })
   claim @decided == old @decided
   claim every other in Calculator.all {
     if other != who { identical(@seat(other), old @seat(other)) }
@@ -248,8 +247,8 @@ pub fn Panel.forgive_if_earned(edit self, who: Calculator) -> Size {
   needed = @forgive_after else return 0
   edit seat = @seats[Int(who)]
   if seat.streak < needed { return 0 }
-  seat.forgiven += seat.offenses
-  replace(edit seat.offenses, 0)
+  seat.offenses.forgiven += seat.offenses.unforgiven
+  replace(edit seat.offenses.unforgiven, 0)
 }
 
 // Decides the next case, unless that has to wait for an answer. A dissenter is punished.
@@ -323,11 +322,12 @@ pub fn Panel.next_ruling(edit self) -> Ruling? {
 
   // Only a calculator that the other two outvoted is blamed, so nobody is in a flagged case.
   claim every who in Calculator.all {
-    @offenses(who) == old @offenses(who) + if result?.verdict.dissenter() == who { 1 } else { 0 }
+    @offenses(who).unforgiven
+      == old @offenses(who).unforgiven + if result?.verdict.dissenter() == who { 1 } else { 0 }
   }
 
   claim if result?.verdict is some(:accepted(Agreement { third: :dissented(who), .. })) {
-    @offenses(who) == old @offenses(who) + 1 and @next_case(who) == 1
+    @offenses(who).unforgiven == old @offenses(who).unforgiven + 1 and @next_case(who) == 1
   }
 
   claim if result is some(ruling) and ruling.verdict.dissenter() is some(blamed) {
@@ -341,14 +341,14 @@ pub fn Panel.next_ruling(edit self) -> Ruling? {
   claim every who in Calculator.all {
     if result is some(ruling) and ruling.ballots.of(who) is none {
       old (((@seat(who).answered < @decided or is_overdue) and not @seat(who).is_awaited)
-        or @seat(who).offenses >= @max_offenses)
+        or @seat(who).offenses.unforgiven >= @max_offenses)
     }
   }
 
   spec all_present_have_voted = every seat in old @seats {
     seat.votes.size > 0
       or ((seat.answered < old @decided or is_overdue) and not seat.is_awaited)
-      or seat.offenses >= old @max_offenses
+      or seat.offenses.unforgiven >= old @max_offenses
   }
 
   claim every x in Calculator.all {
@@ -361,12 +361,15 @@ pub fn Panel.next_ruling(edit self) -> Ruling? {
   // is only flagged without a calculator's vote if that calculator is retired.
   claim if result is not none { (old @seats).count(seat => seat.votes.size > 0) >= 2 }
   claim if result is some(ruling) and ruling.verdict is not :accepted(_) {
-    every seat in old @seats { seat.votes.size > 0 or seat.offenses >= @max_offenses }
+    every seat in old @seats {
+      seat.votes.size > 0 or seat.offenses.unforgiven >= @max_offenses
+    }
   }
 
   // Once there's nobody left to wait for, a case with two votes is decided.
-  claim if (old @seats).count(seat => seat.votes.size > 0) >= 2
-      and every seat in old @seats { seat.votes.size > 0 or seat.offenses >= @max_offenses } {
+  claim if (old @seats).count(seat => seat.votes.size > 0) >= 2 and every seat in old @seats {
+    seat.votes.size > 0 or seat.offenses.unforgiven >= @max_offenses
+  } {
     result is not none
   }
 
@@ -408,7 +411,6 @@ fn Panel.close_case(edit self) {
     spec now = @seats[Int(who)]
     now.answered == was.answered
       and now.is_awaited == was.is_awaited
-      and now.forgiven == was.forgiven
       and now.streak == was.streak + Int(was.has_fresh_vote())
       and now.votes_before_offense == max(was.votes_before_offense - Int(was.votes.size > 0), 0)
       and now.votes.size == max(was.votes.size - 1, 0)

@@ -1,6 +1,7 @@
 fn panel_with_cases(count: Size, forgive_after: StreakLength? = none) -> Panel {
   tolerance = Tolerance.read("1") else panic("that's a number")
-  var panel = Panel.new(tolerance, max_offenses: 2, forgive_after)
+  var panel =
+    Panel.new(tolerance, max_offenses: 2, forgive_after, decided: 0, offenses: [Offenses {}; 3])
   panel.pose(count)
   panel
 }
@@ -113,7 +114,7 @@ test "a repeat offender is retired, and then breaks no ties" {
   panel.punish(:c)
   expect panel.is_retired(:c) and panel.hear(:c, Answer.new(1, "10")) == :out_of_turn
   expect panel.rulings() == ["3: 30 35 -", "4: 40 40 -"]
-  expect panel.offenses(:a) == 0 and panel.offenses(:b) == 0
+  expect panel.offenses(:a).total() == 0 and panel.offenses(:b).total() == 0
 }
 
 test "one calculator can't decide anything alone" {
@@ -125,27 +126,28 @@ test "one calculator can't decide anything alone" {
   expect not panel.has_quorum()
 }
 
-// Two of its three cases were decided before the resume.
-fn resumed_panel(offenses: [Size; 3]) -> Panel {
+// Two of its three cases were decided before the resume, and C had this many offenses.
+fn resumed_panel(unforgiven: Size) -> Panel {
+  offenses = [Offenses {}, Offenses {}, Offenses { unforgiven }]
   tolerance = Tolerance.read("1") else panic("that's a number")
-  var panel = Panel.new(tolerance, max_offenses: 2, decided: 2, offenses: offenses)
+  var panel = Panel.new(tolerance, max_offenses: 2, forgive_after: none, decided: 2, offenses)
   panel.pose(1)
   for who in [Calculator.a, :b] { panel.say(who, "77 77 30") }
   panel
 }
 
 test "after a resume the next case waits for every replay, whose answers aren't votes" {
-  var panel = resumed_panel([0, 0, each(0, 1)])
+  var panel = resumed_panel(each(0, 1))
   expect panel.rulings() == []
   panel.say(:c, "99 99 31")
   expect panel.rulings() == ["3: 30 30 31"]
 }
 
 test "after a resume no case waits for a calculator that was retired, or offends in its replay" {
-  var panel = resumed_panel([0, 0, 2])
+  var panel = resumed_panel(2)
   expect panel.rulings() == ["3: 30 30 -"]
 
-  panel = resumed_panel([0, 0, 0])
+  panel = resumed_panel(0)
   panel.punish(:c)
   expect panel.rulings() == ["3: 30 30 -"]
 }
@@ -169,7 +171,7 @@ test "a streak earns forgiveness, even if it has a flagged case" {
   expect panel.forgivings_after(answers) == [2]
 
   panel.punish(:c)
-  expect panel.offenses(:c) == 1 and panel.forgiven(:c) == 1 and not panel.is_retired(:c)
+  expect panel.offenses(:c) == Offenses { unforgiven: 1, forgiven: 1 } and not panel.is_retired(:c)
 }
 
 test "a dissent doesn't complete a streak" {

@@ -1,6 +1,7 @@
 // What the operator asks of a run: its calculators, its terms, and who has been replaced.
 import ./figure { Tolerance }
-import ./panel { OffenseLimit, StreakLength }
+import ./offenses { OffenseLimit }
+import ./panel { StreakLength }
 import ./processes { CommandLine }
 import ./refusal { Refusal }
 import ./vote { Calculator }

@@ -145,7 +145,7 @@ fn answers(ballots: Ballots) -> Text {
 }
 
 fn penalty(who: Calculator, panel: Panel) -> Text {
-  count = panel.offenses(who)
+  count = panel.offenses(who).unforgiven
   if count > panel.max_offenses { return "It was already retired." }
   action = if panel.is_retired(who) { "retired" } else { "restarted" }
   "Offense {count} of {panel.max_offenses}, so it's {action}."

@@ -1,10 +1,24 @@
 import ./figure { Tolerance }
+import ./offenses { Offenses }
 import ./protocol { Answer }
+
+// Any offense retires a calculator.
+fn panel_with_one_case() -> Panel {
+  tolerance = Tolerance.read("1") else panic("that's a number")
+  var panel = Panel.new(
+    tolerance,
+    max_offenses: 1,
+    forgive_after: none,
+    decided: 0,
+    offenses: [Offenses {}; 3],
+  )
+  panel.pose(1)
+  panel
+}
 
 // Holds a vote on one case. An empty answer stands for a calculator that's retired.
 pub fn vote_on(answers: [Str]) -> (Ruling, Panel) {
-  var panel = Panel.new(Tolerance.read("1") else panic("that's a number"), max_offenses: 1)
-  panel.pose(1)
+  var panel = panel_with_one_case()
   for index, who in Calculator.all {
     if answers[index] == "" {
       panel.punish(who)
@@ -56,8 +70,7 @@ test "what a calculator wrote can't forge a line of the report, or flood it" {
 }
 
 test "a vote from before a retirement can still dissent, but retires nobody twice" {
-  var panel = Panel.new(Tolerance.read("1") else panic("that's a number"), max_offenses: 1)
-  panel.pose(1)
+  var panel = panel_with_one_case()
   for who in Calculator.all {
     _ = panel.hear(who, Answer.new(1, if who is :c { "99" } else { "10" }))
   }

@@ -64,10 +64,8 @@ pub fn Runner.new(from: Checkpoint, take intake: Intake, take folder: RunFolder)
   plan = from.plan
   journal = Journal.open(folder.journal(), from.decided, from.journal)
   records = Records.open(folder, from.results, from.report)
-  panel = Panel.new(
-    plan.tolerance, plan.max_offenses, plan.forgive_after, from.decided, from.offenses,
-    from.forgiven,
-  )
+  panel =
+    Panel.new(plan.tolerance, plan.max_offenses, plan.forgive_after, from.decided, from.offenses)
   Runner {
     plan,
     folder,
@@ -104,8 +102,9 @@ pub fn Runner.run(take self) -> Outcome {
   claim if succeeds {
     any Runner.close_records(runner, _) returned _ {
       result.lost_calculator
-        == (Calculator.all.any(who => runner.panel.offenses(who) >= runner.plan.max_offenses)
-          or runner.replacements.any(earlier => earlier.was_retired))
+        == (Calculator.all.any(
+          who => runner.panel.offenses(who).unforgiven >= runner.plan.max_offenses
+        ) or runner.replacements.any(earlier => earlier.was_retired))
     }
   }
 
@@ -218,7 +217,6 @@ fn Runner.checkpoint(self, stage: Stage) -> Checkpoint {
     decided: @panel.decided,
     tally: @tally,
     offenses: [@panel.offenses(:a), @panel.offenses(:b), @panel.offenses(:c)],
-    forgiven: [@panel.forgiven(:a), @panel.forgiven(:b), @panel.forgiven(:c)],
     replacements: @replacements,
     journal: @journal.part_read_back,
     results: @records.written_rows,

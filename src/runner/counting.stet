@@ -23,7 +23,7 @@ fn Runner.queue_offense(edit self, who: Calculator, take fault: Fault) {
 
 // Each offense is pending, counted or forgiven.
 spec fn Runner.offense_total(self, who: Calculator) -> Int {
-  @pending.count(who) + @panel.offenses(who) + @panel.forgiven(who)
+  @pending.count(who) + @panel.offenses(who).unforgiven + @panel.offenses(who).forgiven
 }
 
 // Counts the pending offenses that need wait no longer. Forgiveness comes first, as it was earned

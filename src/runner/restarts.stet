@@ -45,7 +45,8 @@ fn Runner.may_start(self, who: Calculator) -> Bool {
 // out of turn. So such an early answer is put off, along with all that follows it, and is taken up
 // once nothing is pending. Meanwhile the calculator owes no answer, so it can't stall.
 fn Runner.may_restart_early(self, who: Calculator) -> Bool {
-  @panel.next_case(who) == 1 and @pending.count(who) < @plan.max_offenses - @panel.offenses(who)
+  @panel.next_case(who) == 1
+    and @pending.count(who) < @plan.max_offenses - @panel.offenses(who).unforgiven
 }
 
 fn Runner.is_early_answer(self, who: Calculator, answer: Answer) -> Bool {

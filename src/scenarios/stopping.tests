@@ -3,6 +3,7 @@ import unix { SignalKind }
 import server/scenarios { power_loss, read_file, set_disk_fault, start_command, wait }
 import /src/checkpoint { Checkpoint }
 import /src/main { with_machine }
+import /src/offenses { Offenses }
 import ./calculator { Mishap }
 import ./helpers {
   Stop, arguments, expect_right_figures, incidents, lines_of, lives, resume_with, run_cases,
@@ -118,7 +119,7 @@ test "a checkpoint has all but the last ten seconds' work, whether the run is bu
     power_loss()
     expect Checkpoint.decode(scenarios.read_file_bytes("run/checkpoint") else []) is some(saved)
       and saved.decided >= 5
-      and saved.offenses == [0, 0, 1]
+      and saved.offenses == [Offenses {}, Offenses {}, Offenses { unforgiven: 1 }]
   })
 }
 
