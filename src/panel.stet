@@ -3,7 +3,7 @@
 import ./figure { Tolerance }
 import ./offenses { OffenseLimit, Offenses }
 import ./protocol { Answer }
-import ./vote { Agreement, Ballots, Calculator, Verdict, agree, decide, is_between }
+import ./vote { Ballots, Calculator, Verdict, agree, decide }
 
 type Seat {
   // How many cases the calculator has answered since it was last started.
@@ -22,18 +22,36 @@ type Seat {
 }
   claim every at in 0..@votes.size { @said.has(@votes[at]) }
 
-// Whether its vote on the next case was cast since its last offense.
-spec fn Seat.has_fresh_vote(self) -> Bool { @votes.size > 0 and @votes_before_offense == 0 }
+// Whether this is `before` once the next case is decided, with no blame. It keeps its place and its
+// later votes. Its vote adds to its streak, even on a flagged case, unless cast before an offense.
+spec fn Seat.has_moved_on_from(self, before: Seat) -> Bool {
+  has_voted = before.votes.size > 0
+  @answered == before.answered
+    and @offenses == before.offenses
+    and @is_awaited == before.is_awaited
+    and @streak == before.streak + Int(has_voted and before.votes_before_offense == 0)
+    and @votes_before_offense == max(before.votes_before_offense - Int(has_voted), 0)
+    and @votes.size == max(before.votes.size - 1, 0)
+    and every at in 0..@votes.size { @votes[at] == before.votes[at + 1] }
+}
+
+// Whether this is `before` with one more offense. It's back at case 1, isn't waited for, and has no
+// streak nor any vote that could add to one.
+spec fn Seat.is_punished_from(self, before: Seat) -> Bool {
+  @offenses.unforgiven == before.offenses.unforgiven + 1
+    and @offenses.forgiven == before.offenses.forgiven
+    and @answered == 0
+    and not @is_awaited
+    and @streak == 0
+    and @votes_before_offense == @votes.size
+}
 
 fn Seat.spend_vote(edit self) {
-  claim @answered == old @answered and @offenses == old @offenses
-  claim @is_awaited == old @is_awaited
-  claim @streak == old @streak + Int(old @has_fresh_vote())
-  claim @votes_before_offense == max(old @votes_before_offense - Int(old @votes.size > 0), 0)
-  claim @votes.size == max(old @votes.size - 1, 0)
-  claim every at in 0..@votes.size { @votes[at] == (old @votes)[at + 1] }
+  claim @has_moved_on_from(old self)
 
+  spec votes = @votes
   if @votes.pop_front() is none { return }
+  prove every at in 0..@votes.size { @votes[at] == votes[at + 1] }
   if @votes_before_offense > 0 { @votes_before_offense -= 1 } else { @streak += 1 }
 }
 
@@ -154,36 +172,39 @@ pub fn Panel.pose(edit self, count: Size) { @posed += count }
 
 pub fn Panel.mark_first_case_overdue(edit self) { @is_first_case_overdue = true }
 
+// Whether the counts of cases, and the other two calculators, are as they were `before`.
+spec fn Panel.changed_only_seat(self, who: Calculator, before: Panel) -> Bool {
+  @posed == before.posed and @decided == before.decided and every other in Calculator.all {
+    if other != who { identical(@seat(other), before.seat(other)) }
+  }
+}
+
 pub fn Panel.hear(edit self, who: Calculator, take answer: Answer) -> Heard {
   spec before = old @seat(who)
-  claim @decided == old @decided
-  claim @seat(who).is_awaited == before.is_awaited
-  claim @seat(who).said == before.said + [old answer]
-  claim every other in Calculator.all {
-    if other != who { identical(@seat(other), old @seat(other)) }
+
+  // Each answer in turn brings it nearer to catching up.
+  spec is_in_turn =
+    old answer.case_number == before.answered + 1 <= old @posed and not old @is_retired(who)
+  claim if is_in_turn { @seat(who).answered == before.answered + 1 }
+
+  // It's a vote once it has caught up, and never if its case is decided or has its vote already.
+  claim (result is :voted) == (is_in_turn and before.answered == @decided + before.votes.size)
+  claim if result is :voted {
+    @seat(who).votes.last() == old answer
+  } else {
+    @seat(who).votes == before.votes
   }
+
+  // No vote is ever replaced.
+  claim every at in 0..before.votes.size { @seat(who).votes.get(at) == before.votes[at] }
 
   // No answer adds to a streak before its case is decided, so a replayed one never does.
   claim @seat(who).streak == before.streak
   claim @seat(who).votes_before_offense == before.votes_before_offense
 
-  // No vote is ever replaced, and an answer to a case that's decided or voted on adds none.
-  claim every at in 0..before.votes.size { @seat(who).votes.get(at) == before.votes[at] }
-  claim if old answer.case_number <= @decided + before.votes.size {
-    @seat(who).votes == before.votes
-  }
-
-  // Each answer in turn brings it nearer to catching up, and once it has, its answer counts.
-  claim if old answer.case_number == before.answered + 1 <= @posed and not @is_retired(who) {
-    @seat(who).answered == before.answered + 1
-  }
-
-  claim (result is :voted)
-    == (old answer.case_number == before.answered + 1 == @decided + before.votes.size + 1
-      and old answer.case_number <= @posed
-      and not @is_retired(who))
-  claim if result is not :voted { @seat(who).votes == before.votes }
-  claim if result is :voted { @seat(who).votes.last() == old answer }
+  claim @seat(who).said == before.said + [old answer]
+  claim @seat(who).is_awaited == before.is_awaited and @offenses(who) == before.offenses
+  claim @changed_only_seat(who, old self)
 
   edit seat = @seats[Int(who)]
   seat.said = proof_only(seat.said + [answer])
@@ -199,19 +220,8 @@ pub fn Panel.hear(edit self, who: Calculator, take answer: Answer) -> Heard {
 // Counts an offense. The calculator starts again from the first case, unless this retires it. The
 // votes that it has cast still stand, but are no part of its next streak.
 pub fn Panel.punish(edit self, who: Calculator) {
-  claim @next_case(who) == 1 and @decided == old @decided
-  claim @seat(who).streak == 0 and @seat(who).votes_before_offense == @seat(who).votes.size
-  claim @offenses(who).forgiven == old @offenses(who).forgiven
-  claim every other in Calculator.all {
-    if other != who { identical(@seat(other), old @seat(other)) }
-  }
-
-  claim every each in Calculator.all {
-    @offenses(each).unforgiven == old @offenses(each).unforgiven + if each == who { 1 } else { 0 }
-      and @seat(each).votes == old @seat(each).votes
-      and (each == who or @next_case(each) == old @next_case(each))
-      and @seat(each).is_awaited == (each != who and old @seat(each).is_awaited)
-  }
+  claim @seat(who).is_punished_from(old @seat(who)) and @seat(who).votes == old @seat(who).votes
+  claim @changed_only_seat(who, old self)
 
   edit seat = @seats[Int(who)]
   seat.answered = 0
@@ -239,10 +249,7 @@ pub fn Panel.forgive_if_earned(edit self, who: Calculator) -> Size {
   claim @offenses(who).unforgiven == before.offenses.unforgiven - result
   claim @offenses(who).forgiven == before.offenses.forgiven + result
   claim identical(@seat(who), Seat { ..before, offenses: @offenses(who) })
-  claim @decided == old @decided
-  claim every other in Calculator.all {
-    if other != who { identical(@seat(other), old @seat(other)) }
-  }
+  claim @changed_only_seat(who, old self)
 
   needed = @forgive_after else return 0
   edit seat = @seats[Int(who)]
@@ -251,126 +258,56 @@ pub fn Panel.forgive_if_earned(edit self, who: Calculator) -> Size {
   replace(edit seat.offenses.unforgiven, 0)
 }
 
+// Whether the next case can be decided. That's never on one vote. Two that agree go ahead of a
+// third that's retired, or replaying after an offense. Two that disagree wait for such a replay.
+spec fn Panel.is_ready_to_rule(self) -> Bool {
+  two_agree = any x in Calculator.all {
+    any y in Calculator.all { agree(@ballots(), x, y, @tolerance) }
+  }
+
+  // Once case 1 is overdue, any offender counts as replaying for that case.
+  is_overdue = @decided == 0 and @is_first_case_overdue
+  @seats.count(seat => seat.votes.size > 0) >= 2 and every seat in @seats {
+    seat.votes.size > 0
+      or seat.offenses.unforgiven >= @max_offenses
+      or (two_agree and not seat.is_awaited and (seat.answered < @decided or is_overdue))
+  }
+}
+
 // Decides the next case, unless that has to wait for an answer. A dissenter is punished.
 pub fn Panel.next_ruling(edit self) -> Ruling? {
+  // When: cases are decided in order, each as soon as it's ready.
+  claim (result is not none) == old @is_ready_to_rule()
   claim if result is some(ruling) {
     ruling.case_number == @decided == old @decided + 1
   } else {
     identical(self, old self)
   }
 
-  // No vote is left out of the count.
+  // The ballots: no vote is left out, and each is something that its calculator said of this case.
   claim if result is some(ruling) {
-    ruling.ballots == old @ballots() and ruling.verdict == decide(ruling.ballots, @tolerance)
-  }
-
-  claim every who in Calculator.all {
-    if result is some(ruling) {
-      ruling.ballots.of(who) == (old @seats)[Int(who)].votes.first()
-    }
-  }
-
-  // One that isn't blamed keeps its place and all of its later votes. A dissenter keeps none.
-  claim every who in Calculator.all {
-    spec was = (old @seats)[Int(who)]
-    spec now = @seats[Int(who)]
-    if result is some(ruling) {
-      if ruling.verdict is :accepted(deal) and deal.third == :dissented(who) {
-        now.answered == 0 and now.votes.size == 0 and not now.is_awaited
-      } else {
-        now.answered == was.answered
-          and now.offenses == was.offenses
-          and now.is_awaited == was.is_awaited
-          and now.votes.size == max(was.votes.size - 1, 0)
-          and every at in 0..now.votes.size { now.votes[at] == was.votes[at + 1] }
-      }
-    }
-  }
-
-  // A dissent ends a streak. Any other vote adds to it, even on a flagged case, unless it was cast
-  // before an offense.
-  claim every who in Calculator.all {
-    spec was = (old @seats)[Int(who)]
-    spec now = @seats[Int(who)]
-    if result is some(ruling) {
-      if ruling.verdict.dissenter() == who {
-        now.streak == 0 and now.votes_before_offense == 0
-      } else {
-        now.streak == was.streak + Int(was.has_fresh_vote())
-          and now.votes_before_offense == max(was.votes_before_offense - Int(was.votes.size > 0), 0)
-      }
-    }
-  }
-
-  // Each ballot is something that its calculator said, about this very case.
-  claim if result is some(ruling) {
-    every who in Calculator.all {
+    ruling.ballots == old @ballots() and every who in Calculator.all {
       if ruling.ballots.of(who) is some(answer) {
         answer.case_number == ruling.case_number and (old @seat(who)).said.has(answer)
       }
     }
   }
 
+  // The verdict: `decide` has the rules for who agrees, what's flagged and who dissents.
+  claim if result is some(ruling) { ruling.verdict == decide(ruling.ballots, @tolerance) }
+
+  // This one of them is repeated, as the proof that each row is sound is slow without it.
   claim if result is some(Ruling { ballots, verdict: :accepted(deal), .. }) {
     agree(ballots, deal.source, deal.seconder, @tolerance)
   }
 
-  claim if result is some(ruling) {
-    (ruling.verdict is :borderline)
-      == Calculator.all.any(who => is_between(ruling.ballots, who, @tolerance))
-  }
-
-  // Only a calculator that the other two outvoted is blamed, so nobody is in a flagged case.
+  // The calculators: only a dissenter is punished, and it alone loses its later votes.
   claim every who in Calculator.all {
-    @offenses(who).unforgiven
-      == old @offenses(who).unforgiven + if result?.verdict.dissenter() == who { 1 } else { 0 }
-  }
-
-  claim if result?.verdict is some(:accepted(Agreement { third: :dissented(who), .. })) {
-    @offenses(who).unforgiven == old @offenses(who).unforgiven + 1 and @next_case(who) == 1
-  }
-
-  claim if result is some(ruling) and ruling.verdict.dissenter() is some(blamed) {
-    ruling.verdict is :accepted(_)
-      and every other in Calculator.all { not agree(ruling.ballots, blamed, other, @tolerance) }
-  }
-
-  // A calculator is only left out if it's retired, or replaying after an offense, and then it holds
-  // up no two that agree. Once case 1 is overdue, any offender counts as replaying for that case.
-  spec is_overdue = old (@decided == 0 and @is_first_case_overdue)
-  claim every who in Calculator.all {
-    if result is some(ruling) and ruling.ballots.of(who) is none {
-      old (((@seat(who).answered < @decided or is_overdue) and not @seat(who).is_awaited)
-        or @seat(who).offenses.unforgiven >= @max_offenses)
+    if result?.verdict is some(:accepted(deal)) and deal.third == :dissented(who) {
+      @seat(who).is_punished_from(old @seat(who)) and @seat(who).votes.size == 0
+    } else if result is not none {
+      @seat(who).has_moved_on_from(old @seat(who))
     }
-  }
-
-  spec all_present_have_voted = every seat in old @seats {
-    seat.votes.size > 0
-      or ((seat.answered < old @decided or is_overdue) and not seat.is_awaited)
-      or seat.offenses.unforgiven >= old @max_offenses
-  }
-
-  claim every x in Calculator.all {
-    every y in Calculator.all {
-      if all_present_have_voted and old agree(@ballots(), x, y, @tolerance) { result is not none }
-    }
-  }
-
-  // No case is decided on one vote. Two that disagree wait for a third that's replaying, so a case
-  // is only flagged without a calculator's vote if that calculator is retired.
-  claim if result is not none { (old @seats).count(seat => seat.votes.size > 0) >= 2 }
-  claim if result is some(ruling) and ruling.verdict is not :accepted(_) {
-    every seat in old @seats {
-      seat.votes.size > 0 or seat.offenses.unforgiven >= @max_offenses
-    }
-  }
-
-  // Once there's nobody left to wait for, a case with two votes is decided.
-  claim if (old @seats).count(seat => seat.votes.size > 0) >= 2 and every seat in old @seats {
-    seat.votes.size > 0 or seat.offenses.unforgiven >= @max_offenses
-  } {
-    result is not none
   }
 
   if @awaits_answer() or not @has_quorum() { return none }
@@ -399,23 +336,15 @@ fn Panel.awaits_answer(self) -> Bool {
 }
 
 fn Panel.ballots(self) -> Ballots {
+  claim every who in Calculator.all { result.of(who) == @seats[Int(who)].votes.first() }
+
   Ballots { a: @seat(:a).votes.first(), b: @seat(:b).votes.first(), c: @seat(:c).votes.first() }
 }
 
 fn Panel.close_case(edit self) {
   proved require @decided < @posed
   claim @decided == old @decided + 1
-  claim every who in Calculator.all { @offenses(who) == old @offenses(who) }
-  claim every who in Calculator.all {
-    spec was = (old @seats)[Int(who)]
-    spec now = @seats[Int(who)]
-    now.answered == was.answered
-      and now.is_awaited == was.is_awaited
-      and now.streak == was.streak + Int(was.has_fresh_vote())
-      and now.votes_before_offense == max(was.votes_before_offense - Int(was.votes.size > 0), 0)
-      and now.votes.size == max(was.votes.size - 1, 0)
-      and every at in 0..now.votes.size { now.votes[at] == was.votes[at + 1] }
-  }
+  claim every who in Calculator.all { @seat(who).has_moved_on_from(old @seat(who)) }
 
   for edit seat in @seats { seat.spend_vote() }
   @decided += 1

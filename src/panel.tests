@@ -1,3 +1,5 @@
+import ./vote { Agreement }
+
 fn panel_with_cases(count: Size, forgive_after: StreakLength? = none) -> Panel {
   tolerance = Tolerance.read("1") else panic("that's a number")
   var panel =
