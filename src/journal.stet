@@ -24,7 +24,7 @@ pub unique type Journal {
 }
 
 // Keeps just the file's first `case_count` cases, which count as read back.
-pub fn Journal.open(path: Path, case_count: Size = 0, kept: Checksum = Checksum.new()) -> Journal {
+pub fn Journal.open(path: Path, case_count: Size, kept: Checksum) -> Journal {
   file = kept.open_and_trim(path)
   Journal {
     path,
@@ -116,7 +116,6 @@ pub fn Journal.next_case_text(edit self) -> Text {
 
   if not has_line { fail @file.error(:changed) }
 
-  // `line()` would take a case's own last CR for part of the line ending.
   line = @read_back.line_with_ending().strip_suffix("\n") else fail @file.error(:changed)
   text = protocol.case_text(line) else fail @file.error(:changed)
   @part_read_back = @later_parts.pop_front() else panic("every case has a checksum")

@@ -2,6 +2,7 @@ import clock { FakeRandom }
 import exec { FakeExec, FakeStreams, Script, Scripts }
 import net
 import system { Disks, FakeDisk }
+import ./journal { empty_journal }
 
 with Fs, Disk, Disks, FileInfo, FileControl = FakeDisk.new(),
   Exec, Scripts = FakeExec.new(),
@@ -28,7 +29,7 @@ fn Processes.run_to_end(edit self, journal: Journal) -> List<Text> {
 }
 
 test "each life of a calculator is fed the whole journal" {
-  var journal = Journal.open("journal"), processes = Processes.new()
+  var journal = empty_journal(), processes = Processes.new()
   journal.append([copy "x".repeat(300_000).bytes, copy "y".bytes])
   for life in 0..2 {
     processes.start_script(Script { steps: [:read_to_end] })
@@ -42,14 +43,14 @@ test "each life of a calculator is fed the whole journal" {
 test "a line may come in pieces, but one that's never ended is dropped" {
   var processes = Processes.new()
   processes.start_script(Script { steps: [:stdout("1 12"), :sleep(1s), :stdout("50\n2 12")] })
-  expect processes.run_to_end(Journal.open("journal")) == ["1 1250"]
+  expect processes.run_to_end(empty_journal()) == ["1 1250"]
 }
 
 test "a line may have 4,096 bytes with its ending, and no more" {
   var processes = Processes.new()
   longest = "9".repeat(4095)
   processes.start_script(Script { steps: [:stdout("{longest}\n{longest}9\n3 30\n")] })
-  expect processes.run_to_end(Journal.open("journal")) == [longest]
+  expect processes.run_to_end(empty_journal()) == [longest]
 }
 
 test "what follows a line that's too long is dropped, and doesn't fill memory" {
@@ -66,7 +67,7 @@ test "what follows a line that's too long is dropped, and doesn't fill memory" {
 }
 
 test "a long journal isn't loaded into memory for a calculator that isn't reading" {
-  var journal = Journal.open("journal"), processes = Processes.new()
+  var journal = empty_journal(), processes = Processes.new()
   journal.append([copy "x".repeat(2_000_000).bytes])
   processes.start_script(Script { steps: [:sleep(1h)] })
   processes.feed(journal, is_complete: true)
@@ -79,7 +80,7 @@ test "nothing more is heard from a process once it's killed" {
   processes.wait()
   expect processes.next() is some((:a, :line(_)))
   processes.kill(:a)
-  expect processes.run_to_end(Journal.open("journal")) == []
+  expect processes.run_to_end(empty_journal()) == []
   expect Exec.signals.has(:kill)
 }
 
@@ -98,8 +99,7 @@ test "nothing that follows a line that's put off is lost, or comes before it" {
   )
 
   expect not processes.is_stopped(:a) and processes.take_up(:a) == line
-  expect tasks.limit_waits(1m, () => processes.run_to_end(Journal.open("journal")))
-    == ["2 20", "3 30"]
+  expect tasks.limit_waits(1m, () => processes.run_to_end(empty_journal())) == ["2 20", "3 30"]
 }
 
 test "a command line needs a program, and closed quotes" {

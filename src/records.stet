@@ -23,11 +23,7 @@ pub type Records {
 }
 
 // Keeps just these parts of the two files.
-pub fn Records.open(
-  folder: RunFolder,
-  kept_rows: Checksum = Checksum.new(),
-  kept_notes: Checksum = Checksum.new(),
-) -> Records {
+pub fn Records.open(folder: RunFolder, kept_rows: Checksum, kept_notes: Checksum) -> Records {
   claim if succeeds { result.rows.size == 0 }
 
   // The results get their header once.

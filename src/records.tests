@@ -2,9 +2,15 @@ import system { FakeDisk }
 
 with Fs, Disk, FileInfo, FileControl = FakeDisk.new()
 
+fn new_folder() -> RunFolder { RunFolder.prepare("run", is_resume: false) }
+
+fn empty_records(folder: RunFolder) -> Records {
+  Records.open(folder, Checksum.new(), Checksum.new())
+}
+
 test "rows and notes don't pile up in memory between flushes" {
   (cell, note) = each(("x".repeat(10_000), "short"), ("short", "x".repeat(10_000)))
-  var records = Records.open(RunFolder.prepare("run"))
+  var records = empty_records(new_folder())
   var rows = "{report.result_columns.join(",")}\n", notes = ""
   for number in 1..=100 {
     records.add_note(note)
@@ -21,8 +27,8 @@ test "rows and notes don't pile up in memory between flushes" {
 }
 
 test "records that are opened again go on from the parts that are kept" {
-  folder = RunFolder.prepare("run")
-  var first = Records.open(folder)
+  folder = new_folder()
+  var first = empty_records(folder)
   first.add_row(["kept"])
   first.add_note("kept")
   first.sync()

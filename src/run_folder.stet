@@ -9,7 +9,7 @@ import ./vote { Calculator }
 pub unique type RunFolder { top: Path, lock: io.Lock, locked: io.Stat }
 
 // Creates the folder if it's missing, and fails unless it's empty.
-pub fn RunFolder.prepare(top: Path, is_resume: Bool = false) -> RunFolder {
+pub fn RunFolder.prepare(top: Path, is_resume: Bool) -> RunFolder {
   io.make_folders(top)
   folder = RunFolder.hold(top)
   if is_resume {
