@@ -21,7 +21,7 @@ pub fn RunFolder.prepare(top: Path, is_resume: Bool) -> RunFolder {
   folder
 }
 
-pub fn has_run(top: Path) -> Bool { io.stat("{top}/checkpoint") is not none }
+pub fn has_run(top: Path) -> Bool { io.stat(checkpoint_in(top)) is not none }
 
 pub fn RunFolder.hold(top: Path) -> RunFolder {
   opened = io.Folder.open_to_edit(top)
@@ -43,13 +43,11 @@ fn RunFolder.names(self) -> List<Text> {
 
 // Fails if the folder has anything that a run doesn't put there.
 pub fn RunFolder.check_names(self, is_finished: Bool) {
-  own: [Str] = [
-    "checkpoint", "journal", "results.partial.csv", "report.txt", "A.log", "B.log", "C.log",
-  ]
+  var own: List<Path> = [@checkpoint(), @journal(), @partial_results(), @report()]
+  for who in Calculator.all { own.push(log_in(@top, who)) }
+  if is_finished { own.push(@results()) }
   for name in @names() {
-    if not own.has(name) and not (is_finished and name == "results.csv") {
-      fail Refusal.stray_file(name)
-    }
+    if not own.any(path => path.name()?.text() == name) { fail Refusal.stray_file(name) }
   }
 }
 
@@ -67,7 +65,7 @@ pub fn RunFolder.save(self, checkpoint: Checkpoint) {
   io.save(@checkpoint(), checkpoint.encode())
 }
 
-fn RunFolder.checkpoint(self) -> Path { "{@top}/checkpoint" }
+fn RunFolder.checkpoint(self) -> Path { checkpoint_in(@top) }
 pub fn RunFolder.journal(self) -> Path { "{@top}/journal" }
 pub fn RunFolder.partial_results(self) -> Path { "{@top}/results.partial.csv" }
 pub fn RunFolder.results(self) -> Path { "{@top}/results.csv" }
@@ -75,5 +73,8 @@ pub fn RunFolder.report(self) -> Path { "{@top}/report.txt" }
 
 pub fn RunFolder.log(self, who: Calculator) -> Path {
   @check_still_held()
-  "{@top}/{who.label}.log"
+  log_in(@top, who)
 }
+
+fn checkpoint_in(top: Path) -> Path { "{top}/checkpoint" }
+fn log_in(top: Path, who: Calculator) -> Path { "{top}/{who.label}.log" }
