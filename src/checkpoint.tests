@@ -1,4 +1,3 @@
-import arrays
 import codec
 import ./figure { Tolerance }
 import ./report { vote_on }
@@ -15,7 +14,12 @@ fn plan(commands: [Str; 3], tolerance: Str = "0.010") -> Plan {
 }
 
 fn offenses(unforgiven: [Size; 3], forgiven: [Size; 3] = [0; 3]) -> [Offenses; 3] {
-  arrays.map([0, 1, 2], at => Offenses { unforgiven: unforgiven[at], forgiven: forgiven[at] })
+  var all = [Offenses {}; 3]
+  for at in 0..3 {
+    all[at] = Offenses { unforgiven: unforgiven[at], forgiven: forgiven[at] }
+  }
+
+  all
 }
 
 test "a checkpoint reads back as it was, unless any of it is changed or cut off" {
